@@ -1,0 +1,52 @@
+// Times and lengths of time. Both count nanoseconds, as robots' tracers do. A Duration only has
+// microseconds, which would turn events that are close together into ties.
+
+// A reading of the trace's clock. The difference between any two fits in an Int.
+pub type Time = Int where it >= 0
+
+// A length of time.
+pub type Nanos = Int
+
+type Seconds = Decimal(9)
+type ExactMillis = Decimal(6)
+type Thousandths = Decimal(3)
+
+// Reads a number of seconds, such as "12.5".
+pub fn parse_time(text: Str) -> Time? { Time.of((try Seconds.read(text)).units) }
+
+// Reads a length with its unit, such as "1.5s", "80ms" or "250us".
+pub fn parse_length(text: Str) -> Nanos? {
+  if text.starts_with("-") { return none }
+  if text.strip_suffix("us") is some(number) { return Thousandths.read(number)?.units }
+  if text.strip_suffix("ms") is some(number) { return ExactMillis.read(number)?.units }
+  Seconds.read(try text.strip_suffix("s"))?.units
+}
+
+// Shows a time in seconds, with all its digits and at least three places.
+pub fn seconds(time: Time) -> Text {
+  Seconds.units(time).text().trim_suffix("000").trim_suffix("000")
+}
+
+// Shows a length in milliseconds for people, rounded to a microsecond.
+pub fn millis(length: Nanos) -> Text { Thousandths.units(length).div(1000, :half_up).text() }
+
+// Shows a length in milliseconds for programs, with nothing rounded.
+pub fn exact_millis(length: Nanos) -> Text { ExactMillis.units(length).text() }
+
+pub data Spread { min: Nanos, median: Nanos, p95: Nanos, max: Nanos }
+
+// Percentiles go by nearest rank, so each is a length that really occurred.
+pub fn spread(lengths: [Nanos]) -> Spread? {
+  if lengths.is_empty() { return none }
+  sorted = lengths.sorted()
+  Spread {
+    min: sorted[0],
+    median: percentile(sorted, 50),
+    p95: percentile(sorted, 95),
+    max: percentile(sorted, 100),
+  }
+}
+
+fn percentile(sorted: [Nanos], percent: Int) -> Nanos {
+  sorted[(sorted.size * percent).ceil_div(100) - 1]
+}
