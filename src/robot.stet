@@ -1,0 +1,163 @@
+// The robot's description: its sensors, handlers and motors, and the topics that join them.
+import ./inbox { Depth, Policy }
+import ./lines { Mistake }
+import ./times { Nanos }
+
+pub type TopicId = index of Robot.topics
+pub type HandlerId = index of Robot.handlers
+pub type InputId = index of Robot.inputs
+
+pub type Role = sensor(stale_after: Nanos?) | motor | between
+
+// `line` is where the description first names it.
+pub data Topic { name: Text, line: Int, role: Role = :between, writers: List<HandlerId> = [] }
+pub data Handler { name: Text, is_timer: Bool, inputs: List<InputId> = [] }
+pub data Input { handler: HandlerId, topic: TopicId, policy: Policy }
+
+pub type Robot {
+  pub readonly topics: List<Topic> = [],
+  pub readonly handlers: List<Handler> = [],
+  pub readonly inputs: List<Input> = [],
+  pub readonly sensors: List<TopicId> = [],
+  pub readonly motors: List<TopicId> = [],
+  topic_ids: Map<Text, TopicId> = Map(),
+  handler_ids: Map<Text, HandlerId> = Map(),
+}
+
+pub fn Robot.find_topic(self, name: Str) -> TopicId? { @topic_ids.get(name) }
+pub fn Robot.find_handler(self, name: Str) -> HandlerId? { @handler_ids.get(name) }
+
+pub fn Robot.input_name(self, input: InputId) -> Text {
+  "{input.topic.name} -> {input.handler.name}"
+}
+
+pub fn Topic.stale_after(self) -> Nanos? {
+  if @role is :sensor(limit) { limit } else { none }
+}
+
+pub fn Topic.is_stale(self, age: Nanos) -> Bool { @stale_after() is some(limit) and age > limit }
+
+pub fn parse(description: [u8]) -> Robot {
+  var robot = Robot {}, line = 0
+  for bytes in (description.strip_prefix("\u{feff}") else description).split('\n') {
+    line += 1
+    robot.add_line(line, lines.words(line, bytes))
+  }
+
+  robot.check_wiring()
+  robot
+}
+
+fn Robot.add_line(edit self, line: Int, words: [Str]) {
+  if words.any(word => word.char_list().any(char => char.is_unsafe_to_print())) {
+    fail Mistake { line, message: "the line has a control character" }
+  }
+
+  match words {
+    [] => {}
+    ["sensor", name] => @sensors.push(@declare(line, name, :sensor(none)))
+    ["sensor", name, "stale", length] => {
+      limit = times.parse_length(length)
+        else fail Mistake { line, message: "expected an age such as 80ms, but got {length}" }
+      @sensors.push(@declare(line, name, :sensor(limit)))
+    }
+    ["motor", name] => @motors.push(@declare(line, name, :motor))
+    ["handler", name] => @add_handler(line, Handler { name, is_timer: false })
+    ["handler", name, "timer"] => @add_handler(line, Handler { name, is_timer: true })
+    ["reads", name, "newest"] => @add_input(line, name, :newest)
+    ["reads", name, "queue"] => @add_input(line, name, :queue(none))
+    ["reads", name, "queue", digits] => {
+      depth = parse_depth(digits)
+        else fail Mistake { line, message: "expected a depth of 1 or more, but got {digits}" }
+      @add_input(line, name, :queue(depth))
+    }
+    ["writes", name] => @add_output(line, name)
+    [keyword, ..] => fail Mistake { line, message: "expected {usage(keyword)}" }
+  }
+}
+
+table usage(keyword: Str) -> Str {
+  "sensor"  => "sensor TOPIC [stale AGE]"
+  "motor"   => "motor TOPIC"
+  "handler" => "handler NAME [timer]"
+  "reads"   => "reads TOPIC newest, or reads TOPIC queue [DEPTH]"
+  "writes"  => "writes TOPIC"
+  else      => "sensor, motor, handler, reads or writes"
+}
+
+fn parse_depth(digits: Str) -> Depth? { Depth.of(try digits.to_int()) }
+
+// A topic between two handlers needs no declaration, so naming one creates it.
+fn Robot.mention(edit self, line: Int, name: Str) -> TopicId {
+  if @find_topic(name) is some(known) { return known }
+  id = TopicId(@topics.size)
+  @topics.push(Topic { name, line })
+  @topic_ids[name] = id
+  id
+}
+
+fn Robot.declare(edit self, line: Int, name: Str, role: Role) -> TopicId {
+  topic = @mention(line, name)
+  if topic.role is not :between { fail Mistake { line, message: "{name} is already declared" } }
+  @topics[topic].role = role
+  topic
+}
+
+fn Robot.add_handler(edit self, line: Int, take handler: Handler) {
+  if @handler_ids.has(handler.name) {
+    fail Mistake { line, message: "{handler.name} is already declared" }
+  }
+
+  @handler_ids[handler.name] = HandlerId(@handlers.size)
+  @handlers.push(handler)
+}
+
+fn Robot.current_handler(self, line: Int) -> HandlerId {
+  if @handlers.is_empty() {
+    fail Mistake { line, message: "expected a handler above this line" }
+  }
+
+  HandlerId(@handlers.size - 1)
+}
+
+fn Robot.add_input(edit self, line: Int, name: Str, policy: Policy) {
+  handler = @current_handler(line)
+  topic = @mention(line, name)
+  if handler.inputs.any(input => input.topic == topic) {
+    fail Mistake { line, message: "{handler.name} already reads {name}" }
+  }
+
+  @handlers[handler].inputs.push(InputId(@inputs.size))
+  @inputs.push(Input { handler, topic, policy })
+}
+
+fn Robot.add_output(edit self, line: Int, name: Str) {
+  handler = @current_handler(line)
+  topic = @mention(line, name)
+  if topic.writers.has(handler) {
+    fail Mistake { line, message: "{handler.name} already writes {name}" }
+  }
+
+  @topics[topic].writers.push(handler)
+}
+
+fn Robot.check_wiring(self) {
+  for topic in @topics {
+    (line, name) = (topic.line, topic.name)
+    if topic.role is :sensor(_) and topic.writers.first() is some(writer) {
+      fail Mistake { line, message: "{name} is a sensor, so {writer.name} can't write it" }
+    }
+
+    if topic.role is not :sensor(_) and topic.writers.is_empty() {
+      fail Mistake { line, message: "{name} isn't a sensor, and no handler writes it" }
+    }
+  }
+
+  if @sensors.is_empty() {
+    fail Mistake { line: none, message: "the description has no sensor" }
+  }
+
+  if @motors.is_empty() {
+    fail Mistake { line: none, message: "the description has no motor" }
+  }
+}

@@ -1,0 +1,64 @@
+const rover = """
+  handler detect
+    reads camera queue 2  # It's declared below.
+    writes objects
+
+  handler drive timer
+    reads objects newest
+    reads bumper queue
+    writes wheels
+
+  sensor camera stale 80ms
+  sensor bumper
+  motor wheels
+  """
+
+test "a description is read, in any order" {
+  robot = parse(each(rover, "\u{feff}" + rover.replace("\n", "\r\n")))
+  expect robot.sensors.map(id => robot.topics[id].name) == ["camera", "bumper"]
+  expect robot.motors.map(id => robot.topics[id].name) == ["wheels"]
+  expect robot.handlers.map(handler => handler.is_timer) == [false, true]
+  expect robot.inputs.map(input => input.policy) == [:queue(2), :newest, :queue(none)]
+  expect robot.handlers[1].inputs.map(id => robot.input_name(id))
+    == ["objects -> drive", "bumper -> drive"]
+}
+
+test "a reading is stale once it's past its sensor's limit, if there is one" {
+  robot = parse(rover)
+  (camera, bumper) = (robot.topics[robot.sensors[0]], robot.topics[robot.sensors[1]])
+  expect not camera.is_stale(80_000_000) and camera.is_stale(80_000_001)
+  expect not bumper.is_stale(Int.max_value())
+}
+
+// Semicolons stand for line breaks.
+fn complaint(description: Str) -> Text {
+  _ = parse(description.replace(";", "\n")) catch e { return "{e.line else 0}: {e.message}" }
+  "none"
+}
+
+test "a line that's wrong is named" {
+  expect complaint(";senser a") == "2: expected sensor, motor, handler, reads or writes"
+  expect complaint("sensor") == "1: expected sensor TOPIC [stale AGE]"
+  expect complaint("sensor a stale 80") == "1: expected an age such as 80ms, but got 80"
+  expect complaint("sensor a\u{1b}") == "1: the line has a control character"
+  expect complaint("reads a newest") == "1: expected a handler above this line"
+  expect complaint("handler h;reads a queue 0") == "2: expected a depth of 1 or more, but got 0"
+  expect complaint("handler h;reads a")
+    == "2: expected reads TOPIC newest, or reads TOPIC queue [DEPTH]"
+}
+
+test "nothing may be said twice" {
+  expect complaint("sensor a;motor a") == "2: a is already declared"
+  expect complaint("handler h;handler h timer") == "2: h is already declared"
+  expect complaint("handler h;reads a newest;reads a queue") == "3: h already reads a"
+  expect complaint("handler h;writes a;writes a") == "3: h already writes a"
+}
+
+test "the wiring has to be whole" {
+  expect complaint("sensor camera;handler h;reads camra newest")
+    == "3: camra isn't a sensor, and no handler writes it"
+  expect complaint("sensor a;motor m") == "2: m isn't a sensor, and no handler writes it"
+  expect complaint("sensor a;handler h;writes a") == "1: a is a sensor, so h can't write it"
+  expect complaint("") == "0: the description has no sensor"
+  expect complaint("sensor a") == "0: the description has no motor"
+}
