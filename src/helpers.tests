@@ -1,0 +1,24 @@
+import ./events { Event }
+import ./history { History }
+import ./replay
+import ./robot { Robot }
+
+pub const ms = 1_000_000
+
+// Semicolons stand for line breaks, and the trace's times are in milliseconds.
+pub fn played(description: Str, lines: Str) -> (Robot, History) {
+  described = robot.parse(description.replace(";", "\n"))
+  var parsed = List<Event>()
+  for line in lines.replace("\n", ";").split(';') {
+    (millis, some(rest)) = line.trim().cut(' ') else continue
+    event = events.parse_line(described, parsed.size + 1, "{millis}e-3 {rest}")
+    parsed.push(event else panic("the line isn't blank"))
+  }
+
+  (described, replay.replay(described, parsed))
+}
+
+// A sensor, one handler with this policy, and a motor.
+pub fn reflex(policy: Str) -> Text {
+  "sensor eye; motor leg; handler walk; reads eye {policy}; writes leg"
+}

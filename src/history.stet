@@ -1,0 +1,111 @@
+// What the robot did: each message, the run that published it, and the messages that run consumed.
+import ./inbox { Inbox, MessageId, RunId }
+import ./robot { HandlerId, Input, InputId, TopicId }
+import ./times { Time }
+
+// A run that began before the trace did has no record, so nobody knows what it consumed.
+pub type Source = sensor(TopicId) | run(RunId) | before_trace
+
+// `number` counts a topic's messages from 1.
+pub data Message { topic: TopicId, number: Int, published: Time, source: Source }
+
+// `first_by` is the first run that got this message from this input.
+pub data Read { input: InputId, message: MessageId, first_by: RunId }
+pub data Run { handler: HandlerId, started: Time, reads: List<Read> }
+
+pub type History {
+  pub readonly inputs: List<Input>,
+  pub readonly inboxes: List<Inbox>,  // There's one for each input.
+  pub readonly messages: List<Message> = [],
+  pub readonly runs: List<Run> = [],
+  pub readonly now: Time = 0,
+}
+  // A handler never consumes a message that arrived after it started.
+  claim every run in @runs {
+    every got in run.reads {
+      got.message < @messages.size and @messages[got.message].published <= run.started
+    }
+  }
+
+  // A message comes after its run's start, and after all that the run consumed.
+  claim every id, message in @messages {
+    if message.source is :run(run) {
+      run < @runs.size
+        and @runs[run].started <= message.published
+        and every got in @runs[run].reads { got.message < id }
+    }
+  }
+
+  // Each input has a record of every message on its topic, and of no others.
+  claim @inboxes.size == @inputs.size
+  claim every at, inbox in @inboxes { is_record_of(inbox, @inputs[at].topic, @messages) }
+
+  claim every message in @messages { message.published <= @now }
+  claim every run in @runs { run.started <= @now }
+
+spec fn is_record_of(inbox: Inbox, topic: TopicId, messages: [Message]) -> Bool {
+  inbox.deliveries.size == messages.count(message => message.topic == topic)
+    and every delivery in inbox.deliveries {
+      delivery.message < messages.size and messages[delivery.message].topic == topic
+    }
+}
+
+pub fn History.new(inputs: [Input]) -> History {
+  History { inputs, inboxes: inputs.map(input => Inbox.new(input.policy)) }
+}
+
+pub fn History.publish(edit self, message: Message) {
+  require message.published >= @now
+  require if message.source is :run(run) { run < @runs.size }
+
+  for at, input in @inputs {
+    if input.topic == message.topic { @inboxes[at].deliver(@messages.size) }
+  }
+
+  @messages.push(message)
+  @now = message.published
+}
+
+// A run reads all its inputs as it starts.
+pub fn History.start(edit self, handler: HandlerId, started: Time) -> RunId {
+  require started >= @now
+
+  run = @runs.size
+  var reads = List<Read>()
+  for at, input in @inputs {
+    if input.handler == handler and @inboxes[at].consume(run) is some(got) {
+      reads.push(Read { input: InputId(at), message: got.message, first_by: got.first_by })
+    }
+  }
+
+  @runs.push(Run { handler, started, reads })
+  @now = started
+  run
+}
+
+// Returns what was consumed by the run that published a message.
+pub fn History.causes(self, message: MessageId) -> [Read] {
+  require message < @messages.size
+  claim every cause in result { cause.message < message }
+
+  if @messages[message].source is :run(run) { @runs[run].reads } else { [] }
+}
+
+pub fn History.published_on(self, topic: TopicId) -> List<MessageId> {
+  var ids = List<MessageId>()
+  for id, message in @messages {
+    if message.topic == topic { ids.push(id) }
+  }
+
+  ids
+}
+
+pub fn History.tally(self, input: InputId) -> inbox.Tally {
+  require Int(input) < @inputs.size
+
+  // The four counts add up to the number of messages that were published on the input's topic.
+  claim result.used + result.overwritten + result.dropped + result.waiting
+    == @messages.count(message => message.topic == @inputs[Int(input)].topic)
+
+  @inboxes[Int(input)].tally()
+}
