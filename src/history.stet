@@ -1,7 +1,7 @@
 // What the robot did: each message, the run that published it, and the messages that run consumed.
 import ./inbox { Inbox, MessageId, RunId }
 import ./robot { HandlerId, Input, InputId, TopicId }
-import ./times { Time }
+import ./times { Nanos, Time }
 
 // A run that began before the trace did has no record, so nobody knows what it consumed.
 pub type Source = sensor(TopicId) | run(RunId) | before_trace
@@ -40,6 +40,10 @@ pub type History {
   claim @inboxes.size == @inputs.size
   claim every at, inbox in @inboxes { is_record_of(inbox, @inputs[at].topic, @messages) }
 
+  // Time only goes forward.
+  claim every id, message in @messages {
+    every earlier in 0..id { @messages[earlier].published <= message.published }
+  }
   claim every message in @messages { message.published <= @now }
   claim every run in @runs { run.started <= @now }
 
@@ -89,6 +93,11 @@ pub fn History.causes(self, message: MessageId) -> [Read] {
   claim every cause in result { cause.message < message }
 
   if @messages[message].source is :run(run) { @runs[run].reads } else { [] }
+}
+
+// Returns how old a reading was when a later message was published.
+pub fn History.age(self, reading: MessageId, message: MessageId) -> Nanos {
+  @messages[message].published - @messages[reading].published
 }
 
 pub fn History.published_on(self, topic: TopicId) -> List<MessageId> {

@@ -1,0 +1,101 @@
+// Follows messages back to the sensor readings behind them.
+import ./history { History, Read, Source }
+import ./inbox { MessageId }
+
+// Of the readings from one source that are behind a message, the first and the last.
+pub data Span { oldest: MessageId, newest: MessageId }
+
+// Whether a chain of runs, each consuming what the one before published, joins two messages.
+pub spec fn leads_to(history: History, first: MessageId, last: MessageId) -> Bool {
+  decreases last
+
+  last < history.messages.size
+    and (first == last
+      or any cause in history.causes(last) { leads_to(history, first, cause.message) })
+}
+
+pub spec fn is_behind(
+  history: History,
+  source: Source,
+  reading: MessageId,
+  message: MessageId,
+) -> Bool {
+  reading < history.messages.size
+    and history.messages[reading].source == source
+    and leads_to(history, reading, message)
+}
+
+// The span's two ends really are behind the message, and no other such reading is outside them.
+pub spec fn is_span_of(history: History, source: Source, message: MessageId, span: Span?) -> Bool {
+  (if span is some(ends) {
+    is_behind(history, source, ends.oldest, message)
+      and is_behind(history, source, ends.newest, message)
+  })
+    and every reading: MessageId {
+      if is_behind(history, source, reading, message) {
+        span is some(ends) and ends.oldest <= reading <= ends.newest
+      }
+    }
+}
+
+// Returns a span for each message, or none if nothing from this source is behind it.
+pub fn spans_from(history: History, source: Source) -> List<Span?> {
+  require source is not :run(_)
+  claim result.size == history.messages.size
+  claim every id, span in result { is_span_of(history, source, id, span) }
+
+  var spans = List<Span?>()
+  for id, message in history.messages {
+    invariant spans.size == id
+    invariant every done, span in spans { is_span_of(history, source, done, span) }
+
+    span: Span? = if message.source == source {
+      Span { oldest: id, newest: id }
+    } else {
+      combined(spans, history.causes(id))
+    }
+
+    spans.push(span)
+  }
+
+  spans
+}
+
+fn combined(spans: [Span?], causes: [Read]) -> Span? {
+  claim every cause in causes {
+    if spans[cause.message] is some(part) {
+      result is some(ends) and ends.oldest <= part.oldest and part.newest <= ends.newest
+    }
+  }
+
+  claim if result is some(ends) {
+    (any cause in causes { spans[cause.message]?.oldest == ends.oldest })
+      and any cause in causes { spans[cause.message]?.newest == ends.newest }
+  }
+
+  var whole: Span? = none
+  for cause in causes {
+    part = spans[cause.message] else continue
+    so_far = whole else part
+    whole = Span {
+      oldest: min(so_far.oldest, part.oldest),
+      newest: max(so_far.newest, part.newest),
+    }
+  }
+
+  whole
+}
+
+// Reusing an old value never makes it younger: however often it was reused on the way to a command,
+// and whatever it was combined with, the command is given at least that reading's true age.
+pub proof fn never_younger(
+  history: History,
+  source: Source,
+  reading: MessageId,
+  command: MessageId,
+) {
+  require source is not :run(_), is_behind(history, source, reading, command)
+  claim spans_from(history, source)[command] is some(span)
+    and history.age(span.oldest, command)
+      >= history.messages[command].published - history.messages[reading].published
+}
