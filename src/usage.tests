@@ -1,0 +1,9 @@
+import ./helpers { played, reflex }
+
+fn usage_with(policy: Str, lines: Str) -> Usage { of(played(reflex(policy), lines).1, InputId(0)) }
+
+test "with no new message, the newest is reused and a queue is empty" {
+  lines = "0 start walk; 0 end walk; 1 publish eye; 2 start walk; 2 end walk; 3 start walk"
+  expect usage_with("newest", lines) is Usage { reused: 1, empty: 1, .. }
+  expect usage_with("queue", lines) is Usage { reused: 0, empty: 2, .. }
+}
