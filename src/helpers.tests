@@ -22,3 +22,8 @@ pub fn played(description: Str, lines: Str) -> (Robot, History) {
 pub fn reflex(policy: Str) -> Text {
   "sensor eye; motor leg; handler walk; reads eye {policy}; writes leg"
 }
+
+// The lines of a run that takes a millisecond.
+pub fn run(at: Int, handler: Str, topic: Str) -> Text {
+  "{at} start {handler}; {at + 1} publish {topic}; {at + 1} end {handler};"
+}

@@ -1,4 +1,4 @@
-import ./helpers { ms, played, reflex }
+import ./helpers { ms, played, reflex, run }
 
 // For each command, the ages in ms of the first sensor's oldest and newest readings behind it.
 fn ages(description: Str, lines: Str) -> List<(Int, Int)?> {
@@ -7,10 +7,6 @@ fn ages(description: Str, lines: Str) -> List<(Int, Int)?> {
   past.published_on(robot.motors[0]).map(id => {
     spans[id].map(span => (past.age(span.oldest, id) / ms, past.age(span.newest, id) / ms))
   })
-}
-
-fn run(at: Int, handler: Str, topic: Str) -> Text {
-  "{at} start {handler}; {at + 1} publish {topic}; {at + 1} end {handler};"
 }
 
 test "a reused reading goes on aging" {
