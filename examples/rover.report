@@ -8,6 +8,17 @@ Age of the oldest reading behind each command (ms)
   camera -> wheels        22      3  63.000  88.000  163.000  188.000
   imu -> wheels           24      0   3.000   8.000   18.000   18.000
 
+Where that age accumulated: camera -> wheels (mean ms)
+  input             unread  reused  running   total
+  camera -> detect   3.455   0.000    7.000  10.455
+  objects -> plan   45.545  13.636    4.000  63.182
+  path -> drive      2.000  12.500    1.000  15.500
+  total             51.000  26.136   12.000  89.136
+
+Where that age accumulated: imu -> wheels (mean ms)
+  input         unread  reused  running   total
+  imu -> drive   9.500   0.000    1.000  10.500
+
 What became of each message (reused and empty count runs)
   input             delivered  used  overwritten  dropped  waiting  reused  empty
   camera -> detect         12    11            0        1        0       0      0

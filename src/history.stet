@@ -40,12 +40,29 @@ pub type History {
   claim @inboxes.size == @inputs.size
   claim every at, inbox in @inboxes { is_record_of(inbox, @inputs[at].topic, @messages) }
 
+  // A message is first read after it arrives, and no later than any other run reads it.
+  claim every run in @runs {
+    every got in run.reads {
+      arrived_before(@messages, @runs, got.message, got.first_by)
+        and @runs[got.first_by].started <= run.started
+    }
+  }
+  claim every inbox in @inboxes {
+    every delivery in inbox.deliveries {
+      if delivery.fate is :used(run) { arrived_before(@messages, @runs, delivery.message, run) }
+    }
+  }
+
   // Time only goes forward.
   claim every id, message in @messages {
     every earlier in 0..id { @messages[earlier].published <= message.published }
   }
   claim every message in @messages { message.published <= @now }
   claim every run in @runs { run.started <= @now }
+
+spec fn arrived_before(messages: [Message], runs: [Run], message: MessageId, run: RunId) -> Bool {
+  message < messages.size and run < runs.size and messages[message].published <= runs[run].started
+}
 
 spec fn is_record_of(inbox: Inbox, topic: TopicId, messages: [Message]) -> Bool {
   inbox.deliveries.size == messages.count(message => message.topic == topic)

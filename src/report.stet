@@ -12,6 +12,7 @@ pub fn summary(robot: Robot, history: History) -> Text {
   if not joined.is_empty() {
     sections.push(reactions_section(robot, joined))
     sections.push(ages_section(robot, joined))
+    for route in joined { sections.push(waits_section(robot, route)) }
   }
 
   sections.push(inputs_section(robot, history))
@@ -41,6 +42,13 @@ fn ages_section(robot: Robot, joined: [Route]) -> Text {
 
 fn spread_cells(spread: Spread) -> List<Text> {
   [spread.min, spread.median, spread.p95, spread.max].map(times.millis)
+}
+
+fn waits_section(robot: Robot, route: Route) -> Text {
+  layout.delays(
+    "Where that age accumulated: {route.name(robot)} (mean ms)",
+    route.stages.map(stage => (robot.input_name(stage.input), stage.mean)),
+  )
 }
 
 fn inputs_section(robot: Robot, history: History) -> Text {

@@ -4,6 +4,7 @@ import ./inbox { MessageId }
 import ./lineage { Span }
 import ./robot { Robot, TopicId }
 import ./times { Nanos, Spread }
+import ./waits { Stage }
 
 pub data Route {
   sensor: TopicId,
@@ -15,6 +16,7 @@ pub data Route {
   answered_count: Int,
   unanswered_count: Int,
   reactions: Spread,
+  stages: List<Stage>,
 }
 
 pub fn Route.name(self, robot: Robot) -> Text { "{@sensor.name} -> {@motor.name}" }
@@ -40,6 +42,7 @@ pub fn all(robot: Robot, history: History) -> List<Route> {
         answered_count: reactions.size,
         unanswered_count: samples.size - reactions.size,
         reactions: times.spread(reactions) else panic("the stalest command answered a sample"),
+        stages: waits.stages(history, spans, aged.map(each => each.command)),
       })
     }
   }

@@ -1,0 +1,102 @@
+// Splits a reading's age into the time that it spent at each input on its way to a command.
+import ./history { History }
+import ./inbox { MessageId }
+import ./lineage { Span }
+import ./robot { InputId }
+import ./times { Nanos }
+
+pub data Delay {
+  unread: Nanos,   // From a message's arrival to the start of the first run that got it.
+  reused: Nanos,   // From then to the start of the run in question.
+  running: Nanos,  // From that start to the run's own publishing.
+}
+
+pub fn Delay.total(self) -> Nanos { @unread + @reused + @running }
+
+// One message's passage through an input and its handler.
+pub data Hop { input: InputId, message: MessageId, delay: Delay }
+
+// Returns the hop by which a message got its oldest reading, or none if it's that reading itself.
+// If the reading came by several inputs, this follows the one where it arrived last.
+fn last_hop(history: History, spans: [Span?], message: MessageId) -> Hop? {
+  claim if result is some(hop) {
+    hop.delay.total() == history.age(hop.message, message) and is_forward(hop.delay)
+  }
+
+  :run(id) = history.messages[message].source else return none
+  run = history.runs[id]
+  oldest = (try spans[message]).oldest
+  carriers = run.reads.filter(got => spans[got.message]?.oldest == oldest)
+  got = try carriers.max_by(carrier => carrier.message)
+  first_read = history.runs[got.first_by].started
+  delay = Delay {
+    unread: first_read - history.messages[got.message].published,
+    reused: run.started - first_read,
+    running: history.messages[message].published - run.started,
+  }
+
+  Hop { input: got.input, message: got.message, delay }
+}
+
+spec fn is_forward(delay: Delay) -> Bool {
+  delay.unread >= 0 and delay.reused >= 0 and delay.running >= 0
+}
+
+// Returns the hops from a command's oldest reading to the command.
+pub fn path(history: History, spans: [Span?], command: MessageId) -> List<Hop> {
+  // The delays add up to the reading's age, and none is negative.
+  claim spans[command] is some(span)
+    and result.sum(hop => hop.delay.unread + hop.delay.reused + hop.delay.running)
+      == history.age(span.oldest, command)
+  claim every hop in result { is_forward(hop.delay) }
+
+  reading = spans[command]?.oldest else panic("the command has a reading behind it")
+  var hops = List<Hop>(), message = command
+  while message != reading {
+    invariant hops.sum(hop => hop.delay.unread + hop.delay.reused + hop.delay.running)
+      == history.age(message, command)
+
+    hop = last_hop(history, spans, message) else panic("a reading comes by one of the causes")
+    hops.push(hop)
+    message = hop.message
+  }
+
+  hops.reverse()
+  hops
+}
+
+// The delay at one input, averaged over a route's commands.
+pub data Stage { input: InputId, mean: Delay }
+
+type Sum { unread: i128 = 0, reused: i128 = 0, running: i128 = 0 }
+
+fn Sum.add(edit self, delay: Delay, count: Int) {
+  @unread += i128(delay.unread) * count
+  @reused += i128(delay.reused) * count
+  @running += i128(delay.running) * count
+}
+
+fn Sum.mean(self, count: Int) -> Delay {
+  Delay {
+    unread: Int(@unread / count),
+    reused: Int(@reused / count),
+    running: Int(@running / count),
+  }
+}
+
+// Averages the paths of these commands, and lists the inputs from the sensor's end. In a feedback
+// loop a path is as long as the trace, so this goes back over the messages once for all the paths.
+pub fn stages(history: History, spans: [Span?], commands: [MessageId]) -> List<Stage> {
+  var paths_through = List.filled(spans.size, 0), sums = Map<InputId, Sum>()
+  for command in commands { paths_through[command] = 1 }
+
+  for message in reverse 0..spans.size {
+    count = paths_through[message]
+    if count > 0 and last_hop(history, spans, message) is some(hop) {
+      sums.get_or_insert(hop.input, Sum {}).add(hop.delay, count)
+      paths_through[hop.message] += count
+    }
+  }
+
+  sums.map((input, sum) => Stage { input, mean: sum.mean(commands.size) }).reversed()
+}
