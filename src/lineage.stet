@@ -99,3 +99,67 @@ pub proof fn never_younger(
     and history.age(span.oldest, command)
       >= history.messages[command].published - history.messages[reading].published
 }
+
+// Returns each message that led to this one, including itself, in no useful order.
+pub fn ancestors(history: History, message: MessageId) -> List<MessageId> {
+  require message < history.messages.size
+  claim every other: MessageId { result.has(other) == leads_to(history, other, message) }
+
+  var found: List<MessageId> = [message], seen = Set.of([message]), done = 0
+  while done < found.size {
+    invariant found.has(message)
+    invariant every other: MessageId { seen.has(other) == found.has(other) }
+    invariant every other in found { leads_to(history, other, message) }
+    invariant every other in found[..done] { has_causes_of(history, found, other) }
+
+    effect = found[done]
+    for cause in history.causes(effect) {
+      proof leads_on(history, cause, effect, message)
+      if seen.add(cause.message) { found.push(cause.message) }
+    }
+
+    done += 1
+  }
+
+  prove every other: MessageId {
+    if leads_to(history, other, message) { found.has(other) }
+  } by {
+    nothing_is_missed(history, found, other, message)
+  }
+
+  found
+}
+
+spec fn has_causes_of(history: History, found: [MessageId], message: MessageId) -> Bool {
+  message < history.messages.size
+    and every cause in history.causes(message) { found.has(cause.message) }
+}
+
+proof fn leads_on(history: History, cause: Read, effect: MessageId, last: MessageId) {
+  require effect < history.messages.size, history.causes(effect).has(cause)
+  claim if leads_to(history, effect, last) { leads_to(history, cause.message, last) }
+  decreases last
+
+  if last < history.messages.size
+      and history.causes(last).first_where(step => leads_to(history, effect, step.message))
+        is some(step) {
+    leads_on(history, cause, effect, step.message)
+  }
+}
+
+proof fn nothing_is_missed(
+  history: History,
+  found: [MessageId],
+  first: MessageId,
+  last: MessageId,
+) {
+  require every message in found { has_causes_of(history, found, message) }
+  claim if found.has(last) and leads_to(history, first, last) { found.has(first) }
+  decreases last
+
+  if last < history.messages.size
+      and history.causes(last).first_where(step => leads_to(history, first, step.message))
+        is some(step) {
+    nothing_is_missed(history, found, first, step.message)
+  }
+}

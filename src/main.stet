@@ -4,6 +4,7 @@ import cli
 import io
 import system
 import ./events { Event }
+import ./explain { NoSuchCommand }
 import ./history { History }
 import ./lines { Mistake }
 import ./replay
@@ -15,6 +16,7 @@ data Options { command: Command }
 
 type Command =
   | report(robot: cli.File, trace: cli.FileOrDash)  // sum up ages, reaction times, waits and losses
+  | explain(robot: cli.File, trace: cli.FileOrDash, motor: Text, number: Int)  // trace one command
 
 Options is cli.Cli { command as "COMMAND" }
 
@@ -57,6 +59,10 @@ fn run(command: Command, write: fn([u8]) fails io.Error) {
       (robot, history) = load(robot_file, trace_file)
       write(report.summary(robot, history))
     }
+    :explain(robot_file, trace_file, motor, number) => {
+      (robot, history) = load(robot_file, trace_file)
+      write(explain.story(robot, history, explain.find_command(robot, history, motor, number)))
+    }
   }
 }
 
@@ -70,6 +76,7 @@ fn main() -> u8 {
   io.with_stdout(write => run(options.command, write)) catch e {
     return match e {
       BadFile(file) => complain(1, file.message())
+      NoSuchCommand(asked) => complain(2, asked.message)
       io.Error(error) => complain(2, "{error}")
     }
   }

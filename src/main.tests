@@ -33,3 +33,16 @@ test "a mistake is reported with its file and line, and there's no report" with 
     expect run_command("report rover lost") == refusal(2, "\"lost\": no such file or folder")
   })
 }
+
+test "explain takes a motor and the number of one of its commands" with scenarios {
+  with_rover(() => {
+    expect run_command("explain rover trace wheels 24").stdout
+      .starts_with("wheels #24 was published at 0.588 s.")
+    expect run_command("explain rover trace path 1")
+      == refusal(2, "the description has no motor path")
+    for number in [0, 25] {
+      expect run_command("explain rover trace wheels {number}")
+        == refusal(2, "there's no wheels #{number}: it got 24 commands, counted from 1")
+    }
+  })
+}
