@@ -26,15 +26,14 @@ pub fn find_command(robot: Robot, history: History, motor_name: Str, number: Int
 pub fn story(robot: Robot, history: History, command: MessageId) -> Text {
   sent = times.seconds(history.messages[command].published)
   var sections: List<Text> = ["{label(robot, history, command)} was published at {sent} s.\n"]
-  ancestors = lineage.ancestors(history, command).sorted()
-  if ancestors.any(id => history.messages[id].source is :before_trace) {
+  behind = lineage.readings_behind(history, command)
+  if not behind.is_complete {
     sections.push("It rests on a run that began before the trace, whose readings are unknown.\n")
   }
 
-  readings = ancestors.filter(id => history.messages[id].source is :sensor(_))
-  sections.push(readings_section(robot, history, readings, command))
+  sections.push(readings_section(robot, history, behind.readings, command))
   for sensor in robot.sensors {
-    if readings.any(id => history.messages[id].topic == sensor) {
+    if behind.readings.any(id => history.messages[id].topic == sensor) {
       sections.push(path_section(robot, history, sensor, command))
     }
   }

@@ -100,8 +100,31 @@ pub proof fn never_younger(
       >= history.messages[command].published - history.messages[reading].published
 }
 
+pub data Behind {
+  readings: List<MessageId>,  // The oldest is first.
+  is_complete: Bool,          // False if a run from before the trace may have added others.
+}
+
+pub fn readings_behind(history: History, command: MessageId) -> Behind {
+  require command < history.messages.size
+
+  // These are all the samples that led to the command, and no others.
+  claim every id: MessageId {
+    result.readings.has(id)
+      == (id < history.messages.size
+        and history.messages[id].source is :sensor(_)
+        and leads_to(history, id, command))
+  }
+
+  found = ancestors(history, command)
+  Behind {
+    readings: found.filter(id => history.messages[id].source is :sensor(_)).sorted(),
+    is_complete: found.all(id => history.messages[id].source is not :before_trace),
+  }
+}
+
 // Returns each message that led to this one, including itself, in no useful order.
-pub fn ancestors(history: History, message: MessageId) -> List<MessageId> {
+fn ancestors(history: History, message: MessageId) -> List<MessageId> {
   require message < history.messages.size
   claim every other: MessageId { result.has(other) == leads_to(history, other, message) }
 

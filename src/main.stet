@@ -5,6 +5,7 @@ import io
 import system
 import ./events { Event }
 import ./explain { NoSuchCommand }
+import ./export
 import ./history { History }
 import ./lines { Mistake }
 import ./replay
@@ -17,6 +18,8 @@ data Options { command: Command }
 type Command =
   | report(robot: cli.File, trace: cli.FileOrDash)  // sum up ages, reaction times, waits and losses
   | explain(robot: cli.File, trace: cli.FileOrDash, motor: Text, number: Int)  // trace one command
+  | readings(robot: cli.File, trace: cli.FileOrDash)  // list each command's readings, as CSV
+  | deliveries(robot: cli.File, trace: cli.FileOrDash)  // list each message's fate, as CSV
 
 Options is cli.Cli { command as "COMMAND" }
 
@@ -62,6 +65,14 @@ fn run(command: Command, write: fn([u8]) fails io.Error) {
     :explain(robot_file, trace_file, motor, number) => {
       (robot, history) = load(robot_file, trace_file)
       write(explain.story(robot, history, explain.find_command(robot, history, motor, number)))
+    }
+    :readings(robot_file, trace_file) => {
+      (robot, history) = load(robot_file, trace_file)
+      export.readings(robot, history, write)
+    }
+    :deliveries(robot_file, trace_file) => {
+      (robot, history) = load(robot_file, trace_file)
+      export.deliveries(robot, history, write)
     }
   }
 }

@@ -46,3 +46,14 @@ test "explain takes a motor and the number of one of its commands" with scenario
     }
   })
 }
+
+test "the details come out as CSV" with scenarios {
+  with_rover(() => {
+    expect run_command("readings rover trace").stdout
+      .lines()
+      .has("wheels,18,0.438,camera,6,0.250,188.000000,true,true")
+    expect run_command("deliveries rover trace").stdout
+      .lines()
+      .has("camera,7,0.300,detect,dropped,")
+  })
+}

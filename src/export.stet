@@ -1,0 +1,62 @@
+// The details behind the report, as CSV.
+import csv
+import ./history { History }
+import ./inbox { Fate, MessageId }
+import ./lineage
+import ./robot { Robot }
+import ./times
+
+// Writes a row for each command and each reading behind it. A command that has no reading gets one
+// row, with the reading's cells empty.
+pub fn readings<E>(robot: Robot, history: History, write: fn([u8]) fails E) {
+  write("motor,command,sent_s,sensor,sample,sampled_s,age_ms,stale,complete\n")
+  for command, message in history.messages {
+    if message.topic.role is not :motor { continue }
+    behind = lineage.readings_behind(history, command)
+    sent = message_cells(robot, history, command)
+    complete = "{behind.is_complete}"
+    if behind.readings.is_empty() { write(row(sent + ["", "", "", "", "", complete])) }
+    for reading in behind.readings {
+      age = history.age(reading, command)
+      is_stale = robot.topics[history.messages[reading].topic].is_stale(age)
+      sampled = message_cells(robot, history, reading)
+      write(row((copy sent) + sampled + [times.exact_millis(age), "{is_stale}", complete]))
+    }
+  }
+}
+
+// Writes a row for each input and each message that was delivered to it.
+pub fn deliveries<E>(robot: Robot, history: History, write: fn([u8]) fails E) {
+  write("topic,message,published_s,handler,fate,unread_ms\n")
+  for at, input in robot.inputs {
+    for delivery in history.inboxes[at].deliveries {
+      published = history.messages[delivery.message].published
+      unread = if delivery.fate is :used(run) {
+        times.exact_millis(history.runs[run].started - published)
+      } else {
+        ""
+      }
+
+      cells = message_cells(robot, history, delivery.message)
+      write(row(cells + [input.handler.name, fate_name(delivery.fate), unread]))
+    }
+  }
+}
+
+table fate_name(fate: Fate) -> Str {
+  :used(_)     => "used"
+  :overwritten => "overwritten"
+  :dropped     => "dropped"
+  :waiting     => "waiting"
+}
+
+fn message_cells(robot: Robot, history: History, id: MessageId) -> List<Text> {
+  message = history.messages[id]
+  [message.topic.name, "{message.number}", times.seconds(message.published)]
+}
+
+fn row(cells: [Text]) -> Text {
+  var line = ""
+  csv.add_exact_row(edit line, cells, ',', :lf)
+  line
+}
