@@ -1,0 +1,230 @@
+// Checks the program against a robot that's really run. Its messages carry their readings along
+// with them, so it knows what the program has to infer. It shares no code with the program.
+import random
+import ./export
+import ./helpers { ms, played }
+import ./routes
+
+const sensors: List<Text> = ["eye", "ear"]
+const motors: List<Text> = ["leg", "arm"]
+const outputs: List<Text> = ["map", "leg", "arm"]
+const handlers: List<Text> = ["see", "think", "walk"]
+
+data Reading { order: Int, sensor: Text, number: Int, at: Int }
+
+// The time that a sensor's oldest reading has spent at an input.
+data Spent { sensor: Text, input: Text, unread: Int, reused: Int, running: Int }
+
+data Cargo { readings: List<Reading> = [], spent: List<Spent> = [], is_complete: Bool = true }
+data Packet { order: Int, topic: Text, number: Int, at: Int, cargo: Cargo, first_read: Int? = none }
+
+data Slot {
+  handler: Text,
+  topic: Text,
+  depth: Int?,  // It's none if the slot keeps the newest.
+  packets: List<Packet> = [],
+  fates: List<Text> = [],
+}
+
+data Job { started: Int, got: List<Packet> = [], is_traced: Bool = true }
+
+data World {
+  slots: List<Slot> = [],
+  jobs: Map<Text, Job> = Map(),
+  sent: List<Packet> = [],
+  now: Int = 0,
+  description: Text = "sensor eye stale 9ms; sensor ear; motor leg; motor arm;",
+  lines: Text = "",
+}
+
+fn World.wire(edit self, edit rng: random.Rng) {
+  for handler in handlers {
+    @description.add("handler {handler}; writes map; writes leg; writes arm;")
+    if rng.below(4) == 0 { @jobs[handler] = Job { started: 0, is_traced: false } }
+    for topic in sensors + outputs {
+      if rng.below(2) == 0 { continue }
+      depth: Int? = if rng.below(2) == 0 { none } else { 1 + rng.below(3) }
+      @description.add(
+        if depth is some(n) { "reads {topic} queue {n};" } else { "reads {topic} newest;" }
+      )
+      @slots.push(Slot { handler, topic, depth })
+    }
+  }
+}
+
+fn World.send(edit self, topic: Str, take cargo: Cargo) {
+  (order, number) = (@sent.size, @sent.count(packet => packet.topic == topic) + 1)
+  if sensors.has(topic) {
+    cargo.readings.push(Reading { order, sensor: topic, number, at: @now })
+  }
+
+  packet = Packet { order, topic, number, at: @now, cargo }
+  for edit slot in @slots {
+    if slot.topic != topic { continue }
+    slot.packets.push(copy packet)
+    slot.fates.push("waiting,")
+    if slot.packets.size <= (slot.depth else 1) { continue }
+    lost = slot.packets.remove(0)
+    if lost.first_read is none {
+      slot.fates[lost.number - 1] = if slot.depth is none { "overwritten," } else { "dropped," }
+    }
+  }
+
+  @sent.push(packet)
+}
+
+fn World.start(edit self, handler: Str) {
+  var job = Job { started: @now }
+  for edit slot in @slots {
+    if slot.handler != handler or slot.packets.is_empty() { continue }
+    edit packet = slot.packets[0]
+    if packet.first_read is none {
+      packet.first_read = @now
+      slot.fates[packet.number - 1] = "used,{@now - packet.at}.000000"
+    }
+
+    job.got.push(copy packet)
+    if slot.depth is not none { slot.packets.remove(0) }
+  }
+
+  @jobs[handler] = job
+}
+
+fn Job.output(self, handler: Str, now: Int) -> Cargo {
+  var cargo = Cargo { is_complete: @is_traced and @got.all(packet => packet.cargo.is_complete) }
+  cargo.readings = @got.flat_map(packet => packet.cargo.readings).sorted_by(each => each.order)
+  cargo.readings.dedup()
+  for sensor in sensors {
+    oldest = cargo.readings.first_where(reading => reading.sensor == sensor) else continue
+    carriers = @got.filter(packet => packet.cargo.readings.has(oldest))
+    packet = carriers.max_by(each => each.order) else panic("one brought it")
+    first_read = packet.first_read else panic("it was read")
+    cargo.spent.append(packet.cargo.spent.filter(spent => spent.sensor == sensor))
+    cargo.spent.push(Spent {
+      sensor,
+      input: "{packet.topic} -> {handler}",
+      unread: first_read - packet.at,
+      reused: @started - first_read,
+      running: now - @started,
+    })
+  }
+
+  cargo
+}
+
+fn World.step(edit self, edit rng: random.Rng) {
+  @now += rng.below(3)  // A third of the events tie with the one before.
+  handler = handlers[rng.below(3)]
+  if rng.below(4) == 0 {
+    sensor = sensors[rng.below(2)]
+    @lines.add("{@now} publish {sensor};")
+    @send(sensor, Cargo {})
+  } else if not @jobs.has(handler) {
+    @lines.add("{@now} start {handler};")
+    @start(handler)
+  } else if rng.below(2) == 0 {
+    topic = outputs[rng.below(3)]
+    @lines.add("{@now} publish {topic} {handler};")
+    @send(topic, @jobs[handler].output(handler, @now))
+  } else {
+    @lines.add("{@now} end {handler};")
+    @jobs.swap_remove(handler)
+  }
+}
+
+fn lived(seed: u64, steps: u8) -> World {
+  var world = World {}, rng = random.new(seed)
+  world.wire(edit rng)
+  for _ in 0..Int(steps) + 30 { world.step(edit rng) }
+  world
+}
+
+fn stamp(millis: Int) -> Text { "{millis / 1000}.{(millis % 1000).zero_pad(3)}" }
+
+test "each message's fate is inferred" (seed: u64, steps: u8) {
+  world = lived(seed, steps)
+  var expected = List<Text>(), written = ""
+  for slot in world.slots {
+    for at, packet in world.sent.filter(each => each.topic == slot.topic) {
+      expected.push("{slot.topic},{at + 1},{stamp(packet.at)},{slot.handler},{slot.fates[at]}")
+    }
+  }
+
+  (robot, history) = played(world.description, world.lines)
+  export.deliveries(robot, history, bytes => written.add(bytes.utf8_lossy()))
+  expect written.lines()[1..].join("\n") == expected.join("\n")
+}
+
+test "each command's readings are inferred" (seed: u64, steps: u8) {
+  world = lived(seed, steps)
+  var expected = List<Text>(), written = ""
+  for command in world.sent.filter(packet => motors.has(packet.topic)) {
+    (sent, complete) =
+      ("{command.topic},{command.number},{stamp(command.at)}", command.cargo.is_complete)
+    if command.cargo.readings.is_empty() { expected.push("{sent},,,,,,{complete}") }
+    for reading in command.cargo.readings {
+      age = command.at - reading.at
+      sampled = "{reading.sensor},{reading.number},{stamp(reading.at)}"
+      expected.push(
+        "{sent},{sampled},{age}.000000,{reading.sensor == "eye" and age > 9},{complete}"
+      )
+    }
+  }
+
+  (robot, history) = played(world.description, world.lines)
+  export.readings(robot, history, bytes => written.add(bytes.utf8_lossy()))
+  expect written.lines()[1..].join("\n") == expected.join("\n")
+}
+
+// The least length that this share of them don't exceed, in nanoseconds.
+fn ranked(lengths: [Int], percent: Int) -> Int? {
+  enough = lengths.filter(top => lengths.count(n => n <= top) * 100 >= lengths.size * percent)
+  (try enough.min()) * ms
+}
+
+test "each route's ages, reactions and waits are inferred" (seed: u64, steps: u8) {
+  world = lived(seed, steps)
+  (robot, history) = played(world.description, world.lines)
+  found = routes.all(robot, history)
+  for (sensor, motor) in [("eye", "leg"), ("eye", "arm"), ("ear", "leg"), ("ear", "arm")] {
+    commands = world.sent.filter(packet => packet.topic == motor)
+    samples = world.sent.filter(packet => packet.topic == sensor)
+    ages = commands.filter_map(command => {
+      command.cargo.readings
+        .filter(each => each.sensor == sensor)
+        .map(each => command.at - each.at)
+        .max()
+    })
+
+    reactions = samples.filter_map(sample => {
+      answer = try commands.first_where(command => {
+        command.cargo.readings.any(each => each.sensor == sensor and each.number >= sample.number)
+      })
+
+      answer.at - sample.at
+    })
+
+    expect found.count(route => route.name(robot) == "{sensor} -> {motor}") == min(ages.size, 1)
+    route = found.first_where(each => each.name(robot) == "{sensor} -> {motor}") else continue
+    for (spread, lengths) in [(route.ages, ages[..]), (route.reactions, reactions[..])] {
+      expect [0, 50, 95, 100].filter_map(percent => ranked(lengths, percent))
+        == [spread.min, spread.median, spread.p95, spread.max]
+    }
+
+    expect route.command_count == ages.size
+    expect route.stale_count == ages.count(age => sensor == "eye" and age > 9)
+    expect route.answered_count == reactions.size
+    expect route.unanswered_count == samples.size - reactions.size
+
+    spent = commands.flat_map(command => command.cargo.spent).filter(each => each.sensor == sensor)
+    expect spent.sum(each => each.unread + each.reused + each.running) == ages.sum()
+    expect route.stages.map(stage => robot.input_name(stage.input)).sorted()
+      == Set.of(spent.map(each => each.input)).keys().sorted()
+    for stage in route.stages {
+      here = spent.filter(each => each.input == robot.input_name(stage.input))
+      expect stage.mean.unread == here.sum(each => each.unread) * ms / ages.size
+      expect stage.mean.reused == here.sum(each => each.reused) * ms / ages.size
+      expect stage.mean.running == here.sum(each => each.running) * ms / ages.size
+    }
+  }
+}
