@@ -11,7 +11,9 @@ pub data Message { topic: TopicId, number: Int, published: Time, source: Source 
 
 // `first_by` is the first run that got this message from this input.
 pub data Read { input: InputId, message: MessageId, first_by: RunId }
-pub data Run { handler: HandlerId, started: Time, reads: List<Read> }
+
+// `next_message` is the first that came too late for the run, even if its time is the same.
+pub data Run { handler: HandlerId, started: Time, next_message: MessageId, reads: List<Read> }
 
 pub type History {
   pub readonly inputs: List<Input>,
@@ -23,7 +25,8 @@ pub type History {
   // A handler never consumes a message that arrived after it started.
   claim every run in @runs {
     every got in run.reads {
-      got.message < @messages.size and @messages[got.message].published <= run.started
+      got.message < run.next_message <= @messages.size
+        and @messages[got.message].published <= run.started
     }
   }
 
@@ -99,7 +102,7 @@ pub fn History.start(edit self, handler: HandlerId, started: Time) -> RunId {
     }
   }
 
-  @runs.push(Run { handler, started, reads })
+  @runs.push(Run { handler, started, next_message: @messages.size, reads })
   @now = started
   run
 }
