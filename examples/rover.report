@@ -1,12 +1,22 @@
+Findings
+  stale       camera -> wheels: 3 of 22 commands used a reading over 120.000 ms
+              old. The worst is wheels #18, at 188.000 ms.
+  dropped     camera -> detect: 1 of 12 messages fell out of a full queue.
+  backlog     camera -> detect: 1 of 11 used messages had to wait while a run
+              took an older one.
+  phase       objects -> plan: messages arrive at a bad point in the timer's
+              50.000 ms period. Firing it 48.000 ms earlier would cut their mean
+              wait by about 42.444 ms.
+
 Reaction time, from a sample to the first command that reflects it (ms)
   route             answered  unanswered     min  median      p95      max
   camera -> wheels        11           1  63.000  63.000  163.000  163.000
   imu -> wheels           30           0   3.000  13.000   23.000   23.000
 
 Age of the oldest reading behind each command (ms)
-  route             commands  stale     min  median      p95      max
-  camera -> wheels        22      3  63.000  88.000  163.000  188.000
-  imu -> wheels           24      0   3.000   8.000   18.000   18.000
+  route             commands  stale     min  median      p95      max  worst
+  camera -> wheels        22      3  63.000  88.000  163.000  188.000    #18
+  imu -> wheels           24      0   3.000   8.000   18.000   18.000     #3
 
 Where that age accumulated: camera -> wheels (mean ms)
   input             unread  reused  running   total

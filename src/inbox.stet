@@ -17,6 +17,8 @@ pub data Delivery { message: MessageId, fate: Fate }
 
 pub data Tally { used: Int, overwritten: Int, dropped: Int, waiting: Int }
 
+pub fn Tally.delivered(self) -> Int { @used + @overwritten + @dropped + @waiting }
+
 // What a run got from an input. It's a reused value if `first_by` is an earlier run.
 pub data Consumed { message: MessageId, first_by: RunId }
 

@@ -100,6 +100,16 @@ pub proof fn never_younger(
       >= history.messages[command].published - history.messages[reading].published
 }
 
+// Says, for each message, whether anything from a matching source is behind it.
+pub fn descendants(history: History, matches: fn(Source) -> Bool) -> List<Bool> {
+  var marks = List<Bool>()
+  for id, message in history.messages {
+    marks.push(matches(message.source) or history.causes(id).any(cause => marks[cause.message]))
+  }
+
+  marks
+}
+
 pub data Behind {
   readings: List<MessageId>,  // The oldest is first.
   is_complete: Bool,          // False if a run from before the trace may have added others.

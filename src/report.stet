@@ -1,4 +1,6 @@
 // The summary of a whole trace.
+import unicode/wrapping
+import ./findings { Finding }
 import ./history { History }
 import ./layout
 import ./robot { InputId, Robot }
@@ -8,15 +10,28 @@ import ./usage
 
 pub fn summary(robot: Robot, history: History) -> Text {
   joined = routes.all(robot, history)
-  var sections = List<Text>()
+  var sections: List<Text> = [findings_section(findings.all(robot, history, joined))]
   if not joined.is_empty() {
     sections.push(reactions_section(robot, joined))
-    sections.push(ages_section(robot, joined))
+    sections.push(ages_section(robot, history, joined))
     for route in joined { sections.push(waits_section(robot, route)) }
   }
 
   sections.push(inputs_section(robot, history))
   sections.join("\n")
+}
+
+fn findings_section(found: [Finding]) -> Text {
+  if found.is_empty() { return layout.indented("Findings", "none") }
+  var body = ""
+  for finding in found {
+    for at, line in wrapping.at_spaces(finding.text, 66.0, word => F64(word.char_count())) {
+      margin = if at == 0 { finding.kind.name } else { "" }
+      body.add("{margin.pad_end(12)}{line}\n")
+    }
+  }
+
+  layout.indented("Findings", body)
 }
 
 fn reactions_section(robot: Robot, joined: [Route]) -> Text {
@@ -29,12 +44,14 @@ fn reactions_section(robot: Robot, joined: [Route]) -> Text {
   layout.section("Reaction time, from a sample to the first command that reflects it (ms)", rows)
 }
 
-fn ages_section(robot: Robot, joined: [Route]) -> Text {
-  var rows: List<List<Text>> = [["route", "commands", "stale", "min", "median", "p95", "max"]]
+fn ages_section(robot: Robot, history: History, joined: [Route]) -> Text {
+  var rows: List<List<Text>> = [
+    ["route", "commands", "stale", "min", "median", "p95", "max", "worst"],
+  ]
   for route in joined {
     stale = if route.sensor.role is :sensor(none) { "-" } else { "{route.stale_count}" }
     counts: List<Text> = [route.name(robot), "{route.command_count}", stale]
-    rows.push(counts + spread_cells(route.ages))
+    rows.push(counts + spread_cells(route.ages) + ["#{history.messages[route.stalest].number}"])
   }
 
   layout.section("Age of the oldest reading behind each command (ms)", rows)
@@ -60,7 +77,7 @@ fn inputs_section(robot: Robot, history: History) -> Text {
     runs = usage.of(history, input)
     rows.push([
       robot.input_name(input),
-      "{history.inboxes[Int(input)].deliveries.size}",
+      "{tally.delivered()}",
       "{tally.used}",
       "{tally.overwritten}",
       "{tally.dropped}",

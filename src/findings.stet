@@ -1,0 +1,96 @@
+// Picks out what a person should look at first, and says it in words.
+import ./history { History }
+import ./lineage
+import ./robot { InputId, Robot }
+import ./routes { Route }
+import ./timers
+import ./times { millis }
+import ./usage { Usage }
+
+pub type Kind = stale | dropped | backlog | phase | unused | silent | blind | incomplete
+
+pub data Finding { kind: Kind, text: Text }
+
+pub fn all(robot: Robot, history: History, joined: [Route]) -> List<Finding> {
+  var found = joined.filter_map(route => stale(robot, history, route))
+  for input: InputId, _ in robot.inputs { found.append(at_input(robot, history, input)) }
+
+  for sensor in robot.sensors {
+    if joined.all(route => route.sensor != sensor) {
+      found.push(Finding { kind: :unused, text: "{sensor.name}: no reading reached a motor." })
+    }
+  }
+
+  found.append(at_motors(robot, history))
+  found
+}
+
+fn stale(robot: Robot, history: History, route: Route) -> Finding? {
+  limit = try robot.topics[route.sensor].stale_after()
+  if route.stale_count == 0 { return none }
+  text = "{route.name(robot)}: {share(route.stale_count, route.command_count, "command")} "
+    + "used a reading over {millis(limit)} ms old. The worst is "
+    + "{route.motor.name} #{history.messages[route.stalest].number}, at {millis(route.ages.max)} ms."
+  Finding { kind: :stale, text }
+}
+
+fn at_input(robot: Robot, history: History, input: InputId) -> List<Finding> {
+  name = robot.input_name(input)
+  tally = history.tally(input)
+  runs = usage.of(history, input)
+  var found = List<Finding>()
+  if tally.dropped > 0 {
+    text = "{name}: {share(tally.dropped, tally.delivered(), "message")} fell out of a full queue."
+    found.push(Finding { kind: :dropped, text })
+  }
+
+  if runs.backlogged > 0 {
+    text = "{name}: {share(runs.backlogged, tally.used, "used message")} had to wait while a run took an older one."
+    found.push(Finding { kind: :backlog, text })
+  }
+
+  if unlucky_phase(robot, history, input, runs) is some(finding) { found.push(finding) }
+  found
+}
+
+fn unlucky_phase(robot: Robot, history: History, input: InputId, runs: Usage) -> Finding? {
+  // If most messages wait behind others, the few that don't are no guide to the phase.
+  if not input.handler.is_timer or runs.backlogged > runs.phase_waits.size { return none }
+  period = try timers.period(history, input.handler)
+  shift = try timers.better_phase(period, runs.phase_waits)
+  text = "{robot.input_name(input)}: messages arrive at a bad point in the timer's "
+    + "{millis(period)} ms period. Firing it {millis(shift.earlier_by)} ms earlier would cut "
+    + "their mean wait by about {millis(shift.saving)} ms."
+  Finding { kind: :phase, text }
+}
+
+fn at_motors(robot: Robot, history: History) -> List<Finding> {
+  has_reading = lineage.descendants(history, source => source is :sensor(_))
+  has_unknown = lineage.descendants(history, source => source is :before_trace)
+  var found = List<Finding>()
+  for motor in robot.motors {
+    commands = history.published_on(motor)
+    if commands.is_empty() {
+      found.push(Finding { kind: :silent, text: "{motor.name}: it got no commands." })
+    }
+
+    blind = commands.count(id => not has_reading[id] and not has_unknown[id])
+    if blind > 0 {
+      text = "{motor.name}: {share(blind, commands.size, "command")} used no reading at all."
+      found.push(Finding { kind: :blind, text })
+    }
+
+    incomplete = commands.count(id => has_unknown[id])
+    if incomplete > 0 {
+      text = "{motor.name}: {share(incomplete, commands.size, "command")} may have used older "
+        + "readings than are shown, by way of a run that began before the trace."
+      found.push(Finding { kind: :incomplete, text })
+    }
+  }
+
+  found
+}
+
+fn share(part: Int, whole: Int, noun: Str) -> Text {
+  "{part} of {whole.with_noun(noun, "{noun}s")}"
+}

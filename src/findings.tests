@@ -1,0 +1,54 @@
+import ./helpers { played, reflex, run }
+
+fn said(description: Str, lines: Str) -> List<Text> {
+  (described, past) = played(description, lines)
+  all(described, past, routes.all(described, past)).map(found => "{found.kind.name} {found.text}")
+}
+
+test "a healthy robot has no findings, even if it skips samples" {
+  expect said(reflex("newest"), "0 publish eye; 1 publish eye;" + run(2, "walk", "leg")).is_empty()
+}
+
+test "stale readings name the worst command" {
+  description = reflex("newest").replace("sensor eye", "sensor eye stale 5ms")
+  expect said(description, "0 publish eye;" + run(1, "walk", "leg") + run(8, "walk", "leg")) == [
+    "stale eye -> leg: 1 of 2 commands used a reading over 5.000 ms old. "
+      + "The worst is leg #2, at 9.000 ms.",
+  ]
+}
+
+test "a queue that falls behind drops some messages and delays others" {
+  lines = "0 publish eye;".repeat(3) + run(1, "walk", "leg") + run(3, "walk", "leg")
+  expect said(reflex("queue 2"), lines) == [
+    "dropped eye -> walk: 1 of 3 messages fell out of a full queue.",
+    "backlog eye -> walk: 1 of 2 used messages had to wait while a run took an older one.",
+  ]
+}
+
+test "only a timer has a phase, and not while it's behind" {
+  timer = reflex("queue").replace("handler walk", "handler walk timer")
+  lines = "0 publish eye;"
+    + List.filled_by(10, n => run(n * 10, "walk", "leg") + "{n * 10 + 2} publish eye;").join("")
+  expect said(reflex("queue"), lines).is_empty()
+  expect said(timer, lines) == [
+    "phase eye -> walk: messages arrive at a bad point in the timer's 10.000 ms period. "
+      + "Firing it 8.000 ms earlier would cut their mean wait by about 8.000 ms.",
+  ]
+  expect said(timer, "0 publish eye;" + lines)
+    == ["backlog eye -> walk: 9 of 10 used messages had to wait while a run took an older one."]
+}
+
+test "gaps in the chain are pointed out" {
+  unused: Text = "unused eye: no reading reached a motor."
+  expect said(reflex("newest"), "0 publish eye") == [unused, "silent leg: it got no commands."]
+  expect said(reflex("newest"), run(0, "walk", "leg"))
+    == [unused, "blind leg: 1 of 1 command used no reading at all."]
+}
+
+test "a fresh reading doesn't hide a value of unknown age" {
+  description = reflex("newest") + "; reads map newest; handler chart; reads eye queue; writes map"
+  expect said(description, "0 publish map; 5 publish eye;" + run(6, "walk", "leg")) == [
+    "incomplete leg: 1 of 1 command may have used older readings than are shown, "
+      + "by way of a run that began before the trace.",
+  ]
+}
