@@ -57,3 +57,32 @@ test "the details come out as CSV" with scenarios {
       .has("camera,7,0.300,detect,dropped,")
   })
 }
+
+test "the longest possible age doesn't overflow" with scenarios {
+  end = "9223372036.854775807"
+  input = "0 publish imu\n{end} start drive\n" + "{end} publish wheels\n".repeat(3)
+  with_rover(() => {
+    for arguments in ["report rover -", "explain rover - wheels 3"] {
+      expect run_command(arguments, input: input).stdout
+        .contains("9223372036854.776   0.000    0.000")
+    }
+  })
+}
+
+// Changes one byte of either file, or cuts the file off there.
+test "a damaged file gets an answer or a refusal, and never both" (
+  in_trace: Bool,
+  position: u16,
+  new_byte: u8?,
+) with scenarios {
+  (name, whole) = if in_trace { ("trace", rover_trace) } else { ("rover", rover) }
+  var damaged = copy whole.bytes
+  at = Int(position) % damaged.size
+  if new_byte is some(byte) { damaged[at] = byte } else { damaged.truncate(at) }
+  with_rover(() => {
+    write_file(name, damaged)
+    ran = run_command("report rover trace")
+    expect (ran.exit_code, ran.stdout.is_empty(), ran.stderr.is_empty()) is (0, false, true)
+      | (1, true, false)
+  })
+}

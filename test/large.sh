@@ -1,0 +1,33 @@
+#!/bin/sh
+# Runs each command on a trace of 800,000 lines, and on one whose lineage is 200,000 runs deep.
+set -eu
+
+expect_line() {
+  tr -s ' ' < out | grep -qF -- "$1" || { echo "expected '$1' in: $(head -40 out)"; exit 1; }
+}
+
+printf 'sensor eye\nmotor leg\nhandler walk timer\nreads eye newest\nwrites leg\n' > robot
+awk 'BEGIN {
+  for (n = 0; n < 200000; n++) {
+    at = sprintf("%d.%02d", 1799000000 + int(n / 100), n % 100)
+    printf "%s0 publish eye\n%s8 start walk\n%s9 publish leg\n%s9 end walk\n", at, at, at, at
+  }
+}' > trace
+
+"$PROGRAM" report robot trace > out
+expect_line 'eye -> leg 200000 0 9.000 9.000 9.000 9.000'
+expect_line 'Firing it 8.000 ms earlier'
+
+"$PROGRAM" readings robot trace > out
+expect_line 'leg,200000,1799001999.999,eye,200000,1799001999.990,9.000000,false,true'
+
+"$PROGRAM" deliveries robot trace > out
+expect_line 'eye,200000,1799001999.990,walk,used,8.000000'
+
+# With this feedback, the last command descends from every message before it.
+echo 'reads leg newest' >> robot
+"$PROGRAM" report robot trace > out
+expect_line '1999999.000 #200000'
+
+"$PROGRAM" explain robot trace leg 200000 > out
+expect_line 'total 1799999.000 0.000 200000.000 1999999.000'
