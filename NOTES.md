@@ -19,3 +19,28 @@
 4. A command is only blamed on readings that really led to it.
 5. The waiting and running along a reading's path add up to its age.
 6. A trace that can't have happened is refused, with its line, and gets no report.
+
+## Other rules
+- A handler has one run at a time, and only publishes while it's running.
+- A trace may begin and end in mid-run. A command that descends from a run with no recorded start is
+  called incomplete, and its ages cover only the readings that are known.
+- A name in the trace that the description lacks is a mistake, and so is a trace with no events.
+- A description needs a sensor and a motor. Every topic but a sensor needs a handler that writes it,
+  and no handler may write a sensor.
+- All that a run publishes depends on all that it consumed, and on nothing from its earlier runs. To
+  give a handler a memory, have it read a topic that it writes.
+- A run that finds a queue empty gets nothing from it.
+- A message counts as used from the first time that it's read, however often it's reused or replaced.
+- Each topic's messages are numbered from 1.
+- A reading is stale if its age is over its sensor's limit. With no limit, it never is.
+- A command with no reading from a sensor is left out of that route's ages.
+- Percentiles go by nearest rank. Lengths are rounded to a microsecond, except in CSV.
+- If a reading reached a run by several inputs, its path is the one by which it arrived last.
+- A stage's mean is taken over all the route's commands, even those whose path missed that stage, so
+  that the stages add up to the mean age.
+- A timer's period is the median time between its starts. Its phase is unlucky for an input if
+  another would cut the mean wait by a quarter of the period, over at least 8 messages, and the input
+  isn't mostly backlogged. The advice leaves no margin for jitter, and doesn't weigh the timer's other
+  inputs or later stages.
+- `readings` has a row for each command and reading, so behind a feedback loop its output grows with
+  the square of the trace's length.
