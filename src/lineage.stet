@@ -140,7 +140,6 @@ fn ancestors(history: History, message: MessageId) -> List<MessageId> {
 
   var found: List<MessageId> = [message], seen = Set.of([message]), done = 0
   while done < found.size {
-    invariant found.has(message)
     invariant every other: MessageId { seen.has(other) == found.has(other) }
     invariant every other in found { leads_to(history, other, message) }
     invariant every other in found[..done] { has_causes_of(history, found, other) }
