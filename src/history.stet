@@ -74,6 +74,11 @@ spec fn is_record_of(inbox: Inbox, topic: TopicId, messages: [Message]) -> Bool 
     }
 }
 
+spec fn keeps_records(before: [Inbox], after: [Inbox]) -> Bool {
+  before.size == after.size
+    and every at, was in before { inbox.keeps_record(was.deliveries, after[at].deliveries) }
+}
+
 pub fn History.new(inputs: [Input]) -> History {
   History { inputs, inboxes: inputs.map(input => Inbox.new(input.policy)) }
 }
@@ -81,6 +86,8 @@ pub fn History.new(inputs: [Input]) -> History {
 pub fn History.publish(edit self, message: Message) {
   require message.published >= @now
   require if message.source is :run(run) { run < @runs.size }
+  claim keeps_records(old @inboxes, @inboxes)
+  claim @messages == old @messages + [message]
 
   for at, input in @inputs {
     if input.topic == message.topic { @inboxes[at].deliver(@messages.size) }
@@ -93,6 +100,8 @@ pub fn History.publish(edit self, message: Message) {
 // A run reads all its inputs as it starts.
 pub fn History.start(edit self, handler: HandlerId, started: Time) -> RunId {
   require started >= @now
+  claim keeps_records(old @inboxes, @inboxes)
+  claim @runs.get(result)?.started == started
 
   run = @runs.size
   var reads = List<Read>()
@@ -111,6 +120,9 @@ pub fn History.start(edit self, handler: HandlerId, started: Time) -> RunId {
 pub fn History.causes(self, message: MessageId) -> [Read] {
   require message < @messages.size
   claim every cause in result { cause.message < message }
+  claim every got: Read {
+    result.has(got) == (@messages[message].source is :run(run) and @runs[run].reads.has(got))
+  }
 
   if @messages[message].source is :run(run) { @runs[run].reads } else { [] }
 }

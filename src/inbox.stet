@@ -43,7 +43,7 @@ fn Policy.room(self) -> Depth? {
 pub fn Inbox.new(policy: Policy) -> Inbox { Inbox { policy } }
 
 // No delivery is forgotten, and only one that was waiting can get a new fate.
-spec fn keeps_record(before: [Delivery], after: [Delivery]) -> Bool {
+pub spec fn keeps_record(before: [Delivery], after: [Delivery]) -> Bool {
   before.size <= after.size and every at, was in before {
     after[at].message == was.message and (was.fate is :waiting or after[at].fate == was.fate)
   }
