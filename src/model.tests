@@ -21,12 +21,15 @@ data Packet { order: Int, topic: Text, number: Int, at: Int, cargo: Cargo, first
 data Slot {
   handler: Text,
   topic: Text,
-  depth: Int?,  // It's none if the slot keeps the newest.
+  is_queue: Bool,
+  room: Int?,  // It's none if there's no limit.
   packets: List<Packet> = [],
   fates: List<Text> = [],
 }
 
 data Job { started: Int, got: List<Packet> = [], is_traced: Bool = true }
+
+data Line { at: Int, handler: Text?, text: Text }
 
 data World {
   slots: List<Slot> = [],
@@ -34,7 +37,7 @@ data World {
   sent: List<Packet> = [],
   now: Int = 0,
   description: Text = "sensor eye stale 9ms; sensor ear; motor leg; motor arm;",
-  lines: Text = "",
+  lines: List<Line> = [],
 }
 
 fn World.wire(edit self, edit rng: random.Rng) {
@@ -43,11 +46,18 @@ fn World.wire(edit self, edit rng: random.Rng) {
     if rng.below(4) == 0 { @jobs[handler] = Job { started: 0, is_traced: false } }
     for topic in sensors + outputs {
       if rng.below(2) == 0 { continue }
-      depth: Int? = if rng.below(2) == 0 { none } else { 1 + rng.below(3) }
-      @description.add(
-        if depth is some(n) { "reads {topic} queue {n};" } else { "reads {topic} newest;" }
-      )
-      @slots.push(Slot { handler, topic, depth })
+      is_queue = rng.below(2) == 0
+      room: Int? = if not is_queue {
+        1
+      } else if rng.below(4) == 0 {
+        none
+      } else {
+        1 + rng.below(3)
+      }
+
+      policy = if not is_queue { "newest" } else if room is some(n) { "queue {n}" } else { "queue" }
+      @description.add("reads {topic} {policy};")
+      @slots.push(Slot { handler, topic, is_queue, room })
     }
   }
 }
@@ -63,10 +73,11 @@ fn World.send(edit self, topic: Str, take cargo: Cargo) {
     if slot.topic != topic { continue }
     slot.packets.push(copy packet)
     slot.fates.push("waiting,")
-    if slot.packets.size <= (slot.depth else 1) { continue }
+    room = slot.room else continue
+    if slot.packets.size <= room { continue }
     lost = slot.packets.remove(0)
     if lost.first_read is none {
-      slot.fates[lost.number - 1] = if slot.depth is none { "overwritten," } else { "dropped," }
+      slot.fates[lost.number - 1] = if slot.is_queue { "dropped," } else { "overwritten," }
     }
   }
 
@@ -84,7 +95,7 @@ fn World.start(edit self, handler: Str) {
     }
 
     job.got.push(copy packet)
-    if slot.depth is not none { slot.packets.remove(0) }
+    if slot.is_queue { slot.packets.remove(0) }
   }
 
   @jobs[handler] = job
@@ -112,22 +123,24 @@ fn Job.output(self, handler: Str, now: Int) -> Cargo {
   cargo
 }
 
+fn World.log(edit self, handler: Text?, text: Str) { @lines.push(Line { at: @now, handler, text }) }
+
 fn World.step(edit self, edit rng: random.Rng) {
   @now += rng.below(3)  // A third of the events tie with the one before.
   handler = handlers[rng.below(3)]
   if rng.below(4) == 0 {
     sensor = sensors[rng.below(2)]
-    @lines.add("{@now} publish {sensor};")
+    @log(none, "publish {sensor}")
     @send(sensor, Cargo {})
   } else if not @jobs.has(handler) {
-    @lines.add("{@now} start {handler};")
+    @log(handler, "start {handler}")
     @start(handler)
   } else if rng.below(2) == 0 {
     topic = outputs[rng.below(3)]
-    @lines.add("{@now} publish {topic} {handler};")
+    @log(handler, "publish {topic} {handler}")
     @send(topic, @jobs[handler].output(handler, @now))
   } else {
-    @lines.add("{@now} end {handler};")
+    @log(handler, "end {handler}")
     @jobs.swap_remove(handler)
   }
 }
@@ -136,8 +149,19 @@ fn lived(seed: u64, steps: u8) -> World {
   var world = World {}, rng = random.new(seed)
   world.wire(edit rng)
   for _ in 0..Int(steps) + 30 { world.step(edit rng) }
+  if rng.below(2) == 0 { world.shuffle_lines(edit rng) }
   world
 }
+
+// Lines with the same time stay in order, since nothing else says which came first.
+fn World.shuffle_lines(edit self, edit rng: random.Rng) {
+  var times = @lines.map(line => line.at), left = copy @lines
+  rng.shuffle(edit times)
+  @lines =
+    times.map(at => left.remove(left.find_where(line => line.at == at) else panic("it's left")))
+}
+
+fn World.trace(self) -> Text { @lines.map(line => "{line.at} {line.text}").join(";") }
 
 fn stamp(millis: Int) -> Text { "{millis / 1000}.{(millis % 1000).zero_pad(3)}" }
 
@@ -150,7 +174,7 @@ test "each message's fate is inferred" (seed: u64, steps: u8) {
     }
   }
 
-  (robot, history) = played(world.description, world.lines)
+  (robot, history) = played(world.description, world.trace())
   export.deliveries(robot, history, bytes => written.add(bytes.utf8_lossy()))
   expect written.lines()[1..].join("\n") == expected.join("\n")
 }
@@ -171,7 +195,7 @@ test "each command's readings are inferred" (seed: u64, steps: u8) {
     }
   }
 
-  (robot, history) = played(world.description, world.lines)
+  (robot, history) = played(world.description, world.trace())
   export.readings(robot, history, bytes => written.add(bytes.utf8_lossy()))
   expect written.lines()[1..].join("\n") == expected.join("\n")
 }
@@ -184,7 +208,7 @@ fn ranked(lengths: [Int], percent: Int) -> Int? {
 
 test "each route's ages, reactions and waits are inferred" (seed: u64, steps: u8) {
   world = lived(seed, steps)
-  (robot, history) = played(world.description, world.lines)
+  (robot, history) = played(world.description, world.trace())
   found = routes.all(robot, history)
   for (sensor, motor) in [("eye", "leg"), ("eye", "arm"), ("ear", "leg"), ("ear", "arm")] {
     commands = world.sent.filter(packet => packet.topic == motor)
@@ -227,4 +251,43 @@ test "each route's ages, reactions and waits are inferred" (seed: u64, steps: u8
       expect stage.mean.running == here.sum(each => each.running) * ms / ages.size
     }
   }
+}
+
+// Logs an event that can't happen now, and returns what's wrong with it. Nothing is impossible for
+// a handler that the trace hasn't shown yet.
+fn World.lie(edit self, edit rng: random.Rng) -> Text? {
+  handler = handlers[rng.below(3)]
+  if not @lines.any(line => line.handler == handler) { return none }
+  if @jobs.has(handler) {
+    @log(handler, "start {handler}")
+    "{handler} starts, but its last run hasn't ended"
+  } else if rng.below(2) == 0 {
+    @log(handler, "publish leg {handler}")
+    "{handler} publishes leg, but isn't running"
+  } else {
+    @log(handler, "end {handler}")
+    "{handler} ends, but isn't running"
+  }
+}
+
+test "the earliest impossible event is refused, with its line" (seed: u64, steps: u8) {
+  var world = World {}, rng = random.new(seed), complaints = List<Text>()
+  world.wire(edit rng)
+  for _ in 0..steps { world.step(edit rng) }
+  while complaints.size < 2 {
+    world.step(edit rng)
+    if world.lie(edit rng) is some(message) {
+      world.lines[world.lines.size - 1].text.add(" # lie {complaints.size}")
+      complaints.push(message)
+    }
+  }
+
+  if rng.below(2) == 0 { world.shuffle_lines(edit rng) }
+  first = world.lines.find_where(line => line.text.ends_with("# lie 0")) else panic("it was logged")
+  expect refusal(world) == "{first + 1}: {complaints[0]}"
+}
+
+fn refusal(world: World) -> Text {
+  _ = played(world.description, world.trace()) catch e { return "{e.line else 0}: {e.message}" }
+  "none"
 }
