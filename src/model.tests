@@ -1,22 +1,35 @@
 // Checks the program against a robot that's really run. Its messages carry their readings along
 // with them, so it knows what the program has to infer. It shares no code with the program.
+import arrays
 import random
+import ./explain
 import ./export
 import ./helpers { ms, played }
+import ./report
 import ./routes
 
 const sensors: List<Text> = ["eye", "ear"]
 const motors: List<Text> = ["leg", "arm"]
 const outputs: List<Text> = ["map", "leg", "arm"]
+const pairs: List<(Text, Text)> = [("eye", "leg"), ("eye", "arm"), ("ear", "leg"), ("ear", "arm")]
 const handlers: List<Text> = ["see", "think", "walk"]
 
 data Reading { order: Int, sensor: Text, number: Int, at: Int }
 
 // The time that a sensor's oldest reading has spent at an input.
-data Spent { sensor: Text, input: Text, unread: Int, reused: Int, running: Int }
+data Spent { sensor: Text, input: Text, hop: Text, unread: Int, reused: Int, running: Int }
 
 data Cargo { readings: List<Reading> = [], spent: List<Spent> = [], is_complete: Bool = true }
-data Packet { order: Int, topic: Text, number: Int, at: Int, cargo: Cargo, first_read: Int? = none }
+
+data Packet {
+  order: Int,
+  topic: Text,
+  number: Int,
+  at: Int,
+  cargo: Cargo,
+  first_read: Int? = none,
+  was_left: Bool = false,
+}
 
 data Slot {
   handler: Text,
@@ -25,6 +38,9 @@ data Slot {
   room: Int?,  // It's none if there's no limit.
   packets: List<Packet> = [],
   fates: List<Text> = [],
+  reused: Int = 0,
+  empty: Int = 0,
+  backlogged: Int = 0,
 }
 
 data Job { started: Int, got: List<Packet> = [], is_traced: Bool = true }
@@ -87,15 +103,26 @@ fn World.send(edit self, topic: Str, take cargo: Cargo) {
 fn World.start(edit self, handler: Str) {
   var job = Job { started: @now }
   for edit slot in @slots {
-    if slot.handler != handler or slot.packets.is_empty() { continue }
+    if slot.handler != handler { continue }
+    if slot.packets.is_empty() {
+      slot.empty += 1
+      continue
+    }
+
     edit packet = slot.packets[0]
+    if packet.was_left { slot.backlogged += 1 }
     if packet.first_read is none {
       packet.first_read = @now
       slot.fates[packet.number - 1] = "used,{@now - packet.at}.000000"
+    } else {
+      slot.reused += 1
     }
 
     job.got.push(copy packet)
-    if slot.is_queue { slot.packets.remove(0) }
+    if slot.is_queue {
+      slot.packets.remove(0)
+      for edit left in slot.packets { left.was_left = true }
+    }
   }
 
   @jobs[handler] = job
@@ -114,6 +141,7 @@ fn Job.output(self, handler: Str, now: Int) -> Cargo {
     cargo.spent.push(Spent {
       sensor,
       input: "{packet.topic} -> {handler}",
+      hop: "{packet.topic} #{packet.number} -> {handler}",
       unread: first_read - packet.at,
       reused: @started - first_read,
       running: now - @started,
@@ -206,28 +234,46 @@ fn ranked(lengths: [Int], percent: Int) -> Int? {
   (try enough.min()) * ms
 }
 
+// What really happened between one sensor and one motor. `worst` is a command's number.
+data Truth {
+  ages: List<Int>,
+  worst: Int?,
+  reactions: List<Int>,
+  sample_count: Int,
+  spent: List<Spent>,
+}
+
+fn Packet.age_of(self, sensor: Str) -> Int? {
+  @cargo.readings.filter(each => each.sensor == sensor).map(each => @at - each.at).max()
+}
+
+fn World.truth(self, sensor: Str, motor: Str) -> Truth {
+  commands = @sent.filter(packet => packet.topic == motor)
+  samples = @sent.filter(packet => packet.topic == sensor)
+  ages = commands.filter_map(command => command.age_of(sensor))
+  reactions = samples.filter_map(sample => {
+    answer = try commands.first_where(command => {
+      command.cargo.readings.any(each => each.sensor == sensor and each.number >= sample.number)
+    })
+
+    answer.at - sample.at
+  })
+
+  Truth {
+    worst: commands.first_where(command => command.age_of(sensor) == ages.max())?.number,
+    ages,
+    reactions,
+    sample_count: samples.size,
+    spent: commands.flat_map(command => command.cargo.spent).filter(each => each.sensor == sensor),
+  }
+}
+
 test "each route's ages, reactions and waits are inferred" (seed: u64, steps: u8) {
   world = lived(seed, steps)
   (robot, history) = played(world.description, world.trace())
   found = routes.all(robot, history)
-  for (sensor, motor) in [("eye", "leg"), ("eye", "arm"), ("ear", "leg"), ("ear", "arm")] {
-    commands = world.sent.filter(packet => packet.topic == motor)
-    samples = world.sent.filter(packet => packet.topic == sensor)
-    ages = commands.filter_map(command => {
-      command.cargo.readings
-        .filter(each => each.sensor == sensor)
-        .map(each => command.at - each.at)
-        .max()
-    })
-
-    reactions = samples.filter_map(sample => {
-      answer = try commands.first_where(command => {
-        command.cargo.readings.any(each => each.sensor == sensor and each.number >= sample.number)
-      })
-
-      answer.at - sample.at
-    })
-
+  for (sensor, motor) in pairs {
+    Truth { ages, reactions, sample_count, spent, .. } = world.truth(sensor, motor)
     expect found.count(route => route.name(robot) == "{sensor} -> {motor}") == min(ages.size, 1)
     route = found.first_where(each => each.name(robot) == "{sensor} -> {motor}") else continue
     for (spread, lengths) in [(route.ages, ages[..]), (route.reactions, reactions[..])] {
@@ -238,9 +284,8 @@ test "each route's ages, reactions and waits are inferred" (seed: u64, steps: u8
     expect route.command_count == ages.size
     expect route.stale_count == ages.count(age => sensor == "eye" and age > 9)
     expect route.answered_count == reactions.size
-    expect route.unanswered_count == samples.size - reactions.size
+    expect route.unanswered_count == sample_count - reactions.size
 
-    spent = commands.flat_map(command => command.cargo.spent).filter(each => each.sensor == sensor)
     expect spent.sum(each => each.unread + each.reused + each.running) == ages.sum()
     expect route.stages.map(stage => robot.input_name(stage.input)).sorted()
       == Set.of(spent.map(each => each.input)).keys().sorted()
@@ -251,6 +296,168 @@ test "each route's ages, reactions and waits are inferred" (seed: u64, steps: u8
       expect stage.mean.running == here.sum(each => each.running) * ms / ages.size
     }
   }
+}
+
+fn lines_under(printed: Str, title: Str) -> List<Str> {
+  section = printed.split_text("\n\n").first_where(each => each.starts_with(title)) else return []
+  copy section.lines()[1..]
+}
+
+fn squeezed(text: Str) -> Text { text.words().list().join(" ") }
+
+// A table's rows below its heading, without the spaces that line up its columns.
+fn body(printed: Str, title: Str) -> List<Text> {
+  lines = lines_under(printed, title)
+  if lines.is_empty() { [] } else { lines[1..].map(squeezed) }
+}
+
+// The findings of one kind, each joined into one line.
+fn findings(printed: Str, kind: Str) -> List<Text> {
+  unwrapped = lines_under(printed, "Findings").join("\n").replace("\n   ", " ")
+  unwrapped.lines().filter_map(line => squeezed(try line.strip_prefix("  {kind} ")))
+}
+
+fn shown(nanos: Int) -> Text { stamp((nanos + 500) / 1000) }
+
+fn shown_ranks(lengths: [Int]) -> Text {
+  [0, 50, 95, 100].filter_map(percent => ranked(lengths, percent)).map(shown).join(" ")
+}
+
+// A table of delays in nanoseconds, below its heading.
+fn delay_rows(parts: [(Text, [Int; 3])]) -> List<Text> {
+  var all = copy parts
+  if parts.size > 1 {
+    all.push(("total", arrays.map([0, 1, 2], n => parts.sum(part => part.1[n]))))
+  }
+
+  all.map(((name, lengths)) => "{name} {lengths.map(shown).join(" ")} {shown(lengths.sum())}")
+}
+
+test "explain prints a command's readings, and the path of each sensor's oldest" (
+  seed: u64,
+  steps: u8,
+) {
+  world = lived(seed, steps)
+  (robot, history) = played(world.description, world.trace())
+  for command in world.sent.filter(packet => motors.has(packet.topic)) {
+    id = explain.find_command(robot, history, command.topic, command.number)
+    printed = explain.story(robot, history, id)
+    expect printed.starts_with(
+      "{command.topic} #{command.number} was published at {stamp(command.at)} s."
+    )
+    expect printed.contains("began before the trace") == not command.cargo.is_complete
+    expect body(printed, "The readings behind it") == command.cargo.readings.map(reading => {
+      age = command.at - reading.at
+      flag = if reading.sensor == "eye" and age > 9 { " stale" } else { "" }
+      "{reading.sensor} #{reading.number} {stamp(reading.at)} {age}.000{flag}"
+    })
+
+    for sensor in sensors {
+      path = command.cargo.spent.filter(each => each.sensor == sensor)
+      expect body(printed, "Where its oldest {sensor} reading aged") == delay_rows(
+        path.map(each => (each.hop, [each.unread * ms, each.reused * ms, each.running * ms]))
+      )
+    }
+  }
+}
+
+test "the report prints each route's reactions, ages, worst command and waits" (
+  seed: u64,
+  steps: u8,
+) {
+  world = lived(seed, steps)
+  (robot, history) = played(world.description, world.trace())
+  printed = report.summary(robot, history)
+  var reaction_rows = List<Text>(), age_rows = List<Text>(), stale_findings = List<Text>()
+  for (sensor, motor) in pairs {
+    name = "{sensor} -> {motor}"
+    Truth { ages, worst, reactions, sample_count, spent } = world.truth(sensor, motor)
+    means = Set.of(spent.map(each => each.input)).keys().map(input => {
+      here = spent.filter(each => each.input == input)
+      sums = [
+        here.sum(each => each.unread),
+        here.sum(each => each.reused),
+        here.sum(each => each.running),
+      ]
+      (input, arrays.map(sums, sum => sum * ms / ages.size))
+    })
+
+    expect body(printed, "Where that age accumulated: {name}").sorted()
+      == delay_rows(means).sorted()
+    (some(greatest), some(number)) = (ages.max(), worst) else continue
+    stale = ages.count(age => age > 9)
+    stale_cell = if sensor == "eye" { "{stale}" } else { "-" }
+    age_rows.push("{name} {ages.size} {stale_cell} {shown_ranks(ages)} #{number}")
+    reaction_rows.push(
+      "{name} {reactions.size} {sample_count - reactions.size} {shown_ranks(reactions)}"
+    )
+    if sensor == "eye" and stale > 0 {
+      stale_findings.push(
+        "{name}: {stale} of {ages.size.with_noun("command", "commands")} used a reading over "
+          + "9.000 ms old. The worst is {motor} #{number}, at {greatest}.000 ms."
+      )
+    }
+  }
+
+  expect body(printed, "Reaction time") == reaction_rows
+  expect body(printed, "Age of the oldest reading") == age_rows
+  expect findings(printed, "stale") == stale_findings
+}
+
+test "the report prints each input's counts, losses and backlog" (seed: u64, steps: u8) {
+  world = lived(seed, steps)
+  (robot, history) = played(world.description, world.trace())
+  printed = report.summary(robot, history)
+  var counts = List<Text>(), losses = List<Text>(), backlogs = List<Text>()
+  for slot in world.slots {
+    name = "{slot.topic} -> {slot.handler}"
+    [used, overwritten, dropped, waiting] = arrays.map(
+      ["used", "overwritten", "dropped", "waiting"],
+      kind => slot.fates.count(fate => fate.starts_with(kind)),
+    )
+    counts.push(
+      "{name} {slot.fates.size} {used} {overwritten} {dropped} {waiting} {slot.reused} {slot.empty}"
+    )
+    if dropped > 0 {
+      losses.push("{name}: {dropped} of {slot.fates.size} messages fell out of a full queue.")
+    }
+
+    if slot.backlogged > 0 {
+      backlogs.push(
+        "{name}: {slot.backlogged} of {used} used messages had to wait while a run took an older one."
+      )
+    }
+  }
+
+  expect body(printed, "What became of each message") == counts
+  expect findings(printed, "dropped") == losses
+  expect findings(printed, "backlog") == backlogs
+}
+
+test "the report counts the commands that are blind or incomplete" (seed: u64, steps: u8) {
+  world = lived(seed, steps)
+  (robot, history) = played(world.description, world.trace())
+  printed = report.summary(robot, history)
+  var blind = List<Text>(), incomplete = List<Text>()
+  for motor in motors {
+    cargoes = world.sent.filter(packet => packet.topic == motor).map(packet => packet.cargo)
+    whole = cargoes.size.with_noun("command", "commands")
+    blind_count = cargoes.count(cargo => cargo.is_complete and cargo.readings.is_empty())
+    incomplete_count = cargoes.count(cargo => not cargo.is_complete)
+    if blind_count > 0 {
+      blind.push("{motor}: {blind_count} of {whole} used no reading at all.")
+    }
+
+    if incomplete_count > 0 {
+      incomplete.push(
+        "{motor}: {incomplete_count} of {whole} may have used older readings than are shown, "
+          + "by way of a run that began before the trace."
+      )
+    }
+  }
+
+  expect findings(printed, "blind") == blind
+  expect findings(printed, "incomplete") == incomplete
 }
 
 // Logs an event that can't happen now, and returns what's wrong with it. Nothing is impossible for
