@@ -32,6 +32,22 @@ pub type Inbox {
   claim every at, delivery in @deliveries { (delivery.fate is :waiting) == (at >= @first_waiting) }
   // No more wait than there's room for.
   claim if @policy.room() is some(room) { @deliveries.size - @first_waiting <= room }
+  // A message is only lost once enough others have come after it, and the policy says how.
+  claim every at, delivery in @deliveries {
+    if delivery.fate is :overwritten | :dropped {
+      is_crowded_out(@policy, @deliveries.size - 1 - at)
+        and (delivery.fate is :overwritten) == (@policy is :newest)
+    }
+  }
+
+// Whether a message that no run has read is lost, once this many others have come after it.
+pub spec fn is_crowded_out(policy: Policy, followers: Int) -> Bool {
+  match policy {
+    :newest => followers >= 1
+    :queue(some(depth)) => followers >= depth
+    :queue(none) => false
+  }
+}
 
 fn Policy.room(self) -> Depth? {
   match self {
@@ -49,7 +65,19 @@ pub spec fn keeps_record(before: [Delivery], after: [Delivery]) -> Bool {
   }
 }
 
+// A delivery adds its message, and counts no other as used.
+pub spec fn is_after_delivery(before: Inbox, after: Inbox, message: MessageId) -> Bool {
+  after.policy == before.policy
+    and after.deliveries.size == before.deliveries.size + 1
+    and after.deliveries[before.deliveries.size] == Delivery { message, fate: :waiting }
+    and keeps_record(before.deliveries, after.deliveries)
+    and every at, was in before.deliveries {
+      if was.fate is :waiting { after.deliveries[at].fate is not :used(_) }
+    }
+}
+
 pub fn Inbox.deliver(edit self, message: MessageId) {
+  claim is_after_delivery(old self, self, message)
   claim keeps_record(old @deliveries, @deliveries)
   claim @deliveries.size == (old @deliveries).size + 1
   claim @deliveries.last() == Delivery { message, fate: :waiting }
@@ -66,9 +94,28 @@ pub fn Inbox.deliver(edit self, message: MessageId) {
   @deliveries.push(Delivery { message, fate: :waiting })
 }
 
-// Gives a run the oldest message that's waiting. If there's none, a queue gives nothing, and an
-// input that keeps the newest gives its last one again.
+// A run gets the oldest message that's waiting, and no other fate changes. If there's none, a queue
+// gives nothing, and an input that keeps the newest gives its last one again.
+pub spec fn is_after_run(before: Inbox, after: Inbox, run: RunId, got: Consumed?) -> Bool {
+  if after.policy != before.policy { return false }
+  if before.deliveries.find_where(delivery => delivery.fate is :waiting) is some(oldest) {
+    message = before.deliveries[oldest].message
+    return got == Consumed { message, first_by: run }
+      and after.deliveries
+        == before.deliveries.with_item_at(oldest, Delivery { message, fate: :used(run) })
+  }
+
+  after.deliveries == before.deliveries
+    and if before.policy is :newest and before.deliveries.last() is some(kept) {
+      got is some(again)
+        and kept == Delivery { message: again.message, fate: :used(again.first_by) }
+    } else {
+      got is none
+    }
+}
+
 pub fn Inbox.consume(edit self, run: RunId) -> Consumed? {
+  claim is_after_run(old self, self, run, result)
   claim keeps_record(old @deliveries, @deliveries)
   claim @deliveries.size == (old @deliveries).size
 
