@@ -1,6 +1,9 @@
 // What the robot did: each message, the run that published it, and the messages that run consumed.
-import ./inbox { Inbox, MessageId, RunId }
+part proofs/history
+
+import ./inbox { Delivery, Inbox, MessageId, RunId }
 import ./robot { HandlerId, Input, InputId, TopicId }
+import ./rules { followers, ids_on, is_first_reader, is_true_fate, was_read }
 import ./times { Nanos, Time }
 
 // A run that began before the trace did has no record, so nobody knows what it consumed.
@@ -43,6 +46,14 @@ pub type History {
   claim @inboxes.size == @inputs.size
   claim every at, inbox in @inboxes { is_record_of(inbox, @inputs[at].topic, @messages) }
 
+  claim every at, inbox in @inboxes {
+    inbox.policy == @inputs[at].policy
+      and lists_topic(inbox.deliveries, @inputs[at].topic, @messages)
+  }
+
+  // Each delivery's fate is what really became of it.
+  claim every at, inbox in @inboxes { has_true_fates(inbox, at, @messages, @runs) }
+
   // A message is first read after it arrives, and no later than any other run reads it.
   claim every run in @runs {
     every got in run.reads {
@@ -69,9 +80,33 @@ spec fn arrived_before(messages: [Message], runs: [Run], message: MessageId, run
 
 spec fn is_record_of(inbox: Inbox, topic: TopicId, messages: [Message]) -> Bool {
   inbox.deliveries.size == messages.count(message => message.topic == topic)
+    and inbox.deliveries.map(delivery => Int(delivery.message)) == ids_on(messages, topic)
     and every delivery in inbox.deliveries {
       delivery.message < messages.size and messages[delivery.message].topic == topic
     }
+}
+
+// Each of the topic's messages is there once, in the order that they were published.
+spec fn lists_topic(deliveries: [Delivery], topic: TopicId, messages: [Message]) -> Bool {
+  opaque
+  (every at, delivery in deliveries {
+    delivery.message < messages.size
+      and messages[delivery.message].topic == topic
+      and followers(messages, delivery.message) == deliveries.size - 1 - at
+      and every earlier in 0..at { deliveries[earlier].message < delivery.message }
+  })
+    and every id, message in messages {
+      if message.topic == topic {
+        any delivery in deliveries { delivery.message == id }
+      }
+    }
+}
+
+spec fn has_true_fates(inbox: Inbox, at: Int, messages: [Message], runs: [Run]) -> Bool {
+  opaque
+  every delivery in inbox.deliveries {
+    is_true_fate(messages, runs, at, inbox.policy, delivery.message, delivery.fate)
+  }
 }
 
 spec fn keeps_records(before: [Inbox], after: [Inbox]) -> Bool {
@@ -89,8 +124,25 @@ pub fn History.publish(edit self, message: Message) {
   claim keeps_records(old @inboxes, @inboxes)
   claim @messages == old @messages + [message]
 
+  spec before = @inboxes
   for at, input in @inputs {
+    invariant @inboxes.size == before.size
+    invariant every other in at..before.size { @inboxes[other] == before[other] }
+    invariant every done in 0..at {
+      is_offered(before[done], @inboxes[done], @inputs[done].topic == message.topic, @messages.size)
+    }
+
     if input.topic == message.topic { @inboxes[at].deliver(@messages.size) }
+  }
+
+  prove every at, inbox in @inboxes {
+    is_record_of(inbox, @inputs[at].topic, @messages + [message])
+      and lists_topic(inbox.deliveries, @inputs[at].topic, @messages + [message])
+      and has_true_fates(inbox, at, @messages + [message], @runs)
+  } by {
+    publishing_keeps_ids(@messages, message, @inputs[at].topic, before[at], inbox)
+    publishing_keeps_list(@messages, message, @inputs[at].topic, before[at], inbox)
+    publishing_keeps_fates(@messages, @runs, message, at, @inputs[at].topic, before[at], inbox)
   }
 
   @messages.push(message)
@@ -104,14 +156,31 @@ pub fn History.start(edit self, handler: HandlerId, started: Time) -> RunId {
   claim @runs.get(result)?.started == started
 
   run = @runs.size
+  spec before = @inboxes
   var reads = List<Read>()
   for at, input in @inputs {
+    invariant @inboxes.size == before.size
+    invariant every other in at..before.size { @inboxes[other] == before[other] }
+    invariant every got in reads { Int(got.input) < at }
+    invariant every done in 0..at {
+      is_served(before[done], @inboxes[done], done, @inputs[done].handler == handler, run, reads)
+    }
+
     if input.handler == handler and @inboxes[at].consume(run) is some(got) {
       reads.push(Read { input: InputId(at), message: got.message, first_by: got.first_by })
     }
   }
 
-  @runs.push(Run { handler, started, next_message: @messages.size, reads })
+  added = Run { handler, started, next_message: @messages.size, reads }
+  prove every at, inbox in @inboxes {
+    inbox.policy == @inputs[at].policy
+      and lists_topic(inbox.deliveries, @inputs[at].topic, @messages)
+      and has_true_fates(inbox, at, @messages, @runs + [added])
+  } by {
+    starting_keeps_records(@messages, @runs, added, at, @inputs[at], before[at], inbox)
+  }
+
+  @runs.push(added)
   @now = started
   run
 }
@@ -133,6 +202,8 @@ pub fn History.age(self, reading: MessageId, message: MessageId) -> Nanos {
 }
 
 pub fn History.published_on(self, topic: TopicId) -> List<MessageId> {
+  claim result.map(id => Int(id)) == ids_on(@messages, topic)
+
   var ids = List<MessageId>()
   for id, message in @messages {
     if message.topic == topic { ids.push(id) }
@@ -148,5 +219,16 @@ pub fn History.tally(self, input: InputId) -> inbox.Tally {
   claim result.used + result.overwritten + result.dropped + result.waiting
     == @messages.count(message => message.topic == @inputs[Int(input)].topic)
 
+  // Each count is of the messages that really had that fate.
+  spec at = Int(input)
+  spec policy = @inputs[at].policy
+  spec ids = ids_on(@messages, @inputs[at].topic)
+  spec lost = ids.count(id => rules.is_lost(@messages, @runs, at, policy, id))
+  claim result.used == ids.count(id => was_read(@runs, at, id))
+  claim result.waiting == ids.count(id => rules.is_waiting(@messages, @runs, at, policy, id))
+  claim (result.overwritten, result.dropped)
+    == if policy is :newest { (lost, 0) } else { (0, lost) }
+
+  proof counts_fates(@messages, @runs, at, @inboxes[at], ids)
   @inboxes[Int(input)].tally()
 }

@@ -1,0 +1,162 @@
+// Why publishing a message and starting a run keep each input's records true.
+part of history
+
+proof fn counts_follower(messages: [Message], next: Message, id: Int) {
+  require 0 <= id < messages.size
+  claim followers(messages + [next], id)
+    == followers(messages, id) + Int(next.topic == messages[id].topic)
+  prove (messages + [next])[id + 1..] == messages[id + 1..] + [next]
+}
+
+// What publishing does at one input. It leaves those of other topics alone.
+spec fn is_offered(before: Inbox, after: Inbox, is_on_topic: Bool, message: MessageId) -> Bool {
+  if is_on_topic { inbox.is_after_delivery(before, after, message) } else { after == before }
+}
+
+proof fn publishing_keeps_list(
+  messages: [Message],
+  next: Message,
+  topic: TopicId,
+  before: Inbox,
+  after: Inbox,
+) {
+  require messages.size < 1 << 56
+  require lists_topic(before.deliveries, topic, messages)
+  require is_offered(before, after, next.topic == topic, messages.size)
+
+  claim lists_topic(after.deliveries, topic, messages + [next])
+
+  prove every id in 0..messages.size {
+    followers(messages + [next], id)
+      == followers(messages, id) + Int(next.topic == messages[id].topic)
+  } by {
+    counts_follower(messages, next, id)
+  }
+
+  prove followers(messages + [next], messages.size) == 0
+}
+
+proof fn publishing_keeps_fates(
+  messages: [Message],
+  runs: [Run],
+  next: Message,
+  at: Int,
+  topic: TopicId,
+  before: Inbox,
+  after: Inbox,
+) {
+  require messages.size < 1 << 56
+  require lists_topic(after.deliveries, topic, messages + [next])
+  require has_true_fates(before, at, messages, runs)
+  require not was_read(runs, at, messages.size)
+  require is_offered(before, after, next.topic == topic, messages.size)
+
+  claim has_true_fates(after, at, messages + [next], runs)
+}
+
+// The run read from this input just what it was given.
+spec fn reads_just(reads: [Read], at: Int, given: inbox.Consumed?) -> Bool {
+  (every got in reads {
+    if Int(got.input) == at {
+      given == inbox.Consumed { message: got.message, first_by: got.first_by }
+    }
+  }) and (given is none or any got in reads { Int(got.input) == at })
+}
+
+// What a start does at one input. It leaves another handler's alone.
+spec fn is_served(
+  before: Inbox,
+  after: Inbox,
+  at: Int,
+  is_own: Bool,
+  run: RunId,
+  reads: [Read],
+) -> Bool {
+  opaque
+  if not is_own { return after == before and reads_just(reads, at, none) }
+  any given: inbox.Consumed? {
+    inbox.is_after_run(before, after, run, given) and reads_just(reads, at, given)
+  }
+}
+
+proof fn starting_keeps_records(
+  messages: [Message],
+  runs: [Run],
+  run: Run,
+  at: Int,
+  input: Input,
+  before: Inbox,
+  after: Inbox,
+) {
+  require runs.size < 1 << 56
+  require lists_topic(before.deliveries, input.topic, messages)
+  require has_true_fates(before, at, messages, runs)
+  require is_served(before, after, at, input.handler == run.handler, runs.size, run.reads)
+  claim after.policy == before.policy
+  claim lists_topic(after.deliveries, input.topic, messages)
+  claim has_true_fates(after, at, messages, runs + [run])
+  claim every got in run.reads {
+    if Int(got.input) == at { is_first_reader(runs + [run], at, got.message, got.first_by) }
+  }
+}
+
+proof fn adds_id(messages: [Message], next: Message, topic: TopicId) {
+  claim ids_on(messages + [next], topic)
+    == ids_on(messages, topic) + if next.topic == topic { [messages.size] } else { [] }
+
+  filter_same(
+    range_list(0, messages.size),
+    id => (messages + [next]).get(id)?.topic == topic,
+    id => messages.get(id)?.topic == topic,
+  )
+  prove range_list(0, messages.size + 1) == range_list(0, messages.size) + [messages.size]
+}
+
+proof fn publishing_keeps_ids(
+  messages: [Message],
+  next: Message,
+  topic: TopicId,
+  before: Inbox,
+  after: Inbox,
+) {
+  require messages.size < 1 << 56
+  require is_record_of(before, topic, messages)
+  require is_offered(before, after, next.topic == topic, messages.size)
+  claim is_record_of(after, topic, messages + [next])
+
+  adds_id(messages, next, topic)
+}
+
+proof fn counts_fates(messages: [Message], runs: [Run], at: Int, inbox: Inbox, ids: [Int]) {
+  require has_true_fates(inbox, at, messages, runs)
+  require ids == inbox.deliveries.map(delivery => Int(delivery.message))
+
+  spec all = inbox.deliveries
+  spec lost = ids.count(id => rules.is_lost(messages, runs, at, inbox.policy, id))
+  claim all.count(each => each.fate is :used(_)) == ids.count(id => was_read(runs, at, id))
+  claim all.count(each => each.fate is :waiting)
+    == ids.count(id => rules.is_waiting(messages, runs, at, inbox.policy, id))
+  claim all.count(each => each.fate is :overwritten)
+    == if inbox.policy is :newest { lost } else { 0 }
+  claim all.count(each => each.fate is :dropped) == if inbox.policy is :newest { 0 } else { lost }
+
+  count_same(all, each => each.fate is :used(_), each => was_read(runs, at, each.message))
+  count_same(
+    all,
+    each => each.fate is :waiting,
+    each => rules.is_waiting(messages, runs, at, inbox.policy, each.message),
+  )
+  if inbox.policy is :newest {
+    count_same(
+      all,
+      each => each.fate is :overwritten,
+      each => rules.is_lost(messages, runs, at, inbox.policy, each.message),
+    )
+  } else {
+    count_same(
+      all,
+      each => each.fate is :dropped,
+      each => rules.is_lost(messages, runs, at, inbox.policy, each.message),
+    )
+  }
+}
