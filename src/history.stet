@@ -3,7 +3,7 @@ part proofs/history
 
 import ./inbox { Delivery, Inbox, MessageId, RunId }
 import ./robot { HandlerId, Input, InputId, TopicId }
-import ./rules { followers, ids_on, is_first_reader, is_true_fate, was_read }
+import ./rules { followers, has_read, ids_on, is_first_reader, is_true_fate, was_read }
 import ./times { Nanos, Time }
 
 // A run that began before the trace did has no record, so nobody knows what it consumed.
@@ -30,6 +30,17 @@ pub type History {
     every got in run.reads {
       got.message < run.next_message <= @messages.size
         and @messages[got.message].published <= run.started
+    }
+  }
+
+  // It gets just the message that each of its own inputs has to give.
+  claim every id, run in @runs {
+    run.next_message <= @messages.size
+      and rules.reads_what_is_due(@inputs, @messages[..run.next_message], @runs[..id], run)
+  }
+  claim every run in @runs {
+    every got in run.reads {
+      is_first_reader(@runs, Int(got.input), got.message, got.first_by)
     }
   }
 
@@ -70,6 +81,9 @@ pub type History {
   // Time only goes forward.
   claim every id, message in @messages {
     every earlier in 0..id { @messages[earlier].published <= message.published }
+  }
+  claim every id, run in @runs {
+    every earlier in 0..id { @runs[earlier].next_message <= run.next_message }
   }
   claim every message in @messages { message.published <= @now }
   claim every run in @runs { run.started <= @now }
@@ -180,6 +194,23 @@ pub fn History.start(edit self, handler: HandlerId, started: Time) -> RunId {
     starting_keeps_records(@messages, @runs, added, at, @inputs[at], before[at], inbox)
   }
 
+  prove every at, input in @inputs {
+    every id in 0..@messages.size {
+      has_read(added, at, id)
+        == (input.handler == handler and rules.is_due(@messages, @runs, at, input, id))
+    }
+  } by {
+    starting_gives_what_is_due(@messages, @runs, added, at, input, before[at], @inboxes[at])
+  }
+
+  prove rules.reads_what_is_due(@inputs, @messages, @runs, added)
+  prove every got in added.reads {
+    is_first_reader(@runs + [added], Int(got.input), got.message, got.first_by)
+  } by {
+    spec at = Int(got.input)
+    starting_keeps_records(@messages, @runs, added, at, @inputs[at], before[at], @inboxes[at])
+  }
+
   @runs.push(added)
   @now = started
   run
@@ -231,4 +262,43 @@ pub fn History.tally(self, input: InputId) -> inbox.Tally {
 
   proof counts_fates(@messages, @runs, at, @inboxes[at], ids)
   @inboxes[Int(input)].tally()
+}
+
+// No handler is credited with a message that it had no way to get.
+pub proof fn reads_only_own_inputs(history: History, run: RunId, got: Read) {
+  require run < history.runs.size, history.runs[run].reads.has(got)
+  claim history.inputs.get(Int(got.input)) is some(input)
+    and input.handler == history.runs[run].handler
+    and input.topic == history.messages[got.message].topic
+
+  prove has_read(history.runs[run], Int(got.input), got.message)
+}
+
+// An input never goes back to an older message, and a queue never gives the same one twice.
+pub proof fn never_goes_back(
+  history: History,
+  earlier: RunId,
+  later: RunId,
+  first: Read,
+  second: Read,
+) {
+  require earlier < later < history.runs.size, first.input == second.input
+  require history.runs[earlier].reads.has(first), history.runs[later].reads.has(second)
+  claim first.message <= second.message
+  claim if history.inputs[Int(first.input)].policy is :queue(_) { first.message < second.message }
+
+  spec at = Int(first.input)
+  spec input = history.inputs[at]
+  spec then = history.messages[..history.runs[earlier].next_message]
+  spec now = history.messages[..history.runs[later].next_message]
+  prove has_read(history.runs[earlier], at, first.message)
+  prove has_read(history.runs[later], at, second.message)
+  prove rules.is_due(then, history.runs[..earlier], at, input, first.message)
+  prove rules.is_due(now, history.runs[..later], at, input, second.message)
+  prove was_read(history.runs[..later], at, first.message)
+  prove if second.message < first.message {
+    followers(then, second.message) <= followers(now, second.message)
+  } by {
+    prove now[second.message + 1..] == then[second.message + 1..] + now[then.size..]
+  }
 }

@@ -2,7 +2,7 @@
 // published and what the runs read, so they don't depend on the records that an Inbox keeps.
 import ./history { Message, Run }
 import ./inbox { Fate, MessageId, Policy, RunId, is_crowded_out }
-import ./robot { TopicId }
+import ./robot { Input, TopicId }
 
 // An input is named by its position in the description.
 pub spec fn has_read(run: Run, input: Int, message: Int) -> Bool {
@@ -64,4 +64,30 @@ pub spec fn is_true_fate(
     :dropped => policy is :queue(_) and is_lost(messages, runs, input, policy, message)
     :waiting => is_waiting(messages, runs, input, policy, message)
   }
+}
+
+// Whether this is the message that an input has to give to a run that starts now.
+pub spec fn is_due(messages: [Message], runs: [Run], at: Int, input: Input, id: Int) -> Bool {
+  if not 0 <= id < messages.size or messages[id].topic != input.topic { return false }
+  match input.policy {
+    :newest => every later in id + 1..messages.size { messages[later].topic != input.topic }
+    :queue(_) => is_waiting(messages, runs, at, input.policy, id) and every earlier in 0..id {
+      if messages[earlier].topic == input.topic {
+        not is_waiting(messages, runs, at, input.policy, earlier)
+      }
+    }
+  }
+}
+
+// A run reads what's due at each of its handler's inputs, and nothing else. `messages` and `runs`
+// are those that came before it.
+pub spec fn reads_what_is_due(inputs: [Input], messages: [Message], runs: [Run], run: Run) -> Bool {
+  opaque
+  (every got in run.reads { Int(got.input) < inputs.size and got.message < messages.size })
+    and every at, input in inputs {
+      every id in 0..messages.size {
+        has_read(run, at, id)
+          == (input.handler == run.handler and is_due(messages, runs, at, input, id))
+      }
+    }
 }

@@ -160,3 +160,22 @@ proof fn counts_fates(messages: [Message], runs: [Run], at: Int, inbox: Inbox, i
     )
   }
 }
+
+proof fn starting_gives_what_is_due(
+  messages: [Message],
+  runs: [Run],
+  run: Run,
+  at: Int,
+  input: Input,
+  before: Inbox,
+  after: Inbox,
+) {
+  require runs.size < 1 << 56, before.policy == input.policy
+  require lists_topic(before.deliveries, input.topic, messages)
+  require has_true_fates(before, at, messages, runs)
+  require is_served(before, after, at, input.handler == run.handler, runs.size, run.reads)
+  claim every id in 0..messages.size {
+    has_read(run, at, id)
+      == (input.handler == run.handler and rules.is_due(messages, runs, at, input, id))
+  }
+}
