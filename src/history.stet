@@ -134,9 +134,11 @@ pub fn History.new(inputs: [Input]) -> History {
 
 pub fn History.publish(edit self, message: Message) {
   require message.published >= @now
+  proved require message.published >= @now
   require if message.source is :run(run) { run < @runs.size }
   claim keeps_records(old @inboxes, @inboxes)
   claim @messages == old @messages + [message]
+  claim @runs == old @runs and @inputs == old @inputs and @now == message.published
 
   spec before = @inboxes
   for at, input in @inputs {
@@ -166,8 +168,12 @@ pub fn History.publish(edit self, message: Message) {
 // A run reads all its inputs as it starts.
 pub fn History.start(edit self, handler: HandlerId, started: Time) -> RunId {
   require started >= @now
+  proved require started >= @now
   claim keeps_records(old @inboxes, @inboxes)
   claim @runs.get(result)?.started == started
+  claim result == (old @runs).size and @runs == old @runs + [@runs[result]]
+  claim @runs[result].handler == handler and @runs[result].next_message == @messages.size
+  claim @messages == old @messages and @inputs == old @inputs and @now == started
 
   run = @runs.size
   spec before = @inboxes

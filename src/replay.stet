@@ -1,8 +1,11 @@
 // Plays a trace's events in order of time, and refuses any that can't have happened.
+part proofs/replay
+
 import ./events { Event }
 import ./history { History, Message, Source }
 import ./lines { Mistake }
 import ./robot { HandlerId, Robot, TopicId }
+import ./timeline
 import ./times { Time }
 
 // Recording may begin at any moment, so a handler that hasn't been seen yet may be in mid-run.
@@ -16,6 +19,13 @@ type Player {
 
 // Events with the same time are taken in the order given.
 pub fn replay(robot: Robot, take events: List<Event>) -> History {
+  spec in_order = (old events).sorted_by(event => event.at)
+  claim succeeds == timeline.is_possible(in_order)
+  claim if fails Mistake(mistake) { timeline.is_first_impossible(in_order, mistake.line) }
+  claim if succeeds {
+    result.inputs == robot.inputs and timeline.is_history_of(result.messages, result.runs, in_order)
+  }
+
   events.sort_by(event => event.at)
   var player = Player {
     history: History.new(robot.inputs),
@@ -23,11 +33,28 @@ pub fn replay(robot: Robot, take events: List<Event>) -> History {
     message_counts: SideTable.filled(robot.topics, 0),
   }
 
-  for event in events { player.play(robot, event) }
+  prove events == in_order
+  for at, event in events {
+    invariant has_played(player, events[..at]) and timeline.is_possible(events[..at])
+    invariant player.history.inputs == robot.inputs
+    invariant every later in events[at..] { player.history.now <= later.at }
+
+    proof stays_possible(events[..at], event)
+    prove events[..at + 1] == events[..at] + [event]
+    player.play(robot, event, proof_only(events[..at]))
+  }
+
   player.history
 }
 
-fn Player.play(edit self, robot: Robot, event: Event) {
+fn Player.play(edit self, robot: Robot, event: Event, before: ProofOnly<List<Event>>) {
+  proved require has_played(self, before) and event.at >= @history.now
+  claim succeeds == timeline.can_follow(before, event.action)
+  claim if fails Mistake(mistake) { mistake.line == event.line }
+  claim if succeeds { has_played(self, before + [event]) }
+  claim @history.inputs == old @history.inputs and @history.now <= event.at
+
+  spec history = @history
   line = event.line
   match event.action {
     :sample(sensor) => @publish(sensor, event.at, :sensor(sensor))
@@ -55,9 +82,13 @@ fn Player.play(edit self, robot: Robot, event: Event) {
       @activities[handler] = :idle
     }
   }
+
+  proof records_one_more(history, @history, before, event)
 }
 
 fn Player.publish(edit self, topic: TopicId, published: Time, source: Source) {
+  proved require published >= @history.now
+
   @message_counts[topic] += 1
   @history.publish(Message { topic, number: @message_counts[topic], published, source })
 }
