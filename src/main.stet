@@ -83,6 +83,13 @@ fn complain(exit_code: u8, message: Str) -> u8 {
 }
 
 fn main() -> u8 {
+  // A trace that can't have happened is refused, and gets no report of any kind.
+  claim if replay.replay failed _ { result == 1 }
+  claim before report.summary(_, _) { replay.replay returned _ }
+  claim before explain.story(_, _, _) { replay.replay returned _ }
+  claim before export.readings(_, _, _) { replay.replay returned _ }
+  claim before export.deliveries(_, _, _) { replay.replay returned _ }
+
   options = cli.read<Options>("howold") catch e { return cli.report(e) }
   io.with_stdout(write => run(options.command, write)) catch e {
     return match e {

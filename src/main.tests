@@ -34,6 +34,16 @@ test "a mistake is reported with its file and line, and there's no report" with 
   })
 }
 
+test "every command refuses a trace whose last event is impossible" with scenarios {
+  arguments =
+    each("report rover -", "explain rover - wheels 1", "readings rover -", "deliveries rover -")
+  input = "10 start plan\n" + rover_trace + "9 start plan\n"
+  with_rover(() => {
+    expect run_command(arguments, input: input)
+      == refusal(1, "-:1: plan starts, but its last run hasn't ended")
+  })
+}
+
 test "explain takes a motor and the number of one of its commands" with scenarios {
   with_rover(() => {
     expect run_command("explain rover trace wheels 24").stdout
