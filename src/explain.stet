@@ -33,7 +33,7 @@ pub fn story(robot: Robot, history: History, command: MessageId) -> Text {
 
   sections.push(readings_section(robot, history, behind.readings, command))
   for sensor in robot.sensors {
-    if behind.readings.any(id => history.messages[id].topic == sensor) {
+    if behind.readings.any(id => history.messages[id].source == :sensor(sensor)) {
       sections.push(path_section(robot, history, sensor, command))
     }
   }
@@ -70,6 +70,10 @@ fn readings_section(
 }
 
 fn path_section(robot: Robot, history: History, sensor: TopicId, command: MessageId) -> Text {
+  proved require any reading: MessageId {
+    lineage.is_behind(history, :sensor(sensor), reading, command)
+  }
+
   hops = waits.path(history, lineage.spans_from(history, :sensor(sensor)), command)
   layout.delays(
     "Where its oldest {sensor.name} reading aged (ms)",

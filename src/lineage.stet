@@ -38,15 +38,28 @@ pub spec fn is_span_of(history: History, source: Source, message: MessageId, spa
     }
 }
 
+// Each message's oldest reading is either the message itself, or the oldest of one of its causes.
+pub spec fn is_traceable(history: History, spans: [Span?]) -> Bool {
+  spans.size <= history.messages.size and every id, span in spans {
+    if span is some(ends) {
+      ends.oldest <= id
+        and (ends.oldest == id
+          or any cause in history.causes(id) { spans[cause.message]?.oldest == ends.oldest })
+    }
+  }
+}
+
 // Returns a span for each message, or none if nothing from this source is behind it.
 pub fn spans_from(history: History, source: Source) -> List<Span?> {
   require source is not :run(_)
   claim result.size == history.messages.size
   claim every id, span in result { is_span_of(history, source, id, span) }
+  claim is_traceable(history, result)
 
   var spans = List<Span?>()
   for id, message in history.messages {
     invariant spans.size == id
+    invariant is_traceable(history, spans)
     invariant every done, span in spans { is_span_of(history, source, done, span) }
 
     span: Span? = if message.source == source {

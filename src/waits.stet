@@ -16,11 +16,37 @@ pub fn Delay.total(self) -> Nanos { @unread + @reused + @running }
 // One message's passage through an input and its handler.
 pub data Hop { input: InputId, message: MessageId, delay: Delay }
 
+// The run that published `effect` read the hop's message from the hop's input, and each delay is
+// the time between the two events that bound it.
+spec fn is_hop_to(history: History, hop: Hop, effect: MessageId) -> Bool {
+  history.messages.get(effect) is some(output)
+    and output.source is :run(run)
+    and any got in history.runs[run].reads {
+      got.input == hop.input
+        and got.message == hop.message
+        and hop.delay.unread
+          == history.runs[got.first_by].started - history.messages[got.message].published
+        and hop.delay.reused == history.runs[run].started - history.runs[got.first_by].started
+        and hop.delay.running == output.published - history.runs[run].started
+    }
+}
+
 // Returns the hop by which a message got its oldest reading, or none if it's that reading itself.
 // If the reading came by several inputs, this follows the one where it arrived last.
 fn last_hop(history: History, spans: [Span?], message: MessageId) -> Hop? {
   claim if result is some(hop) {
     hop.delay.total() == history.age(hop.message, message) and is_forward(hop.delay)
+  }
+
+  claim if result is some(hop) {
+    hop.message < message
+      and is_hop_to(history, hop, message)
+      and spans[message] is some(span)
+      and spans[hop.message]?.oldest == span.oldest
+  }
+
+  claim if lineage.is_traceable(history, spans) and spans.get(message) is some(some(span)) {
+    (result is none) == (span.oldest == message)
   }
 
   :run(id) = history.messages[message].source else return none
@@ -44,6 +70,15 @@ spec fn is_forward(delay: Delay) -> Bool {
 
 // Returns the hops from a command's oldest reading to the command.
 pub fn path(history: History, spans: [Span?], command: MessageId) -> List<Hop> {
+  proved require lineage.is_traceable(history, spans) and spans.get(command) is some(some(_))
+  claim never panics
+
+  // The hops are a chain of runs that really joins the reading to the command.
+  claim spans[command]?.oldest == (result.first()?.message else command)
+  claim every at, hop in result {
+    is_hop_to(history, hop, result.get(at + 1)?.message else command)
+  }
+
   // The delays add up to the reading's age, and none is negative.
   claim spans[command] is some(span)
     and result.sum(hop => hop.delay.unread + hop.delay.reused + hop.delay.running)
@@ -55,6 +90,13 @@ pub fn path(history: History, spans: [Span?], command: MessageId) -> List<Hop> {
   while message != reading {
     invariant hops.sum(hop => hop.delay.unread + hop.delay.reused + hop.delay.running)
       == history.age(message, command)
+    invariant message <= command
+      and spans[message]?.oldest == reading
+      and hops.size <= command - message
+    invariant message == (hops.last()?.message else command)
+    invariant every at, hop in hops {
+      is_hop_to(history, hop, if at == 0 { command } else { hops[at - 1].message })
+    }
 
     hop = last_hop(history, spans, message) else panic("a reading comes by one of the causes")
     hops.push(hop)
