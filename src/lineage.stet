@@ -49,6 +49,13 @@ pub spec fn is_traceable(history: History, spans: [Span?]) -> Bool {
   }
 }
 
+// The age of the oldest reading in a message's span, or 0 if it has none.
+pub spec fn oldest_age(history: History, spans: [Span?], message: Int) -> Int {
+  some(some(span)) = spans.get(message) else return 0
+  (history.messages.get(message)?.published else 0)
+    - (history.messages.get(span.oldest)?.published else 0)
+}
+
 // Returns a span for each message, or none if nothing from this source is behind it.
 pub fn spans_from(history: History, source: Source) -> List<Span?> {
   require source is not :run(_)

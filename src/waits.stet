@@ -1,5 +1,7 @@
 // Splits a reading's age into the time that it spent at each input on its way to a command.
-import ./history { History }
+part proofs/waits
+
+import ./history { History, Read }
 import ./inbox { MessageId }
 import ./lineage { Span }
 import ./robot { InputId }
@@ -34,6 +36,8 @@ spec fn is_hop_to(history: History, hop: Hop, effect: MessageId) -> Bool {
 // Returns the hop by which a message got its oldest reading, or none if it's that reading itself.
 // If the reading came by several inputs, this follows the one where it arrived last.
 fn last_hop(history: History, spans: [Span?], message: MessageId) -> Hop? {
+  require message < spans.size <= history.messages.size
+  claim never panics
   claim if result is some(hop) {
     hop.delay.total() == history.age(hop.message, message) and is_forward(hop.delay)
   }
@@ -45,6 +49,12 @@ fn last_hop(history: History, spans: [Span?], message: MessageId) -> Hop? {
       and spans[hop.message]?.oldest == span.oldest
   }
 
+  claim if result is some(hop) {
+    every cause in history.causes(message) {
+      if spans[cause.message]?.oldest == spans[message]?.oldest { cause.message <= hop.message }
+    }
+  }
+
   claim if lineage.is_traceable(history, spans) and spans.get(message) is some(some(span)) {
     (result is none) == (span.oldest == message)
   }
@@ -52,8 +62,24 @@ fn last_hop(history: History, spans: [Span?], message: MessageId) -> Hop? {
   :run(id) = history.messages[message].source else return none
   run = history.runs[id]
   oldest = (try spans[message]).oldest
-  carriers = run.reads.filter(got => spans[got.message]?.oldest == oldest)
-  got = try carriers.max_by(carrier => carrier.message)
+  var carrier: Read? = none
+  for at, got in run.reads {
+    invariant if carrier is some(best) {
+      run.reads.has(best) and spans[best.message]?.oldest == oldest
+    }
+
+    invariant every seen in run.reads[..at] {
+      if spans[seen.message]?.oldest == oldest {
+        carrier is some(best) and seen.message <= best.message
+      }
+    }
+
+    if spans[got.message]?.oldest == oldest and got.message >= (carrier?.message else 0) {
+      carrier = got
+    }
+  }
+
+  got = try carrier
   first_read = history.runs[got.first_by].started
   delay = Delay {
     unread: first_read - history.messages[got.message].published,
@@ -68,10 +94,19 @@ spec fn is_forward(delay: Delay) -> Bool {
   delay.unread >= 0 and delay.reused >= 0 and delay.running >= 0
 }
 
+spec fn hops_to(history: History, spans: [Span?], message: Int) -> [Hop] {
+  decreases message
+
+  if not 0 <= message < spans.size <= history.messages.size { return [] }
+  hop = last_hop(history, spans, message) else return []
+  hops_to(history, spans, hop.message) + [hop]
+}
+
 // Returns the hops from a command's oldest reading to the command.
 pub fn path(history: History, spans: [Span?], command: MessageId) -> List<Hop> {
   proved require lineage.is_traceable(history, spans) and spans.get(command) is some(some(_))
   claim never panics
+  claim result == hops_to(history, spans, command)
 
   // The hops are a chain of runs that really joins the reading to the command.
   claim spans[command]?.oldest == (result.first()?.message else command)
@@ -93,6 +128,7 @@ pub fn path(history: History, spans: [Span?], command: MessageId) -> List<Hop> {
     invariant message <= command
       and spans[message]?.oldest == reading
       and hops.size <= command - message
+    invariant hops_to(history, spans, command) == hops_to(history, spans, message) + hops.reversed()
     invariant message == (hops.last()?.message else command)
     invariant every at, hop in hops {
       is_hop_to(history, hop, if at == 0 { command } else { hops[at - 1].message })
@@ -109,6 +145,30 @@ pub fn path(history: History, spans: [Span?], command: MessageId) -> List<Hop> {
 
 // The delay at one input, averaged over a route's commands.
 pub data Stage { input: InputId, mean: Delay }
+
+spec type Part = unread | reused | running
+
+spec fn part_of(delay: Delay, part: Part) -> Int {
+  match part {
+    :unread => delay.unread
+    :reused => delay.reused
+    :running => delay.running
+  }
+}
+
+spec fn whole_of(delay: Delay) -> Int { delay.unread + delay.reused + delay.running }
+
+// One part of the delays at one input, added up over the paths of these commands.
+spec fn time_at(
+  history: History,
+  spans: [Span?],
+  commands: [MessageId],
+  input: InputId,
+  part: Part,
+) -> Int {
+  commands.sum(command => hops_to(history, spans, command)
+    .sum(hop => if hop.input == input { part_of(hop.delay, part) } else { 0 }))
+}
 
 type Sum { unread: i128 = 0, reused: i128 = 0, running: i128 = 0 }
 
@@ -129,16 +189,63 @@ fn Sum.mean(self, count: Int) -> Delay {
 // Averages the paths of these commands, and lists the inputs from the sensor's end. In a feedback
 // loop a path is as long as the trace, so this goes back over the messages once for all the paths.
 pub fn stages(history: History, spans: [Span?], commands: [MessageId]) -> List<Stage> {
-  var paths_through = List.filled(spans.size, 0), sums = Map<InputId, Sum>()
-  for command in commands { paths_through[command] = 1 }
+  proved require lineage.is_traceable(history, spans)
+  proved require every command in commands { spans.get(command) is some(some(_)) }
 
-  for message in reverse 0..spans.size {
-    count = paths_through[message]
-    if count > 0 and last_hop(history, spans, message) is some(hop) {
-      sums.get_or_insert(hop.input, Sum {}).add(hop.delay, count)
-      paths_through[hop.message] += count
+  // Each figure is the mean of that delay at that input over the commands' paths, rounded down.
+  claim every stage in result {
+    every part: Part {
+      part_of(stage.mean, part)
+        == time_at(history, spans, commands, stage.input, part) / commands.size
     }
   }
 
-  sums.map((input, sum) => Stage { input, mean: sum.mean(commands.size) }).reversed()
+  // The figures add up to the mean age, but for under a nanosecond that each loses in rounding.
+  spec total_age = commands.sum(command => lineage.oldest_age(history, spans, command))
+  claim 0
+    <= total_age - result.sum(stage => whole_of(stage.mean)) * commands.size
+    <= 3 * result.size * (commands.size - 1)
+
+  var paths_through = List.filled(spans.size, 0), sums = Map<InputId, Sum>()
+  prove is_accounted_for(history, spans, commands[..0], sums, paths_through, spans.size) by {
+    prove every measure: Measure {
+      pending(history, spans, measure, paths_through, spans.size) == 0
+    } by {
+      none_pending(history, spans, measure, paths_through, spans.size)
+    }
+  }
+
+  for at, command in commands {
+    invariant paths_through.size == spans.size and paths_through.all(count => count >= 0)
+    invariant is_accounted_for(history, spans, commands[..at], sums, paths_through, spans.size)
+
+    proof adds_command(history, spans, commands[..at], command, sums, paths_through)
+    prove commands[..at + 1] == commands[..at] + [command]
+    paths_through[command] += 1
+  }
+
+  for message in reverse 0..spans.size {
+    invariant paths_through.size == spans.size and paths_through.all(count => count >= 0)
+    invariant is_accounted_for(history, spans, commands, sums, paths_through, message)
+    invariant every _, sum in sums { sum.unread >= 0 and sum.reused >= 0 and sum.running >= 0 }
+
+    count = paths_through[message]
+    if count > 0 and last_hop(history, spans, message) is some(hop) {
+      spec before = sums
+      sums.get_or_insert(hop.input, Sum {}).add(hop.delay, count)
+      prove every measure: Measure {
+        summed(measure, sums) == summed(measure, before) + count * measured(measure, hop)
+      }
+
+      proof takes_hop(history, spans, commands, before, sums, paths_through, message, hop)
+      paths_through[hop.message] += count
+    } else {
+      proof skips_message(history, spans, commands, sums, paths_through, message)
+    }
+  }
+
+  proof adds_up(history, spans, commands, sums, paths_through)
+  means = sums.map((input, sum) => Stage { input, mean: sum.mean(commands.size) })
+  proof rounds_down(sums.values(), means, commands.size)
+  means.reversed()
 }
