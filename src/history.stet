@@ -240,6 +240,7 @@ pub fn History.age(self, reading: MessageId, message: MessageId) -> Nanos {
 
 pub fn History.published_on(self, topic: TopicId) -> List<MessageId> {
   claim result.map(id => Int(id)) == ids_on(@messages, topic)
+  claim result.is_sorted() and every id in result { id < @messages.size }
 
   var ids = List<MessageId>()
   for id, message in @messages {

@@ -38,6 +38,11 @@ pub spec fn is_span_of(history: History, source: Source, message: MessageId, spa
     }
 }
 
+pub spec fn are_spans_of(history: History, source: Source, spans: [Span?]) -> Bool {
+  spans.size == history.messages.size
+    and every id, span in spans { is_span_of(history, source, id, span) }
+}
+
 // Each message's oldest reading is either the message itself, or the oldest of one of its causes.
 pub spec fn is_traceable(history: History, spans: [Span?]) -> Bool {
   spans.size <= history.messages.size and every id, span in spans {

@@ -1,8 +1,11 @@
 // Measures how each sensor's readings reach each motor.
+part proofs/routes
+
 import ./history { History }
 import ./inbox { MessageId }
 import ./lineage { Span }
 import ./robot { Robot, TopicId }
+import ./rules { ids_on }
 import ./times { Nanos, Spread }
 import ./waits { Stage }
 
@@ -21,43 +24,196 @@ pub data Route {
 
 pub fn Route.name(self, robot: Robot) -> Text { "{@sensor.name} -> {@motor.name}" }
 
+// The commands that a route's ages and waits are about.
+spec fn commands_of(history: History, spans: [Span?], motor: TopicId) -> [Int] {
+  with_readings(spans, ids_on(history.messages, motor))
+}
+
+spec fn has_true_ages(robot: Robot, history: History, spans: [Span?], route: Route) -> Bool {
+  opaque
+  commands = commands_of(history, spans, route.motor)
+  ages = commands.map(command => lineage.oldest_age(history, spans, command))
+  route.command_count == commands.size
+    and times.is_spread_of(ages, route.ages)
+    and ages.find(route.ages.max) is some(worst)
+    and commands[worst] == route.stalest
+    and route.stale_count
+      == if robot.topics.get(Int(route.sensor))?.role is some(:sensor(some(limit))) {
+        ages.count(age => age > limit)
+      } else {
+        0
+      }
+}
+
+spec fn has_true_reactions(history: History, spans: [Span?], route: Route) -> Bool {
+  opaque
+  samples = ids_on(history.messages, route.sensor)
+  any reactions: List<Nanos> {
+    are_reactions(history, spans, samples, ids_on(history.messages, route.motor), reactions)
+      and times.is_spread_of(reactions, route.reactions)
+      and route.answered_count == reactions.size
+      and route.unanswered_count == samples.size - reactions.size
+  }
+}
+
+spec fn has_true_figures(robot: Robot, history: History, spans: [Span?], route: Route) -> Bool {
+  commands = commands_of(history, spans, route.motor)
+  has_true_ages(robot, history, spans, route)
+    and has_true_reactions(history, spans, route)
+    and waits.are_means_of(history, spans, commands, route.stages)
+    and waits.add_up_to_mean_age(history, spans, commands, route.stages)
+}
+
+spec fn is_true_route(robot: Robot, history: History, route: Route) -> Bool {
+  opaque
+  any spans: List<Span?> {
+    lineage.are_spans_of(history, :sensor(route.sensor), spans)
+      and has_true_figures(robot, history, spans, route)
+  }
+}
+
+// Whenever a sensor's reading led to a motor's command, there's a route between the two, and its
+// greatest age is at least that reading's.
+spec fn hides_no_reading(
+  history: History,
+  sensor: TopicId,
+  motor: TopicId,
+  routes: [Route],
+) -> Bool {
+  every command, sent in history.messages {
+    every reading, sampled in history.messages {
+      if sent.topic == motor and lineage.is_behind(history, :sensor(sensor), reading, command) {
+        any route in routes {
+          route.sensor == sensor
+            and route.motor == motor
+            and route.ages.max >= sent.published - sampled.published
+        }
+      }
+    }
+  }
+}
+
 // Returns a route for each pair that was joined at least once, sensor by sensor.
 pub fn all(robot: Robot, history: History) -> List<Route> {
+  claim every route in result { is_true_route(robot, history, route) }
+  claim every sensor in robot.sensors {
+    every motor in robot.motors { hides_no_reading(history, sensor, motor, result) }
+  }
+
   commands = robot.motors.map(motor => history.published_on(motor))
   var routes = List<Route>()
-  for sensor in robot.sensors {
+  for done, sensor in robot.sensors {
+    invariant every route in routes { is_true_route(robot, history, route) }
+    invariant every earlier in robot.sensors[..done] {
+      every motor in robot.motors { hides_no_reading(history, earlier, motor, routes) }
+    }
+
     spans = lineage.spans_from(history, :sensor(sensor))
     samples = history.published_on(sensor)
+    spec before = routes
     for at, motor in robot.motors {
-      aged = command_ages(history, spans, commands[at])
-      stalest = aged.max_by(each => each.age) else continue
-      reactions = reaction_times(history, spans, samples, commands[at])
-      routes.push(Route {
-        sensor,
-        motor,
-        command_count: aged.size,
-        ages: times.spread(aged.map(each => each.age)) else panic("there's a stalest command"),
-        stale_count: aged.count(each => robot.topics[sensor].is_stale(each.age)),
-        stalest: stalest.command,
-        answered_count: reactions.size,
-        unanswered_count: samples.size - reactions.size,
-        reactions: times.spread(reactions) else panic("the stalest command answered a sample"),
-        stages: waits.stages(history, spans, aged.map(each => each.command)),
-      })
+      invariant before.is_prefix_of(routes)
+      invariant every route in routes { is_true_route(robot, history, route) }
+      invariant every earlier in robot.motors[..at] {
+        hides_no_reading(history, sensor, earlier, routes)
+      }
+
+      if between(robot, history, spans, sensor, samples, motor, commands[at]) is some(route) {
+        proof covers_readings(robot, history, spans, route)
+        routes.push(route)
+      } else {
+        proof has_no_readings(history, spans, sensor, motor)
+      }
     }
   }
 
   routes
 }
 
+// Returns none if no reading from the sensor led to any of the motor's commands.
+fn between(
+  robot: Robot,
+  history: History,
+  spans: [Span?],
+  sensor: TopicId,
+  samples: [MessageId],
+  motor: TopicId,
+  commands: [MessageId],
+) -> Route? {
+  proved require lineage.are_spans_of(history, :sensor(sensor), spans),
+    lineage.is_traceable(history, spans)
+  proved require samples.map(id => Int(id)) == ids_on(history.messages, sensor), samples.is_sorted()
+  proved require commands.map(id => Int(id)) == ids_on(history.messages, motor)
+  claim if result is some(route) {
+    route.sensor == sensor
+      and route.motor == motor
+      and has_true_figures(robot, history, spans, route)
+  }
+
+  claim (result is none) == commands_of(history, spans, motor).is_empty()
+
+  aged = command_ages(history, spans, commands)
+  prove aged.map(each => Int(each.command)) == commands_of(history, spans, motor)
+  stalest = try aged.max_by(each => each.age)
+  reactions = reaction_times(history, spans, samples, commands)
+  route = Route {
+    sensor,
+    motor,
+    command_count: aged.size,
+    ages: times.spread(aged.map(each => each.age)) else panic("there's a stalest command"),
+    stale_count: aged.count(each => robot.topics[sensor].is_stale(each.age)),
+    stalest: stalest.command,
+    answered_count: reactions.size,
+    unanswered_count: samples.size - reactions.size,
+    reactions: times.spread(reactions) else panic("the stalest command answered a sample"),
+    stages: waits.stages(history, spans, aged.map(each => each.command)),
+  }
+
+  proof ages_are_true(robot, history, spans, aged, stalest, route)
+  proof reactions_are_true(history, spans, samples, commands, reactions, route)
+  route
+}
+
 pub data Aged { command: MessageId, age: Nanos }
+
+spec fn with_readings(spans: [Span?], commands: [Int]) -> [Int] {
+  commands.filter(command => spans.get(command) is some(some(_)))
+}
 
 // Leaves out the commands that have no span.
 pub fn command_ages(history: History, spans: [Span?], commands: [MessageId]) -> List<Aged> {
+  proved require lineage.is_traceable(history, spans)
+    and commands.all(command => command < spans.size)
+  claim result.map(each => Int(each.command)) == with_readings(spans, commands)
+  claim every each in result { each.age == lineage.oldest_age(history, spans, each.command) }
+
   commands.filter_map(command => Aged {
     command,
     age: history.age((try spans[command]).oldest, command),
   })
+}
+
+spec fn answers(spans: [Span?], command: Int, sample: Int) -> Bool {
+  spans.get(command) is some(some(span)) and sample <= span.newest
+}
+
+// The samples that were answered come first, and each has the time until its answer.
+spec fn are_reactions(
+  history: History,
+  spans: [Span?],
+  samples: [Int],
+  commands: [Int],
+  reactions: [Nanos],
+) -> Bool {
+  reactions.size <= samples.size and every at, sample in samples {
+    if commands.first_where(command => answers(spans, command, sample)) is some(answer) {
+      history.messages.get(sample) is some(cause)
+        and history.messages.get(answer) is some(effect)
+        and reactions.get(at) == effect.published - cause.published
+    } else {
+      at >= reactions.size
+    }
+  }
 }
 
 // A sample is answered by the first command that has it, or a later one, behind it. So losing a
@@ -68,10 +224,25 @@ fn reaction_times(
   samples: [MessageId],
   commands: [MessageId],
 ) -> List<Nanos> {
+  proved require samples.is_sorted()
+  claim are_reactions(history, spans, samples, commands, result)
+
   var reactions = List<Nanos>()
-  for command in commands {
+  for at, command in commands {
+    invariant are_reactions(history, spans, samples, commands[..at], reactions)
+
+    spec before = reactions
     span = spans[command] else continue
     while samples.get(reactions.size) is some(sample) and sample <= span.newest {
+      invariant before.is_prefix_of(reactions) and reactions.size <= samples.size
+      invariant every new in before.size..reactions.size {
+        samples[new] <= span.newest
+          and samples[new] < history.messages.size
+          and command < history.messages.size
+          and reactions[new]
+            == history.messages[command].published - history.messages[samples[new]].published
+      }
+
       reactions.push(history.age(sample, command))
     }
   }

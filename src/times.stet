@@ -35,8 +35,25 @@ pub fn exact_millis(length: Nanos) -> Text { ExactMillis.units(length).text() }
 
 pub data Spread { min: Nanos, median: Nanos, p95: Nanos, max: Nanos }
 
+// Whether this is the least of the lengths that the given share of them don't exceed.
+spec fn is_percentile(lengths: [Nanos], percent: Int, length: Nanos) -> Bool {
+  lengths.count(each => each < length) * 100
+    < lengths.size * percent
+    <= lengths.count(each => each <= length) * 100
+}
+
+pub spec fn is_spread_of(lengths: [Nanos], spread: Spread) -> Bool {
+  lengths.has(spread.min)
+    and lengths.has(spread.max)
+    and (every length in lengths { spread.min <= length <= spread.max })
+    and is_percentile(lengths, 50, spread.median)
+    and is_percentile(lengths, 95, spread.p95)
+}
+
 // Percentiles go by nearest rank, so each is a length that really occurred.
 pub fn spread(lengths: [Nanos]) -> Spread? {
+  claim if result is some(found) { is_spread_of(lengths, found) } else { lengths.is_empty() }
+
   if lengths.is_empty() { return none }
   sorted = lengths.sorted()
   Spread {
@@ -48,5 +65,20 @@ pub fn spread(lengths: [Nanos]) -> Spread? {
 }
 
 fn percentile(sorted: [Nanos], percent: Int) -> Nanos {
+  proved require sorted.is_sorted()
+  claim is_percentile(sorted, percent, result)
+
+  spec rank = (sorted.size * percent).ceil_div(100)
+  prove if 1 <= rank <= sorted.size {
+    sorted.count(each => each < sorted[rank - 1])
+      < rank
+      <= sorted.count(each => each <= sorted[rank - 1])
+  } by {
+    prove sorted == sorted[..rank - 1] + sorted[rank - 1..]
+    prove sorted[rank - 1..].count(each => each < sorted[rank - 1]) == 0
+    prove sorted == sorted[..rank] + sorted[rank..]
+    prove sorted[..rank].count(each => each <= sorted[rank - 1]) == rank
+  }
+
   sorted[(sorted.size * percent).ceil_div(100) - 1]
 }

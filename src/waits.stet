@@ -162,12 +162,49 @@ spec fn whole_of(delay: Delay) -> Int { delay.unread + delay.reused + delay.runn
 spec fn time_at(
   history: History,
   spans: [Span?],
-  commands: [MessageId],
+  commands: [Int],
   input: InputId,
   part: Part,
 ) -> Int {
   commands.sum(command => hops_to(history, spans, command)
     .sum(hop => if hop.input == input { part_of(hop.delay, part) } else { 0 }))
+}
+
+// Each figure is the mean of that delay at that input over the commands' paths, rounded down. No
+// input is listed twice, and none where time was spent is left out.
+pub spec fn are_means_of(
+  history: History,
+  spans: [Span?],
+  commands: [Int],
+  stages: [Stage],
+) -> Bool {
+  opaque
+  (every at, stage in stages {
+    every earlier in stages[..at] { earlier.input != stage.input }
+  })
+    and every input: InputId {
+      every part: Part {
+        total = time_at(history, spans, commands, input, part)
+        if stages.first_where(stage => stage.input == input) is some(stage) {
+          commands.size > 0 and part_of(stage.mean, part) == total / commands.size
+        } else {
+          total == 0
+        }
+      }
+    }
+}
+
+// The figures add up to the mean age, but for less than a nanosecond that each loses in rounding.
+pub spec fn add_up_to_mean_age(
+  history: History,
+  spans: [Span?],
+  commands: [Int],
+  stages: [Stage],
+) -> Bool {
+  opaque
+  total_age = commands.sum(command => lineage.oldest_age(history, spans, command))
+  shown = stages.sum(stage => whole_of(stage.mean))
+  0 <= total_age - shown * commands.size <= 3 * stages.size * (commands.size - 1)
 }
 
 type Sum { unread: i128 = 0, reused: i128 = 0, running: i128 = 0 }
@@ -192,19 +229,8 @@ pub fn stages(history: History, spans: [Span?], commands: [MessageId]) -> List<S
   proved require lineage.is_traceable(history, spans)
   proved require every command in commands { spans.get(command) is some(some(_)) }
 
-  // Each figure is the mean of that delay at that input over the commands' paths, rounded down.
-  claim every stage in result {
-    every part: Part {
-      part_of(stage.mean, part)
-        == time_at(history, spans, commands, stage.input, part) / commands.size
-    }
-  }
-
-  // The figures add up to the mean age, but for under a nanosecond that each loses in rounding.
-  spec total_age = commands.sum(command => lineage.oldest_age(history, spans, command))
-  claim 0
-    <= total_age - result.sum(stage => whole_of(stage.mean)) * commands.size
-    <= 3 * result.size * (commands.size - 1)
+  claim are_means_of(history, spans, commands, result)
+  claim add_up_to_mean_age(history, spans, commands, result)
 
   var paths_through = List.filled(spans.size, 0), sums = Map<InputId, Sum>()
   prove is_accounted_for(history, spans, commands[..0], sums, paths_through, spans.size) by {
