@@ -151,6 +151,14 @@ pub fn readings_behind(history: History, command: MessageId) -> Behind {
         and leads_to(history, id, command))
   }
 
+  // It's incomplete just if a run with no recorded start led to it.
+  claim result.is_complete
+    == every id: MessageId { not is_behind(history, :before_trace, id, command) }
+
+  // The oldest is first, and none is listed twice.
+  claim result.readings.is_sorted()
+    and every id in result.readings { result.readings.count_of(id) == 1 }
+
   found = ancestors(history, command)
   Behind {
     readings: found.filter(id => history.messages[id].source is :sensor(_)).sorted(),
@@ -162,10 +170,12 @@ pub fn readings_behind(history: History, command: MessageId) -> Behind {
 fn ancestors(history: History, message: MessageId) -> List<MessageId> {
   require message < history.messages.size
   claim every other: MessageId { result.has(other) == leads_to(history, other, message) }
+  claim every other in result { result.count_of(other) == 1 }
 
   var found: List<MessageId> = [message], seen = Set.of([message]), done = 0
   while done < found.size {
     invariant every other: MessageId { seen.has(other) == found.has(other) }
+    invariant every other in found { found.count_of(other) == 1 }
     invariant every other in found { leads_to(history, other, message) }
     invariant every other in found[..done] { has_causes_of(history, found, other) }
 
