@@ -38,6 +38,21 @@ test "only a timer has a phase, and not while it's behind" {
     == ["backlog eye -> walk: 9 of 10 used messages had to wait while a run took an older one."]
 }
 
+test "a timer gets advice unless most of its messages were backlogged" {
+  timer = reflex("queue").replace("handler walk", "handler walk timer")
+  backlog = each(1, 8, 9)
+  lines = "0 publish eye;".repeat(backlog + 1)
+    + List.filled_by(backlog + 9, n => run(n * 10, "walk", "leg")).join("")
+    + List.filled_by(8, n => "{(backlog + n) * 10 + 2} publish eye;").join("")
+  expect said(timer, lines).any(text => text.starts_with("phase")) == (backlog <= 8)
+}
+
+test "a sensor that's never used is pointed out, even if another is" {
+  lines = "0 publish eye; 0 publish ear;" + run(1, "walk", "leg")
+  expect said("sensor ear;" + reflex("newest"), lines)
+    == ["unused ear: no reading reached a motor."]
+}
+
 test "gaps in the chain are pointed out" {
   unused: Text = "unused eye: no reading reached a motor."
   expect said(reflex("newest"), "0 publish eye") == [unused, "silent leg: it got no commands."]

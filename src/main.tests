@@ -22,6 +22,16 @@ test "the example's report, from a file or standard input" with scenarios {
   })
 }
 
+test "a healthy robot's report says that there are no findings" with scenarios {
+  with_rover(() => {
+    write_file("reflex", "sensor eye\nmotor leg\nhandler walk\nreads eye queue\nwrites leg")
+    expect run_command(
+      "report reflex -",
+      input: "0 publish eye\n1 start walk\n2 publish leg",
+    ).stdout.starts_with("Findings\n  none\n\nReaction time")
+  })
+}
+
 test "a mistake is reported with its file and line, and there's no report" with scenarios {
   with_rover(() => {
     write_file("typo", "sensor eye\nmotor")
