@@ -142,7 +142,6 @@ pub fn History.publish(edit self, message: Message) {
 
   spec before = @inboxes
   for at, input in @inputs {
-    invariant @inboxes.size == before.size
     invariant every other in at..before.size { @inboxes[other] == before[other] }
     invariant every done in 0..at {
       is_offered(before[done], @inboxes[done], @inputs[done].topic == message.topic, @messages.size)
@@ -179,7 +178,6 @@ pub fn History.start(edit self, handler: HandlerId, started: Time) -> RunId {
   spec before = @inboxes
   var reads = List<Read>()
   for at, input in @inputs {
-    invariant @inboxes.size == before.size
     invariant every other in at..before.size { @inboxes[other] == before[other] }
     invariant every got in reads { Int(got.input) < at }
     invariant every done in 0..at {
@@ -209,7 +207,6 @@ pub fn History.start(edit self, handler: HandlerId, started: Time) -> RunId {
     starting_gives_what_is_due(@messages, @runs, added, at, input, before[at], @inboxes[at])
   }
 
-  prove rules.reads_what_is_due(@inputs, @messages, @runs, added)
   prove every got in added.reads {
     is_first_reader(@runs + [added], Int(got.input), got.message, got.first_by)
   } by {
@@ -277,8 +274,6 @@ pub proof fn reads_only_own_inputs(history: History, run: RunId, got: Read) {
   claim history.inputs.get(Int(got.input)) is some(input)
     and input.handler == history.runs[run].handler
     and input.topic == history.messages[got.message].topic
-
-  prove has_read(history.runs[run], Int(got.input), got.message)
 }
 
 // An input never goes back to an older message, and a queue never gives the same one twice.
@@ -298,14 +293,9 @@ pub proof fn never_goes_back(
   spec input = history.inputs[at]
   spec then = history.messages[..history.runs[earlier].next_message]
   spec now = history.messages[..history.runs[later].next_message]
-  prove has_read(history.runs[earlier], at, first.message)
+
+  // Each message was due when its run started.
   prove has_read(history.runs[later], at, second.message)
   prove rules.is_due(then, history.runs[..earlier], at, input, first.message)
   prove rules.is_due(now, history.runs[..later], at, input, second.message)
-  prove was_read(history.runs[..later], at, first.message)
-  prove if second.message < first.message {
-    followers(then, second.message) <= followers(now, second.message)
-  } by {
-    prove now[second.message + 1..] == then[second.message + 1..] + now[then.size..]
-  }
 }

@@ -35,12 +35,9 @@ pub fn replay(robot: Robot, take events: List<Event>) -> History {
 
   prove events == in_order
   for at, event in events {
+    // The events so far could have happened, and the player has recorded just those.
     invariant has_played(player, events[..at]) and timeline.is_possible(events[..at])
-    invariant player.history.inputs == robot.inputs
-    invariant every later in events[at..] { player.history.now <= later.at }
 
-    proof stays_possible(events[..at], event)
-    prove events[..at + 1] == events[..at] + [event]
     player.play(robot, event, proof_only(events[..at]))
   }
 

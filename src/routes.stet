@@ -102,18 +102,14 @@ pub fn all(robot: Robot, history: History) -> List<Route> {
 
   commands = robot.motors.map(motor => history.published_on(motor))
   var routes = List<Route>()
-  for done, sensor in robot.sensors {
+  for sensor in robot.sensors {
     invariant every route in routes { is_true_route(robot, history, route) }
-    invariant every earlier in robot.sensors[..done] {
-      every motor in robot.motors { hides_no_reading(history, earlier, motor, routes) }
-    }
 
     spans = lineage.spans_from(history, :sensor(sensor))
     samples = history.published_on(sensor)
     spec before = routes
     for at, motor in robot.motors {
       invariant before.is_prefix_of(routes)
-      invariant every route in routes { is_true_route(robot, history, route) }
       invariant every earlier in robot.motors[..at] {
         hides_no_reading(history, sensor, earlier, routes)
       }
@@ -153,7 +149,6 @@ fn between(
   claim (result is none) == commands_of(history, spans, motor).is_empty()
 
   aged = command_ages(history, spans, commands)
-  prove aged.map(each => Int(each.command)) == commands_of(history, spans, motor)
   stalest = try aged.max_by(each => each.age)
   reactions = reaction_times(history, spans, samples, commands)
   route = Route {

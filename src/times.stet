@@ -74,7 +74,6 @@ fn percentile(sorted: [Nanos], percent: Int) -> Nanos {
       < rank
       <= sorted.count(each => each <= sorted[rank - 1])
   } by {
-    prove sorted == sorted[..rank - 1] + sorted[rank - 1..]
     prove sorted[rank - 1..].count(each => each < sorted[rank - 1]) == 0
     prove sorted == sorted[..rank] + sorted[rank..]
     prove sorted[..rank].count(each => each <= sorted[rank - 1]) == rank

@@ -1,13 +1,6 @@
 // Why publishing a message and starting a run keep each input's records true.
 part of history
 
-proof fn counts_follower(messages: [Message], next: Message, id: Int) {
-  require 0 <= id < messages.size
-  claim followers(messages + [next], id)
-    == followers(messages, id) + Int(next.topic == messages[id].topic)
-  prove (messages + [next])[id + 1..] == messages[id + 1..] + [next]
-}
-
 // What publishing does at one input. It leaves those of other topics alone.
 spec fn is_offered(before: Inbox, after: Inbox, is_on_topic: Bool, message: MessageId) -> Bool {
   if is_on_topic { inbox.is_after_delivery(before, after, message) } else { after == before }
@@ -25,15 +18,6 @@ proof fn publishing_keeps_list(
   require is_offered(before, after, next.topic == topic, messages.size)
 
   claim lists_topic(after.deliveries, topic, messages + [next])
-
-  prove every id in 0..messages.size {
-    followers(messages + [next], id)
-      == followers(messages, id) + Int(next.topic == messages[id].topic)
-  } by {
-    counts_follower(messages, next, id)
-  }
-
-  prove followers(messages + [next], messages.size) == 0
 }
 
 proof fn publishing_keeps_fates(
@@ -109,7 +93,6 @@ proof fn adds_id(messages: [Message], next: Message, topic: TopicId) {
     id => (messages + [next]).get(id)?.topic == topic,
     id => messages.get(id)?.topic == topic,
   )
-  prove range_list(0, messages.size + 1) == range_list(0, messages.size) + [messages.size]
 }
 
 proof fn publishing_keeps_ids(
@@ -146,19 +129,6 @@ proof fn counts_fates(messages: [Message], runs: [Run], at: Int, inbox: Inbox, i
     each => each.fate is :waiting,
     each => rules.is_waiting(messages, runs, at, inbox.policy, each.message),
   )
-  if inbox.policy is :newest {
-    count_same(
-      all,
-      each => each.fate is :overwritten,
-      each => rules.is_lost(messages, runs, at, inbox.policy, each.message),
-    )
-  } else {
-    count_same(
-      all,
-      each => each.fate is :dropped,
-      each => rules.is_lost(messages, runs, at, inbox.policy, each.message),
-    )
-  }
 }
 
 proof fn starting_gives_what_is_due(

@@ -32,12 +32,4 @@ proof fn records_one_more(before: History, after: History, events: [Event], even
   require after.runs.size == timeline.run_count(events + [event])
   require timeline.is_recorded(after.messages, after.runs, events, event)
   claim timeline.is_history_of(after.messages, after.runs, events + [event])
-
-  prove every at in 0..=events.size { (events + [event])[..at] == events[..at] }
-}
-
-proof fn stays_possible(events: [Event], event: Event) {
-  claim timeline.is_possible(events + [event])
-    == (timeline.is_possible(events) and timeline.can_follow(events, event.action))
-  prove every at in 0..=events.size { (events + [event])[..at] == events[..at] }
 }

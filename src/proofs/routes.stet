@@ -21,13 +21,7 @@ proof fn ages_are_true(
   spec ids = commands_of(history, spans, route.motor)
   spec ages = ids.map(command => lineage.oldest_age(history, spans, command))
   prove aged.map(each => each.age) == ages
-  prove ages.find(stalest.age) is some(worst) and ids[worst] == stalest.command
   prove stalest.age == route.ages.max
-  prove if robot.topics[route.sensor].role is :sensor(some(limit)) {
-    route.stale_count == ages.count(age => age > limit)
-  } else {
-    route.stale_count == 0
-  }
 }
 
 proof fn reactions_are_true(
@@ -45,9 +39,6 @@ proof fn reactions_are_true(
   require route.answered_count == reactions.size,
     route.unanswered_count == samples.size - reactions.size
   claim has_true_reactions(history, spans, route)
-
-  prove samples == ids_on(history.messages, route.sensor)
-  prove commands == ids_on(history.messages, route.motor)
 }
 
 proof fn covers_readings(robot: Robot, history: History, spans: [Span?], route: Route) {
@@ -67,6 +58,4 @@ proof fn has_no_readings(history: History, spans: [Span?], sensor: TopicId, moto
   require lineage.are_spans_of(history, :sensor(sensor), spans)
   require commands_of(history, spans, motor).is_empty()
   claim hides_no_reading(history, sensor, motor, [])
-
-  prove every command, sent in history.messages { sent.topic != motor or spans[command] is none }
 }

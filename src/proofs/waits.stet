@@ -85,7 +85,6 @@ proof fn whole_is_age(history: History, spans: [Span?], message: MessageId) {
   claim along(history, spans, :whole, message) == lineage.oldest_age(history, spans, message)
   decreases message
 
-  along_last_hop(history, spans, :whole, message)
   if last_hop(history, spans, message) is some(hop) { whole_is_age(history, spans, hop.message) }
 }
 
@@ -129,6 +128,7 @@ proof fn adds_command(
       == pending(history, spans, measure, counts, counts.size)
         + along(history, spans, measure, command)
   } by {
+    // A new command is one more path through its own message.
     more_pending(history, spans, measure, counts, counts.size, command, 1)
   }
 }
@@ -174,13 +174,6 @@ proof fn skips_message(
   require counts[message] == 0 or last_hop(history, spans, message) is none
   require is_accounted_for(history, spans, commands, sums, counts, message + 1)
   claim is_accounted_for(history, spans, commands, sums, counts, message)
-
-  prove every measure: Measure {
-    pending(history, spans, measure, counts, message)
-      == pending(history, spans, measure, counts, message + 1)
-  } by {
-    along_last_hop(history, spans, measure, message)
-  }
 }
 
 proof fn adds_up(
@@ -230,12 +223,6 @@ proof fn along_is_time_at(
     along(history, spans, :only(input, part), command)
       == hops_to(history, spans, command)
         .sum(hop => if hop.input == input { part_of(hop.delay, part) } else { 0 })
-  } by {
-    sum_same(
-      hops_to(history, spans, command),
-      hop => measured(:only(input, part), hop),
-      hop => if hop.input == input { part_of(hop.delay, part) } else { 0 },
-    )
   }
 }
 
