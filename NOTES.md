@@ -37,7 +37,8 @@
 - Percentiles go by nearest rank. Lengths are rounded to a microsecond, except in CSV.
 - If a reading reached a run by several inputs, its path is the one by which it arrived last.
 - A stage's mean is taken over all the route's commands, even those whose path missed that stage, so
-  that the stages add up to the mean age.
+  that the stages add up to the mean age. Each mean is rounded down to a nanosecond. Totals are taken
+  before the rounding to a microsecond, so the figures shown may not add up in their last digit.
 - A timer's period is the median time between its starts. Its phase is unlucky for an input if
   another would cut the mean wait by a quarter of the period, over at least 8 messages, and the input
   isn't mostly backlogged. The advice leaves no margin for jitter, and doesn't weigh the timer's other

@@ -85,20 +85,60 @@ The whole trace is held in memory. A report on 9.6 million lines, from 20 sensor
 
 ## What's proved, and what's tested
 
-These are proved of the history that the program builds from the trace's events:
+The proofs begin with the description and the events as they were read, and end with the figures that
+are handed to the code that prints them. They take the assumptions in [NOTES.md](NOTES.md) as given.
+
+**The trace**
+
+- Taken in order of time, each publish becomes one message and each start becomes one run, and there
+  are no others. A handler's message belongs to the run that it started last, or to one from before
+  the trace if it has started none.
+- The events are refused if, and only if, a handler starts while it's running, or publishes or ends
+  after its run has ended. The refusal has the line of the earliest such event, the exit code is 1,
+  and none of the four commands goes on to its report.
+
+**What a run consumes**
 
 - No run consumes a message that was published after it started.
-- An input's counts of used, overwritten, dropped and waiting add up to the number of messages
-  published on its topic. Once a message has stopped waiting, its fate never changes.
+- A run gets the latest message on each of its `newest` inputs, and the oldest that's still in each of
+  its queues, whenever there is one. It gets nothing else.
+- An input never goes back to an older message, and a queue never gives the same one twice.
+
+**What becomes of a message**
+
+- It's used at an input if a run read it there. Otherwise it's overwritten once another has reached a
+  `newest` input, dropped once as many as a queue's depth have come after it, and waiting until then.
+- An input's four counts are of just those messages, and add up to the number that were published on
+  its topic. Once a message has stopped waiting, its fate never changes.
+
+**Readings and their ages**
+
 - The readings that are found behind a command are exactly the samples joined to it by a chain of
-  consumed messages.
-- The oldest reading that's found for a sensor and a command is one of those, and none of that
-  sensor's others is older, however they were reused or combined.
-- The delays along the path that `explain` follows add up to that reading's age, and none is negative.
+  consumed messages, each listed once. `explain` and `readings` call it incomplete if, and only if,
+  such a chain joins it to a run from before the trace.
+- A command's age for a sensor is that of the oldest of those readings, however they were reused or
+  combined. A route's number of commands, stale count, worst command, and least, median, p95 and
+  greatest age are those of these ages.
+- If a reading led to a command, there's a route from its sensor to that motor, and the route's
+  greatest age is at least that reading's.
+- A route's reaction times, and its counts of answered and unanswered samples, are as defined above.
 
-It's checked at run time that events are played in order of time, and that a path reaches its reading.
+**Where the time went**
 
-The rest is only tested. Which message an input gives or loses, reaction times, percentiles, mean
-waits and both kinds of CSV are compared with a simulated robot whose messages carry their true
-readings. Reading the files, refusing an impossible trace, the advice on timers, the findings and the
-layout have tests of their own.
+- The path that `explain` follows is a real chain of runs from the oldest reading to the command. Its
+  delays are as defined above, add up to the reading's age, and are never negative.
+- Each of a route's mean waits is the mean over those paths, rounded down to a nanosecond. Apart from
+  that rounding, they add up to the mean age.
+
+Following a path is proved never to panic. Elsewhere the proofs are about runs that don't, and it's
+checked at run time that an index is in range, that a number fits, and that a route has a reaction.
+
+The rest is only tested:
+
+- The printed tables of `report` and `explain`, both kinds of CSV, the counts of reused, empty and
+  backlogged runs, and the findings about stale, dropped, backlogged, blind and incomplete messages
+  are compared with a simulated robot whose messages carry their true readings. It has every kind of
+  input, ties, shuffled lines and runs from before the trace, and can log an impossible event.
+- Reading the files has tests of its own, including the refusal of a line that's malformed, names
+  something unknown or has the wrong writer. So have the advice on timers, the other findings, the
+  order of the mean waits' rows and the layout.

@@ -38,6 +38,8 @@ pub type History {
     run.next_message <= @messages.size
       and rules.reads_what_is_due(@inputs, @messages[..run.next_message], @runs[..id], run)
   }
+
+  // No run had a message from that input before the one that's named as the first.
   claim every run in @runs {
     every got in run.reads {
       is_first_reader(@runs, Int(got.input), got.message, got.first_by)
@@ -56,7 +58,6 @@ pub type History {
   // Each input has a record of every message on its topic, and of no others.
   claim @inboxes.size == @inputs.size
   claim every at, inbox in @inboxes { is_record_of(inbox, @inputs[at].topic, @messages) }
-
   claim every at, inbox in @inboxes {
     inbox.policy == @inputs[at].policy
       and lists_topic(inbox.deliveries, @inputs[at].topic, @messages)

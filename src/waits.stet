@@ -49,12 +49,14 @@ fn last_hop(history: History, spans: [Span?], message: MessageId) -> Hop? {
       and spans[hop.message]?.oldest == span.oldest
   }
 
+  // No other cause brought the same reading later.
   claim if result is some(hop) {
     every cause in history.causes(message) {
       if spans[cause.message]?.oldest == spans[message]?.oldest { cause.message <= hop.message }
     }
   }
 
+  // A path only ends at its reading.
   claim if lineage.is_traceable(history, spans) and spans.get(message) is some(some(span)) {
     (result is none) == (span.oldest == message)
   }
@@ -94,6 +96,7 @@ spec fn is_forward(delay: Delay) -> Bool {
   delay.unread >= 0 and delay.reused >= 0 and delay.running >= 0
 }
 
+// A message's path, for claims. `path` gives one of these, and `stages` averages many.
 spec fn hops_to(history: History, spans: [Span?], message: Int) -> [Hop] {
   decreases message
 
