@@ -1,6 +1,5 @@
 // Checks the program against a robot that's really run. Its messages carry their readings along
 // with them, so it knows what the program has to infer. It shares no code with the program.
-import arrays
 import random
 import ./explain
 import ./export
@@ -42,6 +41,8 @@ data Slot {
   empty: Int = 0,
   backlogged: Int = 0,
 }
+
+fn Slot.count(self, kind: Str) -> Int { @fates.count(fate => fate.starts_with(kind)) }
 
 data Job { started: Int, got: List<Packet> = [], is_traced: Bool = true }
 
@@ -324,10 +325,10 @@ fn shown_ranks(lengths: [Int]) -> Text {
 }
 
 // A table of delays in nanoseconds, below its heading.
-fn delay_rows(parts: [(Text, [Int; 3])]) -> List<Text> {
+fn delay_rows(parts: [(Text, List<Int>)]) -> List<Text> {
   var all = copy parts
   if parts.size > 1 {
-    all.push(("total", arrays.map([0, 1, 2], n => parts.sum(part => part.1[n]))))
+    all.push(("total", [0, 1, 2].map(n => parts.sum(part => part.1[n]))))
   }
 
   all.map(((name, lengths)) => "{name} {lengths.map(shown).join(" ")} {shown(lengths.sum())}")
@@ -379,7 +380,7 @@ test "the report prints each route's reactions, ages, worst command and waits" (
         here.sum(each => each.reused),
         here.sum(each => each.running),
       ]
-      (input, arrays.map(sums, sum => sum * ms / ages.size))
+      (input, sums.map(sum => sum * ms / ages.size))
     })
 
     expect body(printed, "Where that age accumulated: {name}").sorted()
@@ -411,10 +412,8 @@ test "the report prints each input's counts, losses and backlog" (seed: u64, ste
   var counts = List<Text>(), losses = List<Text>(), backlogs = List<Text>()
   for slot in world.slots {
     name = "{slot.topic} -> {slot.handler}"
-    [used, overwritten, dropped, waiting] = arrays.map(
-      ["used", "overwritten", "dropped", "waiting"],
-      kind => slot.fates.count(fate => fate.starts_with(kind)),
-    )
+    (used, overwritten) = (slot.count("used"), slot.count("overwritten"))
+    (dropped, waiting) = (slot.count("dropped"), slot.count("waiting"))
     counts.push(
       "{name} {slot.fates.size} {used} {overwritten} {dropped} {waiting} {slot.reused} {slot.empty}"
     )
