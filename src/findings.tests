@@ -67,3 +67,25 @@ test "a fresh reading doesn't hide a value of unknown age" {
       + "by way of a run that began before the trace.",
   ]
 }
+
+fn timed(policy: Str) -> Text { reflex(policy).replace("handler walk", "handler walk timer") }
+
+fn advised(description: Str, lines: Str) -> List<Text> {
+  said(description, lines).filter_map(text => "{try text.cut_text("Firing it ").1}")
+}
+
+// Forty runs of a 50 ms timer.
+fn ticks(first: Int) -> Text {
+  List.filled_by(40, n => run(first + n * 50, "walk", "leg")).join("")
+}
+
+test "a queue that's always full has the same wait at every phase" {
+  samples = List.filled_by(300, n => "{n * 7} publish eye;").join("")
+  expect advised(timed("queue 5"), samples + ticks(each(30, 58))).is_empty()
+}
+
+test "a timer isn't moved past a late message that would leave its queue behind for good" {
+  samples = List.filled_by(39, n => "{n * 50 + if n == 3 { 80 } else { 60 }} publish eye;").join("")
+  expect advised(timed("queue"), samples + ticks(50))
+    == ["20.000 ms earlier would cut their mean wait by about 20.000 ms."]
+}
