@@ -1,0 +1,84 @@
+// Checks the advice on timers by taking it: a robot is run, and then run again with its timer moved
+// by as much as the report printed.
+import random
+import ./findings
+import ./helpers { ms, played }
+import ./routes
+import ./times
+
+const us = 1000
+const period = 50 * ms
+
+// A sensor, and a timer that reads it. Times are in nanoseconds.
+data Rig { policy: Text, samples: List<Int>, ticks: List<Int> }
+
+fn beats(edit rng: random.Rng, first: Int, gap: Int) -> List<Int> {
+  jitter = [1, 200, 4000][rng.below(3)]
+  List.filled_by(30 * period / gap, n => first + n * gap + rng.below(jitter) * us)
+}
+
+fn drawn_rig(seed: u64) -> Rig {
+  var rng = random.new(seed)
+  policy = ["newest", "queue", "queue 1", "queue 2", "queue 5"][rng.below(5)]
+  sensor_period = [7, 10, 25, 50, 50, 50, 71, 100][rng.below(8)] * ms
+  var samples = beats(edit rng, rng.below(100) * ms, sensor_period)
+  if rng.below(3) == 0 { samples[rng.below(samples.size)] += rng.below(40) * ms }
+  first_tick = rng.below(50) * ms
+  ticks = [first_tick] + beats(edit rng, first_tick + period + 5 * ms, period)
+  Rig { policy, samples, ticks }
+}
+
+// What happened at the timer's input. `waits` leaves out the run that started the timer up.
+data Outcome { waits: List<Int>, is_orderly: Bool, advice: Text? }
+
+fn line(at: Int, action: Str) -> Text { "{times.exact_millis(at)} {action};" }
+
+// Runs the robot, with each tick but the first this much earlier.
+fn Rig.run(self, earlier_by: Int) -> Outcome {
+  var lines = @samples.map(at => line(at, "publish eye"))
+  for n, tick in @ticks {
+    at = if n == 0 { tick } else { tick - earlier_by }
+    lines.push(line(at, "start walk") + line(at, "publish leg") + line(at, "end walk"))
+  }
+
+  (robot, history) = played(
+    "sensor eye; motor leg; handler walk timer; reads eye {@policy}; writes leg",
+    lines.join(""),
+  )
+  found = findings.all(robot, history, routes.all(robot, history))
+  waits = history.inboxes[0].deliveries.filter_map(delivery => {
+    :used(run) = delivery.fate else return none
+    if run == 0 { return none }
+    history.runs[run].started - history.messages[delivery.message].published
+  })
+
+  Outcome {
+    waits,
+    is_orderly: found.all(finding => finding.kind is not :backlog | :dropped),
+    advice: found.first_where(finding => finding.kind is :phase)?.text,
+  }
+}
+
+fn Outcome.mean_wait(self) -> Int { @waits.sum() / @waits.size }
+
+// The lengths in a finding, as they were printed.
+fn lengths_in(text: Str) -> List<Int> {
+  text.words().filter_map(word => times.parse_length("{word}ms"))
+}
+
+test "moving a timer as advised saves what was promised" (seed: u64) {
+  rig = drawn_rig(seed)
+  before = rig.run(0)
+  [shown_period, earlier_by, promised] =
+    lengths_in(before.advice else return) else panic("advice has three lengths")
+  saved = before.mean_wait() - rig.run(earlier_by).mean_wait()
+  expect times.millis(saved) == times.millis(promised)
+  expect saved * 4 >= shown_period - us
+}
+
+test "a timer that keeps up, but makes every message wait, gets advice" (seed: u64) {
+  outcome = drawn_rig(seed).run(0)
+  if outcome.is_orderly and outcome.waits.all(wait => wait >= period / 3) {
+    expect outcome.advice is not none
+  }
+}
