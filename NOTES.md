@@ -41,7 +41,9 @@
   before the rounding to a microsecond, so the figures shown may not add up in their last digit.
 - A timer's period is the median time between its starts. Its phase is unlucky for an input if
   another would cut the mean wait by a quarter of the period, over at least 8 messages, and the input
-  isn't mostly backlogged. The advice leaves no margin for jitter, and doesn't weigh the timer's other
-  inputs or later stages.
+  isn't mostly backlogged. Two phases are tried, each by playing the input's traffic again with every
+  start but the first moved, and the saving is the fall in the mean wait of the messages that those
+  runs use. The advice leaves no margin for jitter, and doesn't weigh the timer's other inputs or
+  later stages.
 - `readings` has a row for each command and reading, so behind a feedback loop its output grows with
   the square of the trace's length.

@@ -6,7 +6,7 @@ Findings
               took an older one.
   phase       objects -> plan: messages arrive at a bad point in the timer's
               50.000 ms period. Firing it 48.000 ms earlier would cut their mean
-              wait by about 42.444 ms.
+              wait by about 45.000 ms.
 
 Reaction time, from a sample to the first command that reflects it (ms)
   route             answered  unanswered     min  median      p95      max

@@ -1,6 +1,7 @@
 // Finds timers that tend to fire just before their input arrives.
 import ./history { History }
-import ./robot { HandlerId }
+import ./inbox { Inbox }
+import ./robot { HandlerId, InputId }
 import ./times { Nanos, Time }
 
 // With fewer messages than this, a pattern in their waits is likely to be chance.
@@ -21,8 +22,28 @@ pub fn period(history: History, handler: HandlerId) -> Nanos? {
   times.spread(gaps)?.median
 }
 
-// A phase is unlucky if another would save at least a quarter of the period. Returns the best one.
-pub fn better_phase(period: Nanos, waits: [Nanos]) -> Shift? {
+// A phase is unlucky if another would save at least a quarter of the period.
+fn is_worthwhile(shift: Shift, period: Nanos) -> Bool { shift.saving >= period.ceil_div(4) }
+
+// Returns a shift that's worthwhile when the input's traffic is played again with it. The estimate
+// may make a few messages miss their tick, which a queue may never make up for, so this also tries
+// the most that makes none miss.
+pub fn better_phase(history: History, input: InputId, period: Nanos, waits: [Nanos]) -> Shift? {
+  bold = (try estimate(period, waits)).earlier_by
+  cautious = min(try waits.min(), period)
+  (policy, steps) = (history.inputs[Int(input)].policy, steps_at(history, input))
+  before = try mean_wait(policy, steps)
+  shifts = [cautious, bold].filter_map(earlier_by => Shift {
+    earlier_by,
+    saving: before - (try mean_wait(policy, moved(steps, earlier_by))),
+  })
+
+  best = try shifts.max_by(shift => shift.saving)
+  if is_worthwhile(best, period) { best } else { none }
+}
+
+// Returns the best shift, supposing that a message's wait doesn't depend on any other's.
+fn estimate(period: Nanos, waits: [Nanos]) -> Shift? {
   if waits.size < min_messages or period == 0 { return none }
 
   // Any wait beyond a period comes from a late tick, which no phase would mend.
@@ -36,5 +57,60 @@ pub fn better_phase(period: Nanos, waits: [Nanos]) -> Shift? {
   })
 
   best = try shifts.max_by(shift => shift.saving)
-  if best.saving >= period.ceil_div(4) { best } else { none }
+  if is_worthwhile(best, period) { best } else { none }
+}
+
+// A message's arrival at a timer's input, or a start of the timer. `moves` says whether a shift
+// takes it along.
+data Step { at: Int, is_start: Bool, moves: Bool }
+
+// The steps are in the order that they happened. The run that started the timer up stays put.
+fn steps_at(history: History, input: InputId) -> List<Step> {
+  deliveries = history.inboxes[Int(input)].deliveries
+  handler = history.inputs[Int(input)].handler
+  var steps = List<Step>(), arrived = 0, has_started = false
+  for run in history.runs {
+    if run.handler != handler { continue }
+    while deliveries.get(arrived) is some(next) and next.message < run.next_message {
+      steps.push(Step {
+        at: history.messages[next.message].published,
+        is_start: false,
+        moves: false,
+      })
+
+      arrived += 1
+    }
+
+    steps.push(Step { at: run.started, is_start: true, moves: has_started })
+    has_started = true
+  }
+
+  steps
+}
+
+// A start that's moved to the time of an arrival comes after it.
+fn moved(steps: [Step], earlier_by: Nanos) -> List<Step> {
+  steps
+    .map(step => if step.moves { Step { ..step, at: step.at - earlier_by } } else { step })
+    .sorted_by(step => (step.at, step.moves))
+}
+
+// How long the used messages went unread, leaving out any that waited for the timer to start up.
+fn mean_wait(policy: inbox.Policy, steps: [Step]) -> Nanos? {
+  var held = Inbox.new(policy), total: i128 = 0, count = 0, runs = 0
+  for position, step in steps {
+    if not step.is_start {
+      held.deliver(position)
+      continue
+    }
+
+    if held.consume(runs) is some(got) and got.first_by == runs and runs > 0 {
+      total += step.at - steps[got.message].at
+      count += 1
+    }
+
+    runs += 1
+  }
+
+  if count == 0 { none } else { Int(total / count) }
 }

@@ -1,5 +1,4 @@
 import ./helpers { ms, played, reflex, run }
-import ./robot { InputId }
 import ./usage
 
 // Two seconds of a sensor that starts at 10 ms, and a 50 ms timer that starts at `phase`.
@@ -12,7 +11,9 @@ fn ticking(policy: Str, sensor_period: Int, phase: Int) -> History {
 
 fn waits_in(past: History) -> List<Nanos> { usage.of(past, InputId(0)).phase_waits }
 
-fn advice(past: History) -> Shift? { better_phase(try period(past, HandlerId(0)), waits_in(past)) }
+fn advice(past: History) -> Shift? {
+  better_phase(past, InputId(0), try period(past, HandlerId(0)), waits_in(past))
+}
 
 test "a timer that just misses its input is found, and moving it saves what was promised" {
   (policy, sensor_period) = (each("newest", "queue"), each(50, 100))
@@ -32,17 +33,17 @@ test "no phase is unlucky if the rates are unrelated" {
 }
 
 test "one lucky message doesn't hide the rest, and a few prove nothing" {
-  expect better_phase(100, [90, 5, 92, 91, 90, 95, 93, 90, 90, 400])
+  expect estimate(100, [90, 5, 92, 91, 90, 95, 93, 90, 90, 400])
     == Shift { earlier_by: 90, saving: 80 }
-  expect better_phase(100, [90; 7]) is none
-  expect better_phase(0, [0; 8]) is none
+  expect estimate(100, [90; 7]) is none
+  expect estimate(0, [0; 8]) is none
 }
 
 test "no other shift saves more" (drawn: [u8; 8]) {
   waits = drawn.map(wait => Int(wait))
   savings =
     List.filled_by(256, shift => waits.sum(wait => wait - (wait - shift).floor_mod(256)) / 8)
-  match better_phase(256, waits) {
+  match estimate(256, waits) {
     some(best) => expect best.saving == savings.max() and best.saving == savings[best.earlier_by]
     none => expect savings.all(saving => saving < 64)
   }
