@@ -89,3 +89,14 @@ test "a timer isn't moved past a late message that would leave its queue behind 
   expect advised(timed("queue"), samples + ticks(50))
     == ["20.000 ms earlier would cut their mean wait by about 20.000 ms."]
 }
+
+test "a timer isn't told to move closer to its own output" {
+  description = timed("newest") + "; reads leg newest"
+  expect advised(description, "0 publish eye;" + ticks(0)).is_empty()
+}
+
+test "nor to the reply that it asks for" {
+  description = timed("newest") + "; reads map newest; handler chart; reads leg queue; writes map"
+  replies = List.filled_by(40, n => run(2 + n * 50, "chart", "map")).join("")
+  expect advised(description, "0 publish eye;" + ticks(0) + replies).is_empty()
+}
