@@ -80,9 +80,10 @@ fn Rig.run(self, earlier_by: Int) -> Outcome {
   (robot, history) = played(@description(), lines)
   found = findings.all(robot, history, routes.all(robot, history))
     .filter(finding => finding.text.contains("-> walk:"))
+  start_up = history.runs.find_where(run => run.handler == history.inputs[0].handler)
   waits = history.inboxes[0].deliveries.filter_map(delivery => {
     :used(run) = delivery.fate else return none
-    if run == 0 { return none }
+    if run == start_up { return none }
     history.runs[run].started - history.messages[delivery.message].published
   })
 

@@ -57,7 +57,7 @@ fn unlucky_phase(robot: Robot, history: History, input: InputId, runs: Usage) ->
   // If most messages wait behind others, the few that don't are no guide to the phase.
   if not input.handler.is_timer or runs.backlogged > runs.phase_waits.size { return none }
   period = try timers.period(history, input.handler)
-  shift = try timers.better_phase(history, input, period, runs.phase_waits)
+  shift = try timers.better_phase(robot, history, input, period, runs.phase_waits)
   text = "{robot.input_name(input)}: messages arrive at a bad point in the timer's "
     + "{millis(period)} ms period. Firing it {millis(shift.earlier_by)} ms earlier would cut "
     + "their mean wait by about {millis(shift.saving)} ms."

@@ -1,7 +1,7 @@
 // Finds timers that tend to fire just before their input arrives.
 import ./history { History }
 import ./inbox { Inbox }
-import ./robot { HandlerId, InputId }
+import ./robot { HandlerId, InputId, Robot }
 import ./times { Nanos, Time }
 
 // With fewer messages than this, a pattern in their waits is likely to be chance.
@@ -28,10 +28,16 @@ fn is_worthwhile(shift: Shift, period: Nanos) -> Bool { shift.saving >= period.c
 // Returns a shift that's worthwhile when the input's traffic is played again with it. The estimate
 // may make a few messages miss their tick, which a queue may never make up for, so this also tries
 // the most that makes none miss.
-pub fn better_phase(history: History, input: InputId, period: Nanos, waits: [Nanos]) -> Shift? {
+pub fn better_phase(
+  robot: Robot,
+  history: History,
+  input: InputId,
+  period: Nanos,
+  waits: [Nanos],
+) -> Shift? {
   bold = (try estimate(period, waits)).earlier_by
   cautious = min(try waits.min(), period)
-  (policy, steps) = (history.inputs[Int(input)].policy, steps_at(history, input))
+  (policy, steps) = (input.policy, steps_at(robot, history, input))
   before = try mean_wait(policy, steps)
   shifts = [cautious, bold].filter_map(earlier_by => Shift {
     earlier_by,
@@ -64,31 +70,47 @@ fn estimate(period: Nanos, waits: [Nanos]) -> Shift? {
 // takes it along.
 data Step { at: Int, is_start: Bool, moves: Bool }
 
-// The steps are in the order that they happened. The run that started the timer up stays put.
-fn steps_at(history: History, input: InputId) -> List<Step> {
+// The steps are in the order that they happened.
+fn steps_at(robot: Robot, history: History, input: InputId) -> List<Step> {
   deliveries = history.inboxes[Int(input)].deliveries
-  handler = history.inputs[Int(input)].handler
-  var steps = List<Step>(), arrived = 0, has_started = false
-  for run in history.runs {
-    if run.handler != handler { continue }
+  moving = moving_runs(robot, history, input.handler)
+  var steps = List<Step>(), arrived = 0
+  for id, run in history.runs {
+    if run.handler != input.handler { continue }
     while deliveries.get(arrived) is some(next) and next.message < run.next_message {
-      steps.push(Step {
-        at: history.messages[next.message].published,
-        is_start: false,
-        moves: false,
-      })
-
+      message = history.messages[next.message]
+      moves = message.source is :run(writer) and moving[writer]
+      steps.push(Step { at: message.published, is_start: false, moves })
       arrived += 1
     }
 
-    steps.push(Step { at: run.started, is_start: true, moves: has_started })
-    has_started = true
+    steps.push(Step { at: run.started, is_start: true, moves: moving[id] })
   }
 
   steps
 }
 
-// A start that's moved to the time of an arrival comes after it.
+// Says, for each run, whether it would move with a timer. The run that started the timer up stays
+// put. A handler that's no timer is taken to be started by the latest new message that it got.
+fn moving_runs(robot: Robot, history: History, timer: HandlerId) -> List<Bool> {
+  first = history.runs.find_where(run => run.handler == timer)
+  var moving = List<Bool>()
+  for id, run in history.runs {
+    moves = if run.handler.is_timer {
+      run.handler == timer and id != first
+    } else {
+      run.reads.filter(got => got.first_by == id).max_by(got => got.message) is some(trigger)
+        and history.messages[trigger.message].source is :run(writer)
+        and moving[writer]
+    }
+
+    moving.push(moves)
+  }
+
+  moving
+}
+
+// A step that's moved to the time of one that stays put comes after it.
 fn moved(steps: [Step], earlier_by: Nanos) -> List<Step> {
   steps
     .map(step => if step.moves { Step { ..step, at: step.at - earlier_by } } else { step })

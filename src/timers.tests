@@ -2,17 +2,20 @@ import ./helpers { ms, played, reflex, run }
 import ./usage
 
 // Two seconds of a sensor that starts at 10 ms, and a 50 ms timer that starts at `phase`.
-fn ticking(policy: Str, sensor_period: Int, phase: Int) -> History {
+fn ticking(policy: Str, sensor_period: Int, phase: Int) -> (Robot, History) {
   var lines = ""
   for n in 0..2000 / sensor_period { lines.add("{10 + n * sensor_period} publish eye;") }
   for n in 0..40 { lines.add(run(phase + n * 50, "walk", "leg")) }
-  played(reflex(policy), lines).1
+  played(reflex(policy).replace("handler walk", "handler walk timer"), lines)
 }
 
-fn waits_in(past: History) -> List<Nanos> { usage.of(past, InputId(0)).phase_waits }
+fn waits_in(session: (Robot, History)) -> List<Nanos> {
+  usage.of(session.1, InputId(0)).phase_waits
+}
 
-fn advice(past: History) -> Shift? {
-  better_phase(past, InputId(0), try period(past, HandlerId(0)), waits_in(past))
+fn advice(session: (Robot, History)) -> Shift? {
+  (described, past) = session
+  better_phase(described, past, InputId(0), try period(past, HandlerId(0)), waits_in(session))
 }
 
 test "a timer that just misses its input is found, and moving it saves what was promised" {
