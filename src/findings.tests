@@ -100,3 +100,15 @@ test "nor to the reply that it asks for" {
   replies = List.filled_by(40, n => run(2 + n * 50, "chart", "map")).join("")
   expect advised(description, "0 publish eye;" + ticks(0) + replies).is_empty()
 }
+
+test "a timer that loses a tie with its input isn't moved by a whole period" {
+  samples = List.filled_by(40, n => "{n * 50} publish eye;").join("")
+  expect advised(timed("newest"), ticks(0) + samples)
+    == ["49.999 ms earlier would cut their mean wait by about 49.999 ms."]
+}
+
+test "rounding doesn't put a timer just ahead of its input" {
+  samples = List.filled_by(40, n => "{n * 50 + 1}.9994 publish eye;").join("")
+  expect advised(timed("newest"), samples + ticks(0))
+    == ["48.000 ms earlier would cut their mean wait by about 48.000 ms."]
+}
