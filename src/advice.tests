@@ -22,8 +22,8 @@ type Feed =
 data Rig { feed: Feed, policy: Text, samples: List<Int>, ticks: List<Int> }
 
 fn beats(edit rng: random.Rng, first: Int, gap: Int) -> List<Int> {
-  jitter = [1, 200, 4000][rng.below(3)]
-  List.filled_by(30 * period / gap, n => first + n * gap + rng.below(jitter) * us)
+  jitter = [1, us, 200 * us, 4 * ms][rng.below(4)]
+  List.filled_by(30 * period / gap, n => first + n * gap + rng.below(jitter))
 }
 
 fn drawn_rig(feed: Feed, seed: u64) -> Rig {
@@ -108,6 +108,7 @@ test "moving a timer as advised saves what was promised" (feed: Feed, seed: u64)
     lengths_in(before.advice else return) else panic("advice has three lengths")
   saved = before.mean_wait() - rig.run(earlier_by).mean_wait()
   expect times.millis(saved) == times.millis(promised)
+  expect 0 < earlier_by < shown_period
   expect saved * 4 >= shown_period - us
 }
 

@@ -35,6 +35,11 @@ pub fn better_phase(
   period: Nanos,
   waits: [Nanos],
 ) -> Shift? {
+  // It's another phase, it's printed with no rounding, and it saves a quarter of the period.
+  claim if result is some(shift) {
+    0 < shift.earlier_by < period and shift.earlier_by % 1000 == 0 and shift.saving * 4 >= period
+  }
+
   bold = (try estimate(period, waits)).earlier_by
   cautious = min(try waits.min(), period)
   (policy, steps) = (input.policy, steps_at(robot, history, input))
