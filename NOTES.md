@@ -43,8 +43,8 @@
   another would cut the mean wait by a quarter of the period, over at least 8 messages, and the input
   isn't mostly backlogged. Two phases are tried, each by playing the input's traffic again with every
   start but the first moved, and the saving is the fall in the mean wait of the messages that those
-  runs use. The advice leaves no margin for jitter, and doesn't weigh the timer's other inputs or
-  later stages.
+  runs use. A shift is rounded down to a microsecond, and is less than a period. It leaves no margin
+  for jitter, and doesn't weigh the timer's other inputs or later stages.
 - What a timer sets off moves with it, so it gets no advice about its own output or a reply to that.
   A handler that isn't marked `timer` is taken to be set off by the latest new message that it got.
 - `readings` has a row for each command and reading, so behind a feedback loop its output grows with

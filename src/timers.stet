@@ -41,16 +41,23 @@ pub fn better_phase(
   }
 
   bold = (try estimate(period, waits)).earlier_by
-  cautious = min(try waits.min(), period)
+  cautious = try waits.min()
   (policy, steps) = (input.policy, steps_at(robot, history, input))
   before = try mean_wait(policy, steps)
-  shifts = [cautious, bold].filter_map(earlier_by => Shift {
-    earlier_by,
-    saving: before - (try mean_wait(policy, moved(steps, earlier_by))),
+  shifts = [cautious, bold].filter_map(length => {
+    earlier_by = try printable_shift(length, period)
+    Shift { earlier_by, saving: before - (try mean_wait(policy, moved(steps, earlier_by))) }
   })
 
   best = try shifts.max_by(shift => shift.saving)
   if is_worthwhile(best, period) { best } else { none }
+}
+
+// Rounds down to the microsecond that's printed, since any more would fire the timer ahead of its
+// input. A whole period, or none, would leave the phase as it is.
+fn printable_shift(length: Nanos, period: Nanos) -> Nanos? {
+  micros = min(length / 1000, period / 1000 - 1)
+  if micros > 0 { micros * 1000 } else { none }
 }
 
 // Returns the best shift, supposing that a message's wait doesn't depend on any other's.
