@@ -31,3 +31,8 @@ expect_line '1999999.000 #200000'
 
 "$PROGRAM" explain robot trace leg 200000 > out
 expect_line 'total 1799999.000 0.000 200000.000 1999999.000'
+
+# With only two samples, the lineage is as deep, but each command has few readings to list.
+awk '$3 != "eye" || NR < 8' trace > sparse
+timeout 60 "$PROGRAM" readings robot sparse > out
+expect_line 'leg,200000,1799001999.999,eye,2,1799000000.010,1999989.000000,false,true'
