@@ -10,9 +10,10 @@ import ./times
 // row, with the reading's cells empty.
 pub fn readings<E>(robot: Robot, history: History, write: fn([u8]) fails E) {
   write("motor,command,sent_s,sensor,sample,sampled_s,age_ms,stale,complete\n")
+  var tracer = lineage.Tracer.new(history)
   for command, message in history.messages {
     if message.topic.role is not :motor { continue }
-    behind = lineage.readings_behind(history, command)
+    behind = tracer.readings_behind(command)
     sent = message_cells(robot, history, command)
     complete = "{behind.is_complete}"
     if behind.readings.is_empty() { write(row(sent + ["", "", "", "", "", complete])) }

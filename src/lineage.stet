@@ -140,36 +140,98 @@ pub data Behind {
   is_complete: Bool,          // False if a run from before the trace may have added others.
 }
 
-pub fn readings_behind(history: History, command: MessageId) -> Behind {
-  require command < history.messages.size
+// Whether a message has no known cause, and led to another.
+spec fn is_origin_of(history: History, origin: MessageId, message: MessageId) -> Bool {
+  origin < history.messages.size
+    and history.messages[origin].source is not :run(_)
+    and leads_to(history, origin, message)
+}
+
+// All the origins of some messages, so that a search needn't go back any further than those.
+type Shortcuts = Map<MessageId, List<MessageId>>
+
+spec fn are_true(history: History, shortcuts: Shortcuts) -> Bool {
+  every message, origins in shortcuts {
+    every id: MessageId { origins.has(id) == is_origin_of(history, id, message) }
+  }
+}
+
+// Finds the readings behind one command after another. In a feedback loop each descends from the
+// whole trace so far, however few readings that holds, so a search leaves shortcuts for the next.
+pub type Tracer {
+  pub readonly history: read History,
+  shortcuts: Shortcuts = Map(),
+  weight: Int = 0,               // How many shortcuts there are, plus the origins in them.
+  wanted: List<MessageId> = [],  // These get shortcuts before the next search.
+}
+  claim are_true(@history, @shortcuts)
+
+pub fn Tracer.new(history: History) -> Tracer { Tracer { history } }
+
+pub fn Tracer.readings_behind(edit self, command: MessageId) -> Behind {
+  require command < @history.messages.size
 
   // These are all the samples that led to the command, and no others.
   claim every id: MessageId {
     result.readings.has(id)
-      == (id < history.messages.size
-        and history.messages[id].source is :sensor(_)
-        and leads_to(history, id, command))
+      == (id < @history.messages.size
+        and @history.messages[id].source is :sensor(_)
+        and leads_to(@history, id, command))
   }
 
   // It's incomplete just if a run with no recorded start led to it.
   claim result.is_complete
-    == every id: MessageId { not is_behind(history, :before_trace, id, command) }
+    == every id: MessageId { not is_behind(@history, :before_trace, id, command) }
 
   // The oldest is first, and none is listed twice.
   claim result.readings.is_sorted()
     and every id in result.readings { result.readings.count_of(id) == 1 }
 
-  found = ancestors(history, command)
+  // The oldest go first, since the rest may use their shortcuts.
+  for message in @wanted.sorted() { @add_shortcut(message) }
+  found = ancestors(@history, @shortcuts, command)
+  origins = origins_among(@history, found)
+
+  // Later commands will come by way of the nearest messages. The longer this search was for what it
+  // found, the more of them get a shortcut.
+  @wanted = copy found[..found.size / (steps_per_weight * (origins.size + 1))]
+
   Behind {
-    readings: found.filter(id => history.messages[id].source is :sensor(_)).sorted(),
-    is_complete: found.all(id => history.messages[id].source is not :before_trace),
+    readings: origins.filter(id => @history.messages[id].source is :sensor(_)).sorted(),
+    is_complete: origins.all(id => @history.messages[id].source is not :before_trace),
   }
 }
 
-// Returns each message that led to this one, including itself, in no useful order.
-fn ancestors(history: History, message: MessageId) -> List<MessageId> {
+// A search has to take this many steps for each unit of weight that it adds.
+const steps_per_weight = 8
+
+// Starts afresh once the shortcuts outweigh the trace, which takes many times its length in steps.
+fn Tracer.add_shortcut(edit self, message: MessageId) {
+  require message < @history.messages.size
+
+  origins = origins_among(@history, ancestors(@history, @shortcuts, message))
+  if @weight > @history.messages.size {
+    @shortcuts.clear()
+    @weight = 0
+  }
+
+  @weight += 1 + origins.size
+  @shortcuts[message] = origins
+}
+
+fn origins_among(history: History, messages: [MessageId]) -> List<MessageId> {
+  messages.filter(id => history.messages[id].source is not :run(_))
+}
+
+// Returns a message and those that led to it, nearest first, apart from any that a shortcut skips.
+fn ancestors(history: History, shortcuts: Shortcuts, message: MessageId) -> List<MessageId> {
   require message < history.messages.size
-  claim every other: MessageId { result.has(other) == leads_to(history, other, message) }
+  proved require are_true(history, shortcuts)
+  claim every other in result { leads_to(history, other, message) }
+  claim every other: MessageId {
+    if is_origin_of(history, other, message) { result.has(other) }
+  }
+
   claim every other in result { result.count_of(other) == 1 }
 
   var found: List<MessageId> = [message], seen = Set.of([message]), done = 0
@@ -177,19 +239,19 @@ fn ancestors(history: History, message: MessageId) -> List<MessageId> {
     invariant every other: MessageId { seen.has(other) == found.has(other) }
     invariant every other in found { found.count_of(other) == 1 }
     invariant every other in found { leads_to(history, other, message) }
-    invariant every other in found[..done] { has_causes_of(history, found, other) }
+    invariant every other in found[..done] { is_followed_up(history, found, other) }
 
     effect = found[done]
-    for cause in history.causes(effect) {
-      proof leads_on(history, cause, effect, message)
-      if seen.add(cause.message) { found.push(cause.message) }
+    for earlier in step_back(history, shortcuts, effect) {
+      proof leads_on(history, earlier, effect, message)
+      if seen.add(earlier) { found.push(earlier) }
     }
 
     done += 1
   }
 
   prove every other: MessageId {
-    if leads_to(history, other, message) { found.has(other) }
+    if is_origin_of(history, other, message) { found.has(other) }
   } by {
     nothing_is_missed(history, found, other, message)
   }
@@ -197,20 +259,35 @@ fn ancestors(history: History, message: MessageId) -> List<MessageId> {
   found
 }
 
-spec fn has_causes_of(history: History, found: [MessageId], message: MessageId) -> Bool {
-  message < history.messages.size
-    and every cause in history.causes(message) { found.has(cause.message) }
+// Returns a message's origins if it has a shortcut, and otherwise its causes.
+fn step_back(history: History, shortcuts: Shortcuts, message: MessageId) -> List<MessageId> {
+  require message < history.messages.size
+  proved require are_true(history, shortcuts)
+  claim every earlier in result { leads_to(history, earlier, message) }
+  claim is_followed_up(history, result, message)
+
+  shortcuts.get(message) else history.causes(message).map(cause => cause.message)
 }
 
-proof fn leads_on(history: History, cause: Read, effect: MessageId, last: MessageId) {
-  require effect < history.messages.size, history.causes(effect).has(cause)
-  claim if leads_to(history, effect, last) { leads_to(history, cause.message, last) }
+// Whether each origin behind a message is found, or is behind an earlier message that's found.
+spec fn is_followed_up(history: History, found: [MessageId], message: MessageId) -> Bool {
+  every origin: MessageId {
+    if origin != message and is_origin_of(history, origin, message) {
+      found.has(origin)
+        or any earlier in found { earlier < message and leads_to(history, origin, earlier) }
+    }
+  }
+}
+
+proof fn leads_on(history: History, first: MessageId, middle: MessageId, last: MessageId) {
+  require leads_to(history, first, middle)
+  claim if leads_to(history, middle, last) { leads_to(history, first, last) }
   decreases last
 
   if last < history.messages.size
-      and history.causes(last).first_where(step => leads_to(history, effect, step.message))
+      and history.causes(last).first_where(step => leads_to(history, middle, step.message))
         is some(step) {
-    leads_on(history, cause, effect, step.message)
+    leads_on(history, first, middle, step.message)
   }
 }
 
@@ -220,13 +297,12 @@ proof fn nothing_is_missed(
   first: MessageId,
   last: MessageId,
 ) {
-  require every message in found { has_causes_of(history, found, message) }
-  claim if found.has(last) and leads_to(history, first, last) { found.has(first) }
+  require every message in found { is_followed_up(history, found, message) }
+  claim if found.has(last) and is_origin_of(history, first, last) { found.has(first) }
   decreases last
 
-  if last < history.messages.size
-      and history.causes(last).first_where(step => leads_to(history, first, step.message))
-        is some(step) {
-    nothing_is_missed(history, found, first, step.message)
+  if found.first_where(earlier => earlier < last and leads_to(history, first, earlier))
+      is some(step) {
+    nothing_is_missed(history, found, first, step)
   }
 }
