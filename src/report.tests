@@ -1,3 +1,4 @@
+import random
 import ./helpers { played, run }
 
 test "the waits are listed from the sensor to the motor, though the slower branch changes" {
@@ -15,4 +16,35 @@ test "the waits are listed from the sensor to the motor, though the slower branc
   printed = waits_section(described, routes.all(described, past)[0])
   expect printed.lines()[2..].filter_map(row => row.words().first())
     == ["eye", "map", "a", "map", "b", "gait", "total"]
+}
+
+// Handler n writes topic n + 1. Topic 0 is the sensor, and topic 6 is the motor.
+test "each wait is listed below those that lead to it" (seed: u64, has_loops: Bool) {
+  var rng = random.new(seed), description = "sensor t0; motor t6;", lines = ""
+  for n in 0..6 {
+    description.add("handler h{n}; writes t{n + 1};")
+    for topic in 0..if has_loops { 7 } else { n + 1 } {
+      if rng.below(2) == 0 {
+        description.add("reads t{topic} {["newest", "queue"][rng.below(2)]};")
+      }
+    }
+  }
+
+  for at in 0..80 {
+    n = rng.below(7)
+    lines.add(if n == 6 { "{at} publish t0;" } else { run(at, "h{n}", "t{n + 1}") })
+  }
+
+  (described, past) = played(description, lines)
+  route = routes.all(described, past).first() else return
+  rows = waits_section(described, route).lines()[2..].filter_map(row => {
+    [topic, "->", handler, ..] = row.words().list() else return none
+    (try topic[1..].to_int(), (try handler[1..].to_int()) + 1)
+  })
+
+  expect rows.size == route.stages.size
+  for at, (reads, _) in rows {
+    expect reads == 0 or rows[..at].any(((_, writes)) => writes == reads)
+    expect has_loops or rows[at..].all(((_, writes)) => writes != reads)
+  }
 }
