@@ -7,6 +7,7 @@ import ./robot { InputId, Robot }
 import ./routes { Route }
 import ./times { Spread }
 import ./usage
+import ./waits { Stage }
 
 pub fn summary(robot: Robot, history: History) -> Text {
   joined = routes.all(robot, history)
@@ -64,7 +65,26 @@ fn spread_cells(spread: Spread) -> List<Text> {
 fn waits_section(robot: Robot, route: Route) -> Text {
   layout.delays(
     "Where that age accumulated: {route.name(robot)} (mean ms)",
-    route.stages.map(stage => (robot.input_name(stage.input), stage.mean)),
+    from_sensor(robot, route).map(stage => (robot.input_name(stage.input), stage.mean)),
+  )
+}
+
+// Puts each stage below all those that feed it, or in a loop, below at least one.
+fn from_sensor(robot: Robot, route: Route) -> List<Stage> {
+  var left = copy route.stages, listed = List<Stage>()
+  while left.find_min_by(stage => {
+    is_reached = stage.input.topic == route.sensor or is_fed_by(robot, stage, listed)
+    (not is_reached, is_fed_by(robot, stage, left))
+  }) is some(next) {
+    listed.push(left.remove(next))
+  }
+
+  listed
+}
+
+fn is_fed_by(robot: Robot, stage: Stage, others: [Stage]) -> Bool {
+  others.any(
+    other => other.input != stage.input and stage.input.topic.writers.has(other.input.handler)
   )
 }
 

@@ -226,8 +226,8 @@ fn Sum.mean(self, count: Int) -> Delay {
   }
 }
 
-// Averages the paths of these commands, and lists the inputs from the sensor's end. In a feedback
-// loop a path is as long as the trace, so this goes back over the messages once for all the paths.
+// Averages the paths of these commands, and lists the inputs by when a path last used them. In a
+// feedback loop a path is as long as the trace, so this goes over the messages once for all paths.
 pub fn stages(history: History, spans: [Span?], commands: [MessageId]) -> List<Stage> {
   proved require lineage.is_traceable(history, spans)
   proved require every command in commands { spans.get(command) is some(some(_)) }
