@@ -10,7 +10,19 @@
 - **Does a feedback loop keep a reading alive?** Yes, since reuse never makes a value younger. Behind
   a filter that reads its own output, the oldest reading is the first that it ever saw.
 - **What was waiting when the trace began?** Nothing, as far as the program knows. A queue that
-  already had a backlog is shown with shorter waits than it really had.
+  already had a backlog is shown with shorter waits than it really had. A `newest` input that already
+  held a value is shown as empty, so an early command may be called complete and fresh, though it
+  reused an old reading. The alternative is to call it incomplete, even after a cold start.
+- **Should a timer's advice leave a margin?** It leaves none, and fires the timer just as a message
+  arrives. On a robot with more jitter than the trace shows, that can land in the worst phase.
+- **Should the advice weigh a timer's other inputs?** Each is judged alone, so a shift that saves
+  31 ms at one input may cost 19 ms at another, and the report won't say so. Nor does it weigh later
+  stages.
+- **Is a handler that stops reading a finding?** No. Its messages are counted as waiting or
+  overwritten, and the samples as unanswered, but the findings may still say "none".
+- **Should `readings` list every reading behind a feedback loop?** It does, so its output grows with
+  the square of the trace's length: 3,000 commands give 4.5 million rows. The alternative is to list
+  only each sensor's oldest and newest.
 
 ## Rules that must always hold
 1. A handler never consumes a message that arrived after it started.
@@ -39,13 +51,13 @@
 - A stage's mean is taken over all the route's commands, even those whose path missed that stage, so
   that the stages add up to the mean age. Each mean is rounded down to a nanosecond. Totals are taken
   before the rounding to a microsecond, so the figures shown may not add up in their last digit.
-- A timer's period is the median time between its starts. Its phase is unlucky for an input if
-  another would cut the mean wait by a quarter of the period, over at least 8 messages, and the input
-  isn't mostly backlogged. Two phases are tried, each by playing the input's traffic again with every
-  start but the first moved, and the saving is the fall in the mean wait of the messages that those
-  runs use. A shift is rounded down to a microsecond, and is less than a period. It leaves no margin
-  for jitter, and doesn't weigh the timer's other inputs or later stages.
+- A route's waits are listed from the sensor's end, each below those that feed it, or in a loop, below
+  at least one.
+- A timer's period is the median time between its starts. Its phase is unlucky for an input if one is
+  found that would cut the mean wait by a quarter of the period, over at least 8 messages, and the
+  input isn't mostly backlogged. At most two phases are tried, so a better one may be missed.
+- A phase is tried by playing the input's traffic again, with every start but the first moved. The
+  saving is the fall in the mean wait of the messages that those runs use. A shift is rounded down to
+  a microsecond, and is less than a period.
 - What a timer sets off moves with it, so it gets no advice about its own output or a reply to that.
   A handler that isn't marked `timer` is taken to be set off by the latest new message that it got.
-- `readings` has a row for each command and reading, so behind a feedback loop its output grows with
-  the square of the trace's length.

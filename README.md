@@ -50,7 +50,8 @@ For CSV, with the age of every reading behind every command, or the fate of ever
     tmp/howold deliveries examples/rover.robot examples/rover.trace
 
 The trace may be `-`, for standard input. The exit code is 1 for a mistake in either file, and 2 for
-a wrong command line or a failure to read or write. Findings don't change it.
+a wrong command line or a failure to read or write. Findings don't change it. If the output is
+piped to a program that stops reading, such as `head`, it ends quietly with 141.
 
 ## The description
 
@@ -130,6 +131,11 @@ are handed to the code that prints them. They take the assumptions in [NOTES.md]
 - Each of a route's mean waits is the mean over those paths, rounded down to a nanosecond. Apart from
   that rounding, they add up to the mean age.
 
+**Timers**
+
+- A shift that's advised is a whole number of microseconds, above zero and below the period, and the
+  saving that's named is at least a quarter of the period. That it really saves so much is only tested.
+
 Following a path is proved never to panic. Elsewhere the proofs are about runs that don't, and it's
 checked at run time that an index is in range, that a number fits, and that a route has a reaction.
 
@@ -139,6 +145,8 @@ The rest is only tested:
   backlogged runs, and the findings about stale, dropped, backlogged, blind and incomplete messages
   are compared with a simulated robot whose messages carry their true readings. It has every kind of
   input, ties, shuffled lines and runs from before the trace, and can log an impossible event.
+- The advice on timers is tested by taking it: a simulated robot is run again with its timer moved,
+  and has to save just what the report promised.
 - Reading the files has tests of its own, including the refusal of a line that's malformed, names
-  something unknown or has the wrong writer. So have the advice on timers, the other findings, the
-  order of the mean waits' rows and the layout.
+  something unknown or has the wrong writer. So have the other findings, the order of the mean waits'
+  rows, the layout, and each command's speed on long traces with feedback loops.

@@ -140,7 +140,7 @@ pub data Behind {
   is_complete: Bool,          // False if a run from before the trace may have added others.
 }
 
-// Whether a message has no known cause, and led to another.
+// An origin is a message that no recorded run published: a sample, or an unknown run's output.
 spec fn is_origin_of(history: History, origin: MessageId, message: MessageId) -> Bool {
   origin < history.messages.size
     and history.messages[origin].source is not :run(_)
