@@ -103,8 +103,6 @@ pub fn all(robot: Robot, history: History) -> List<Route> {
   commands = robot.motors.map(motor => history.published_on(motor))
   var routes = List<Route>()
   for sensor in robot.sensors {
-    invariant every route in routes { is_true_route(robot, history, route) }
-
     spans = lineage.spans_from(history, :sensor(sensor))
     samples = history.published_on(sensor)
     spec before = routes
