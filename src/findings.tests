@@ -112,3 +112,52 @@ test "rounding doesn't put a timer just ahead of its input" {
   expect advised(timed("newest"), samples + ticks(0))
     == ["48.000 ms earlier would cut their mean wait by about 48.000 ms."]
 }
+
+// One sample that's answered in 2 ms, and one at 10 ms that never is.
+fn answered_once() -> Text { "0 publish eye;" + run(1, "walk", "leg") + "10 publish eye;" }
+
+test "a route is stalled once a sample has waited over twice its slowest reaction" {
+  expect said(reflex("newest"), answered_once() + "14 start walk").is_empty()
+  expect said(reflex("newest"), answered_once() + "14.000001 start walk") == [
+    "stalled eye -> leg: 1 of 2 samples got no answer. "
+      + "The first is eye #2, which had waited 4.000 ms when the trace ended.",
+  ]
+}
+
+test "the trace ends with its latest event, of any kind and on any line" {
+  description = reflex("newest") + "; handler chart; writes map"
+  last = each("15 end chart;", "15 start chart;", "15 publish map;")
+  expect said(description, each(last + answered_once(), answered_once() + last)) == [
+    "stalled eye -> leg: 1 of 2 samples got no answer. "
+      + "The first is eye #2, which had waited 5.000 ms when the trace ended.",
+  ]
+}
+
+test "a route that answered every sample isn't stalled, however long the trace goes on" {
+  lines = "0 publish eye;" + run(1, "walk", "leg") + "9000 start walk"
+  expect said(reflex("newest"), lines).is_empty()
+}
+
+test "twice the slowest reaction may be too long for the clock" {
+  lines = "0 publish eye; 0 start walk; 1 publish eye; 9223372036854 publish leg"
+  expect said(reflex("newest"), lines).is_empty()
+}
+
+test "stalled routes come before other findings, in the order of the routes" {
+  description = "sensor camera stale 3ms; sensor lidar; motor wheels; motor arm;"
+    + "handler drive; reads camera newest; reads lidar newest; writes wheels;"
+    + "handler reach; reads camera newest; writes arm"
+  lines = "30.001 start reach; 0 publish camera; 0 publish lidar;"
+    + "1 start drive; 5 publish wheels; 5 end drive; 6 start reach; 8 publish arm; 8 end reach;"
+    + "15 publish camera; 20 publish lidar"
+  expect said(description, lines) == [
+    "stalled camera -> wheels: 1 of 2 samples got no answer. "
+      + "The first is camera #2, which had waited 15.001 ms when the trace ended.",
+    "stalled lidar -> wheels: 1 of 2 samples got no answer. "
+      + "The first is lidar #2, which had waited 10.001 ms when the trace ended.",
+    "stale camera -> wheels: 1 of 1 command used a reading over 3.000 ms old. "
+      + "The worst is wheels #1, at 5.000 ms.",
+    "stale camera -> arm: 1 of 1 command used a reading over 3.000 ms old. "
+      + "The worst is arm #1, at 8.000 ms.",
+  ]
+}

@@ -32,6 +32,38 @@ test "a healthy robot's report says that there are no findings" with scenarios {
   })
 }
 
+const driver =
+  "sensor camera stale 100ms\nmotor wheels\nhandler drive\n  reads camera newest\n  writes wheels\n"
+
+// A sample, and a run that answers it. Times are in milliseconds.
+fn answered(sampled: Int, started: Int) -> Text {
+  "{sampled}e-3 publish camera\n{started}e-3 start drive\n"
+    + "{started + 4}e-3 publish wheels\n{started + 4}e-3 end drive\n"
+}
+
+test "a robot that has stopped reacting is reported" with scenarios {
+  input = List
+    .filled_by(110, n => {
+      if n < 10 { answered(n * 100, n * 100 + 1) } else { "{n * 100}e-3 publish camera\n" }
+    })
+    .join("")
+
+  expected = """
+    Findings
+      stalled     camera -> wheels: 100 of 110 samples got no answer. The first is
+                  camera #11, which had waited 9900.000 ms when the trace ended.
+
+    Reaction time, from a sample to the first command that reflects it (ms)
+      route             answered  unanswered    min  median    p95    max
+      camera -> wheels        10         100  5.000   5.000  5.000  5.000
+    """
+
+  with_rover(() => {
+    write_file("driver", driver)
+    expect run_command("report driver -", input: input).stdout.starts_with(expected)
+  })
+}
+
 test "a mistake is reported with its file and line, and there's no report" with scenarios {
   with_rover(() => {
     write_file("typo", "sensor eye\nmotor")
