@@ -154,13 +154,16 @@ fn Job.output(self, handler: Str, now: Int) -> Cargo {
 
 fn World.log(edit self, handler: Text?, text: Str) { @lines.push(Line { at: @now, handler, text }) }
 
+fn World.sample(edit self, sensor: Str) {
+  @log(none, "publish {sensor}")
+  @send(sensor, Cargo {})
+}
+
 fn World.step(edit self, edit rng: random.Rng) {
   @now += rng.below(3)  // A third of the events tie with the one before.
   handler = handlers[rng.below(3)]
   if rng.below(4) == 0 {
-    sensor = sensors[rng.below(2)]
-    @log(none, "publish {sensor}")
-    @send(sensor, Cargo {})
+    @sample(sensors[rng.below(2)])
   } else if not @jobs.has(handler) {
     @log(handler, "start {handler}")
     @start(handler)
@@ -312,10 +315,13 @@ fn body(printed: Str, title: Str) -> List<Text> {
   if lines.is_empty() { [] } else { lines[1..].map(squeezed) }
 }
 
-// The findings of one kind, each joined into one line.
+// Each finding is joined into one line, which begins with its kind.
+fn all_findings(printed: Str) -> List<Text> {
+  lines_under(printed, "Findings").join("\n").replace("\n   ", " ").lines().map(squeezed)
+}
+
 fn findings(printed: Str, kind: Str) -> List<Text> {
-  unwrapped = lines_under(printed, "Findings").join("\n").replace("\n   ", " ")
-  unwrapped.lines().filter_map(line => squeezed(try line.strip_prefix("  {kind} ")))
+  all_findings(printed).filter_map(line => "{try line.strip_prefix("{kind} ")}")
 }
 
 fn shown(nanos: Int) -> Text { stamp((nanos + 500) / 1000) }
@@ -403,6 +409,37 @@ test "the report prints each route's reactions, ages, worst command and waits" (
   expect body(printed, "Reaction time") == reaction_rows
   expect body(printed, "Age of the oldest reading") == age_rows
   expect findings(printed, "stale") == stale_findings
+}
+
+test "the report begins with just the routes that are stalled" (
+  seed: u64,
+  steps: u8,
+  is_cut_off: Bool,
+) {
+  var world = lived(seed, steps), stalls = List<Text>()
+
+  // The handlers stop for good, while the sensors may go on.
+  for n in 0..if is_cut_off { Int(seed % 100) } else { 0 } {
+    world.now += 1
+    world.sample(sensors[n % 2])
+  }
+
+  for (sensor, motor) in pairs {
+    Truth { reactions, sample_count, .. } = world.truth(sensor, motor)
+    slowest = reactions.max() else continue
+    first = world.sent.filter(packet => packet.topic == sensor).get(reactions.size) else continue
+    if world.now - first.at <= 2 * slowest { continue }
+    stalls.push(
+      "{sensor} -> {motor}: {sample_count - reactions.size} of {sample_count} samples got no "
+        + "answer. The first is {sensor} #{first.number}, which had waited "
+        + "{world.now - first.at}.000 ms when the trace ended."
+    )
+  }
+
+  (robot, history) = played(world.description, world.trace())
+  printed = report.summary(robot, history)
+  expect findings(printed, "stalled") == stalls
+  expect all_findings(printed)[..stalls.size].all(line => line.starts_with("stalled "))
 }
 
 test "the report prints each input's counts, losses and backlog" (seed: u64, steps: u8) {

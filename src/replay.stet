@@ -26,6 +26,9 @@ pub fn replay(robot: Robot, take events: List<Event>) -> History {
     result.inputs == robot.inputs and timeline.is_history_of(result.messages, result.runs, in_order)
   }
 
+  // The history lasts until the latest event of any kind.
+  claim if succeeds and in_order.last() is some(latest) { result.now == latest.at }
+
   events.sort_by(event => event.at)
   var player = Player {
     history: History.new(robot.inputs),
