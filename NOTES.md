@@ -18,8 +18,9 @@
 - **Should the advice weigh a timer's other inputs?** Each is judged alone, so a shift that saves
   31 ms at one input may cost 19 ms at another, and the report won't say so. Nor does it weigh later
   stages.
-- **Is a handler that stops reading a finding?** No. Its messages are counted as waiting or
-  overwritten, and the samples as unanswered, but the findings may still say "none".
+- **Can a sensor and a motor that were never joined be stalled?** No, since they have no route and no
+  reaction time. So if a handler is dead from the start, its sensor reaches another motor, and its
+  motor gets commands from elsewhere, the findings may still say "none".
 - **Should `readings` list every reading behind a feedback loop?** It does, so its output grows with
   the square of the trace's length: 3,000 commands give 4.5 million rows. The alternative is to list
   only each sensor's oldest and newest.
@@ -31,6 +32,8 @@
 4. A command is only blamed on readings that really led to it.
 5. The waiting and running along a reading's path add up to its age.
 6. A trace that can't have happened is refused, with its line, and gets no report.
+7. A route is called stalled exactly when its first unanswered sample had waited, by the trace's
+   latest event of any kind, more than twice the route's greatest reaction time.
 
 ## Other rules
 - A handler has one run at a time, and only publishes while it's running.
@@ -45,6 +48,7 @@
 - A message counts as used from the first time that it's read, however often it's reused or replaced.
 - Each topic's messages are numbered from 1.
 - A reading is stale if its age is over its sensor's limit. With no limit, it never is.
+- `stalled` findings come before all others, in the order of the routes.
 - A command with no reading from a sensor is left out of that route's ages.
 - Percentiles go by nearest rank. Lengths are rounded to a microsecond, except in CSV.
 - If a reading reached a run by several inputs, its path is the one by which it arrived last.

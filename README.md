@@ -37,6 +37,8 @@ Where that age accumulated: camera -> wheels (mean ms)
 - A reading's **age** runs from its sample to a command that it led to.
 - A sample's **reaction time** runs to the first command that it, or a later sample from the same
   sensor, led to. So a lost sample shows up as a slow reaction.
+- A route is **stalled** if its first unanswered sample had waited, by the trace's latest event, more
+  than twice the route's greatest reaction time. That needs no `stale` limit.
 - At each input, a message is **unread** until a run first gets it, **reused** from then until the
   start of the run that carried it on, and **running** until that run publishes.
 
@@ -123,6 +125,8 @@ are handed to the code that prints them. They take the assumptions in [NOTES.md]
 - If a reading led to a command, there's a route from its sensor to that motor, and the route's
   greatest age is at least that reading's.
 - A route's reaction times, and its counts of answered and unanswered samples, are as defined above.
+- A route is found to be stalled if, and only if, it is as defined above, and with that very sample
+  and wait. Turning that into a finding is only tested.
 
 **Where the time went**
 
@@ -142,8 +146,8 @@ checked at run time that an index is in range, that a number fits, and that a ro
 The rest is only tested:
 
 - The printed tables of `report` and `explain`, both kinds of CSV, the counts of reused, empty and
-  backlogged runs, and the findings about stale, dropped, backlogged, blind and incomplete messages
-  are compared with a simulated robot whose messages carry their true readings. It has every kind of
+  backlogged runs, and the stalled, stale, dropped, backlog, blind and incomplete findings are
+  compared with a simulated robot whose messages carry their true readings. It has every kind of
   input, ties, shuffled lines and runs from before the trace, and can log an impossible event.
 - The advice on timers is tested by taking it: a simulated robot is run again with its timer moved,
   and has to save just what the report promised.

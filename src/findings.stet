@@ -7,12 +7,13 @@ import ./timers
 import ./times { millis }
 import ./usage { Usage }
 
-pub type Kind = stale | dropped | backlog | phase | unused | silent | blind | incomplete
+pub type Kind = stalled | stale | dropped | backlog | phase | unused | silent | blind | incomplete
 
 pub data Finding { kind: Kind, text: Text }
 
 pub fn all(robot: Robot, history: History, joined: [Route]) -> List<Finding> {
-  var found = joined.filter_map(route => stale(robot, history, route))
+  var found = joined.filter_map(route => stalled(robot, history, route))
+  found.append(joined.filter_map(route => stale(robot, history, route)))
   for input: InputId, _ in robot.inputs { found.append(at_input(robot, history, input)) }
 
   for sensor in robot.sensors {
@@ -23,6 +24,16 @@ pub fn all(robot: Robot, history: History, joined: [Route]) -> List<Finding> {
 
   found.append(at_motors(robot, history))
   found
+}
+
+fn stalled(robot: Robot, history: History, route: Route) -> Finding? {
+  stall = try route.stall
+  sample_count = route.answered_count + route.unanswered_count
+  text =
+    "{route.name(robot)}: {share(route.unanswered_count, sample_count, "sample")} got no answer. "
+      + "The first is {route.sensor.name} #{history.messages[stall.sample].number}, "
+      + "which had waited {millis(stall.waited)} ms when the trace ended."
+  Finding { kind: :stalled, text }
 }
 
 fn stale(robot: Robot, history: History, route: Route) -> Finding? {

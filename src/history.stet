@@ -23,7 +23,7 @@ pub type History {
   pub readonly inboxes: List<Inbox>,  // There's one for each input.
   pub readonly messages: List<Message> = [],
   pub readonly runs: List<Run> = [],
-  pub readonly now: Time = 0,
+  pub readonly now: Time = 0,  // The time of the latest event, of any kind.
 }
   // A handler never consumes a message that arrived after it started.
   claim every run in @runs {
@@ -218,6 +218,13 @@ pub fn History.start(edit self, handler: HandlerId, started: Time) -> RunId {
   @runs.push(added)
   @now = started
   run
+}
+
+// A run's end leaves no record, but shows that the trace went on until then.
+pub fn History.advance(edit self, now: Time) {
+  proved require now >= @now
+
+  @now = now
 }
 
 // Returns what was consumed by the run that published a message.

@@ -51,7 +51,10 @@ fn Player.play(edit self, robot: Robot, event: Event, before: ProofOnly<List<Eve
   proved require has_played(self, before) and event.at >= @history.now
   claim succeeds == timeline.can_follow(before, event.action)
   claim if fails Mistake(mistake) { mistake.line == event.line }
-  claim if succeeds { has_played(self, before + [event]) }
+  claim if succeeds {
+    has_played(self, before + [event]) and @history.now == event.at
+  }
+
   claim @history.inputs == old @history.inputs and @history.now <= event.at
 
   spec history = @history
@@ -80,6 +83,7 @@ fn Player.play(edit self, robot: Robot, event: Event, before: ProofOnly<List<Eve
       }
 
       @activities[handler] = :idle
+      @history.advance(event.at)
     }
   }
 

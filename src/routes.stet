@@ -19,8 +19,12 @@ pub data Route {
   answered_count: Int,
   unanswered_count: Int,
   reactions: Spread,
+  stall: Stall?,
   stages: List<Stage>,
 }
+
+// A route's first unanswered sample, and how long it had waited when the trace ended.
+pub data Stall { sample: MessageId, waited: Nanos }
 
 pub fn Route.name(self, robot: Robot) -> Text { "{@sensor.name} -> {@motor.name}" }
 
@@ -56,10 +60,24 @@ spec fn has_true_reactions(history: History, spans: [Span?], route: Route) -> Bo
   }
 }
 
+// A route is stalled if its first unanswered sample has waited over twice its greatest reaction.
+spec fn has_true_stall(history: History, route: Route) -> Bool {
+  if ids_on(history.messages, route.sensor).get(route.answered_count) is some(first)
+      and history.messages.get(first) is some(sample)
+      and history.now - sample.published > 2 * route.reactions.max {
+    route.stall is some(stall)
+      and stall.sample == first
+      and stall.waited == history.now - sample.published
+  } else {
+    route.stall is none
+  }
+}
+
 spec fn has_true_figures(robot: Robot, history: History, spans: [Span?], route: Route) -> Bool {
   commands = commands_of(history, spans, route.motor)
   has_true_ages(robot, history, spans, route)
     and has_true_reactions(history, spans, route)
+    and has_true_stall(history, route)
     and waits.are_means_of(history, spans, commands, route.stages)
     and waits.add_up_to_mean_age(history, spans, commands, route.stages)
 }
@@ -149,6 +167,7 @@ fn between(
   aged = command_ages(history, spans, commands)
   stalest = try aged.max_by(each => each.age)
   reactions = reaction_times(history, spans, samples, commands)
+  reaction_spread = times.spread(reactions) else panic("the stalest command answered a sample")
   route = Route {
     sensor,
     motor,
@@ -158,13 +177,20 @@ fn between(
     stalest: stalest.command,
     answered_count: reactions.size,
     unanswered_count: samples.size - reactions.size,
-    reactions: times.spread(reactions) else panic("the stalest command answered a sample"),
+    reactions: reaction_spread,
+    stall: find_stall(history, samples[reactions.size..], reaction_spread.max),
     stages: waits.stages(history, spans, aged.map(each => each.command)),
   }
 
   proof ages_are_true(robot, history, spans, aged, stalest, route)
   proof reactions_are_true(history, spans, samples, commands, reactions, route)
   route
+}
+
+fn find_stall(history: History, unanswered: [MessageId], slowest: Nanos) -> Stall? {
+  sample = try unanswered.first()
+  waited = history.now - history.messages[sample].published
+  if waited > i128(slowest) * 2 { Stall { sample, waited } } else { none }
 }
 
 pub data Aged { command: MessageId, age: Nanos }
