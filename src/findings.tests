@@ -161,3 +161,56 @@ test "stalled routes come before other findings, in the order of the routes" {
       + "The worst is arm #1, at 8.000 ms.",
   ]
 }
+
+// Twelve periods of a 100 ms timer that fires at `phase`. Each sample is a sensor and its offset.
+fn planning(phase: Int, samples: [(Str, Str)]) -> Text {
+  List
+    .filled_by(12, n => {
+      samples.map(((sensor, offset)) => "{n}{offset} publish {sensor};").join("")
+        + run(n * 100 + phase, "plan", "wheels")
+    })
+    .join("")
+}
+
+const planner = "sensor camera; sensor lidar; motor wheels;"
+  + "handler plan timer; reads camera newest; reads lidar newest; writes wheels"
+
+const camera_advice = "40.000 ms earlier would cut their mean wait by about 40.000 ms."
+
+test "advice names what it would cost at the timer's other input" {
+  expect advised(planner, planning(50, [("camera", "10"), ("lidar", "45")]))
+    == [camera_advice + " It would add about 60.000 ms at lidar -> plan."]
+}
+
+test "each cost of a tenth of the period is named, in the description's order" {
+  description = "sensor camera; sensor lidar; sensor sonar; sensor imu; sensor gps; motor wheels;"
+    + "handler plan timer; reads sonar newest; reads camera newest; reads imu newest;"
+    + "reads gps newest; reads lidar queue 2; writes wheels"
+
+  // The imu's wait would rise by just under 10 ms, even where that's printed as 10.000.
+  lines = planning(60, [
+    ("sonar", "05"),
+    ("imu", each("05.001", "05.000001")),
+    ("camera", "20"),
+    ("lidar", "40"),
+    ("sonar", "55"),
+    ("imu", "55"),
+  ])
+  expect advised(description, lines) == [
+    camera_advice
+      + " It would add about 10.000 ms at sonar -> plan."
+      + " It would add about 60.000 ms at lidar -> plan.",
+  ]
+}
+
+test "one message is enough for a cost, unless no run would get it after the shift" {
+  lines = planning(50, [("camera", "10")])
+  expect advised(planner, lines + "1045 publish lidar")
+    == [camera_advice + " It would add about 60.000 ms at lidar -> plan."]
+  expect advised(planner, lines + "1145 publish lidar") == [camera_advice]
+}
+
+test "a timer's own output moves with it, so reading that costs nothing" {
+  expect advised(planner + "; reads wheels newest", planning(50, [("camera", "10")]))
+    == [camera_advice]
+}
