@@ -15,9 +15,7 @@
   reused an old reading. The alternative is to call it incomplete, even after a cold start.
 - **Should a timer's advice leave a margin?** It leaves none, and fires the timer just as a message
   arrives. On a robot with more jitter than the trace shows, that can land in the worst phase.
-- **Should the advice weigh a timer's other inputs?** Each is judged alone, so a shift that saves
-  31 ms at one input may cost 19 ms at another, and the report won't say so. Nor does it weigh later
-  stages.
+- **Should the advice weigh later stages?** It doesn't.
 - **Can a sensor and a motor that were never joined be stalled?** No, since they have no route and no
   reaction time. So if a handler is dead from the start, its sensor reaches another motor, and its
   motor gets commands from elsewhere, the findings may still say "none".
@@ -34,6 +32,8 @@
 6. A trace that can't have happened is refused, with its line, and gets no report.
 7. A route is called stalled exactly when its first unanswered sample had waited, by the trace's
    latest event of any kind, more than twice the route's greatest reaction time.
+8. Taking a timer's advice adds the wait that the finding names, and less than a tenth of the period
+   at each of that timer's inputs that it measures and doesn't name.
 
 ## Other rules
 - A handler has one run at a time, and only publishes while it's running.
@@ -63,5 +63,10 @@
 - A phase is tried by playing the input's traffic again, with every start but the first moved. The
   saving is the fall in the mean wait of the messages that those runs use. A shift is rounded down to
   a microsecond, and is less than a period.
+- A `phase` finding ends with the cost at each other input of the timer whose mean wait would rise by
+  a tenth of the period or more, in the description's order. The rise is measured as the saving is,
+  between means in whole nanoseconds, and compared before it's rounded for printing. One message is
+  enough, but an input with no mean wait before or after the shift is left out. A cost never changes
+  the advice, even if it's more than the saving.
 - What a timer sets off moves with it, so it gets no advice about its own output or a reply to that.
   A handler that isn't marked `timer` is taken to be set off by the latest new message that it got.

@@ -41,6 +41,8 @@ Where that age accumulated: camera -> wheels (mean ms)
   than twice the route's greatest reaction time. That needs no `stale` limit.
 - At each input, a message is **unread** until a run first gets it, **reused** from then until the
   start of the run that carried it on, and **running** until that run publishes.
+- A **phase** finding ends with its cost at each of the timer's other inputs whose mean wait would
+  rise by a tenth of the period or more: "It would add about 60.000 ms at lidar -> plan."
 
 To see one command's readings, and the path of each sensor's oldest:
 
@@ -138,7 +140,8 @@ are handed to the code that prints them. They take the assumptions in [NOTES.md]
 **Timers**
 
 - A shift that's advised is a whole number of microseconds, above zero and below the period, and the
-  saving that's named is at least a quarter of the period. That it really saves so much is only tested.
+  saving that's named is at least a quarter of the period. That it really saves so much, and what it
+  costs at the timer's other inputs, are only tested.
 
 Following a path is proved never to panic. Elsewhere the proofs are about runs that don't, and it's
 checked at run time that an index is in range, that a number fits, and that a route has a reaction.
@@ -150,7 +153,8 @@ The rest is only tested:
   compared with a simulated robot whose messages carry their true readings. It has every kind of
   input, ties, shuffled lines and runs from before the trace, and can log an impossible event.
 - The advice on timers is tested by taking it: a simulated robot is run again with its timer moved,
-  and has to save just what the report promised.
+  and has to save just what the report promised. Its other inputs have to wait longer by just what
+  the report named, or by less than a tenth of the period if it named nothing.
 - Reading the files has tests of its own, including the refusal of a line that's malformed, names
   something unknown or has the wrong writer. So have the other findings, the order of the mean waits'
   rows, the layout, and each command's speed on long traces with feedback loops.

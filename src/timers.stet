@@ -10,6 +10,9 @@ const min_messages = 8
 // Starting the timer this much earlier would cut the mean wait by `saving`.
 pub data Shift { earlier_by: Nanos, saving: Nanos }
 
+// A shift that's advised for one input would raise the mean wait at this one by `added`.
+pub data Cost { input: InputId, added: Nanos }
+
 // The median time between starts, so that a few late or skipped ticks don't change it.
 pub fn period(history: History, handler: HandlerId) -> Nanos? {
   var gaps = List<Nanos>(), previous: Time? = none
@@ -42,7 +45,8 @@ pub fn better_phase(
 
   bold = (try estimate(period, waits)).earlier_by
   cautious = try waits.min()
-  (policy, steps) = (input.policy, steps_at(robot, history, input))
+  moving = moving_runs(robot, history, input.handler)
+  (policy, steps) = (input.policy, steps_at(robot, history, input, moving))
   before = try mean_wait(policy, steps)
   shifts = [cautious, bold].filter_map(length => {
     earlier_by = try printable_shift(length, period)
@@ -51,6 +55,25 @@ pub fn better_phase(
 
   best = try shifts.max_by(shift => shift.saving)
   if is_worthwhile(best, period) { best } else { none }
+}
+
+// Returns the timer's other inputs whose mean wait would rise by a tenth of the period or more, in
+// the description's order. One that has no mean wait, before or after the shift, is left out.
+pub fn costs(
+  robot: Robot,
+  history: History,
+  advised: InputId,
+  period: Nanos,
+  shift: Shift,
+) -> List<Cost> {
+  moving = moving_runs(robot, history, advised.handler)
+  advised.handler.inputs.filter_map(input => {
+    if input == advised { return none }
+    steps = steps_at(robot, history, input, moving)
+    before = try mean_wait(input.policy, steps)
+    added = (try mean_wait(input.policy, moved(steps, shift.earlier_by))) - before
+    if added >= period.ceil_div(10) { Cost { input, added } } else { none }
+  })
 }
 
 // Rounds down to the microsecond that's printed, since any more would fire the timer ahead of its
@@ -83,9 +106,8 @@ fn estimate(period: Nanos, waits: [Nanos]) -> Shift? {
 data Step { at: Int, is_start: Bool, moves: Bool }
 
 // The steps are in the order that they happened.
-fn steps_at(robot: Robot, history: History, input: InputId) -> List<Step> {
+fn steps_at(robot: Robot, history: History, input: InputId, moving: [Bool]) -> List<Step> {
   deliveries = history.inboxes[Int(input)].deliveries
-  moving = moving_runs(robot, history, input.handler)
   var steps = List<Step>(), arrived = 0
   for id, run in history.runs {
     if run.handler != input.handler { continue }
