@@ -86,6 +86,41 @@ test "every command refuses a trace whose last event is impossible" with scenari
   })
 }
 
+const bare_return = "a carriage return has text after it, but only a line feed ends a line"
+
+test "every command refuses a file that goes on after a carriage return" with scenarios {
+  arguments = each("report bot -", "explain bot - wheels 1", "readings bot -", "deliveries bot -")
+  with_rover(() => {
+    write_file("bot", driver)
+    input = "0 publish camera # first\r0.001 start drive\r0.005 publish wheels\r0.005 end drive\r"
+    expect run_command(arguments, input: input) == refusal(1, "-:1: {bare_return}")
+
+    write_file(
+      "bot",
+      driver.replace(
+        "sensor camera stale 100ms\nmotor wheels",
+        "motor wheels\r\nsensor camera # front\rsensor lidar",
+      ),
+    )
+    expect run_command(arguments, input: answered(0, 1)) == refusal(1, "bot:2: {bare_return}")
+  })
+}
+
+test "Windows line ends change nothing" with scenarios {
+  input = "# from Windows\n"
+    + answered(0, 1)
+    + answered(20, 21)
+    + answered(40, 46)
+    + "0.060 publish camera\n0.080 publish camera # last\n"
+  with_rover(() => {
+    write_file("unix", driver)
+    write_file("windows", driver.replace("\n", "\r\n"))
+    ran = run_command("report windows -", input: input.replace("\n", "\r\n"))
+    expect ran == run_command("report unix -", input: input)
+    expect ran.stdout.starts_with("Findings\n  none\n")
+  })
+}
+
 test "explain takes a motor and the number of one of its commands" with scenarios {
   with_rover(() => {
     expect run_command("explain rover trace wheels 24").stdout
