@@ -4,7 +4,15 @@
 // Something that's wrong with a file. It has no line if it's about the file as a whole.
 pub data Mistake { line: Int?, message: Text }
 
+// An editor may show this as several lines, of which a comment would hide all but the first.
+spec fn goes_on_after_return(bytes: [u8]) -> Bool {
+  any at, byte in bytes { not byte.is_space() and bytes[..at].has('\r') }
+}
+
 pub fn words(line: Int, bytes: [u8]) -> List<Str> {
+  claim if goes_on_after_return(bytes) { fails }
+  claim if fails Mistake(mistake) { mistake.line == line }
+
   (before_comment, _) = bytes.cut('#')
   text = before_comment.utf8() else fail Mistake { line, message: "the line isn't UTF-8" }
   text.words().list()

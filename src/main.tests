@@ -106,6 +106,43 @@ test "every command refuses a file that goes on after a carriage return" with sc
   })
 }
 
+table LineEnd    | text: Str {
+  unix           | "\n"
+  windows        | "\r\n"
+  padded         | " # note\r \t\r\n"
+  bare           | "\r"
+  after_comment  | " # note\r"
+  before_comment | "\r# note\n"
+}
+
+// Gives the first lines of either file the drawn ends.
+test "a file is read whole, or refused where it goes on after a carriage return" (
+  in_trace: Bool,
+  ends: List<LineEnd>,
+) with scenarios {
+  input = answered(0, 1) + answered(20, 21)
+  (name, whole) = if in_trace { ("trace", input[..]) } else { ("bot", driver[..]) }
+  var changed = "", refused_at: Int? = none
+  for at, line in whole.lines() {
+    end = ends.get(at) else :unix
+    is_last = at == whole.lines().size - 1
+    if end is :before_comment or (end is :bare | :after_comment and not is_last) {
+      refused_at = refused_at else at + 1
+    }
+
+    changed.add(line + end.text)
+  }
+
+  with_rover(() => {
+    write_file("bot", driver)
+    write_file("trace", input)
+    plain = run_command("report bot trace")
+    write_file(name, changed)
+    expect run_command("report bot trace")
+      == if refused_at is some(line) { refusal(1, "{name}:{line}: {bare_return}") } else { plain }
+  })
+}
+
 test "Windows line ends change nothing" with scenarios {
   input = "# from Windows\n"
     + answered(0, 1)
