@@ -34,12 +34,15 @@
    latest event of any kind, more than twice the route's greatest reaction time.
 8. Taking a timer's advice adds the wait that the finding names, and less than a tenth of the period
    at each of that timer's inputs that it measures and doesn't name.
+9. No event or declaration is silently lost behind a carriage return.
 
 ## Other rules
 - A handler has one run at a time, and only publishes while it's running.
 - A trace may begin and end in mid-run. A command that descends from a run with no recorded start is
   called incomplete, and its ages cover only the readings that are known.
 - A name in the trace that the description lacks is a mistake, and so is a trace with no events.
+- White space is spaces, tabs, form feeds and carriage returns. So a comment or a no-break space
+  after a carriage return gets its line refused.
 - A description needs a sensor and a motor. Every topic but a sensor needs a handler that writes it,
   and no handler may write a sensor.
 - All that a run publishes depends on all that it consumed, and on nothing from its earlier runs. To

@@ -85,13 +85,23 @@ Times are seconds on one clock, to at most nine places. Lines may come in any or
 the same time are taken in the order given. A message arrives when it's published, and a run reads
 all its inputs as it starts. [NOTES.md](NOTES.md) has the other assumptions.
 
+In both files, lines end in LF or CR LF. A line that has anything but white space after a carriage
+return is refused, even within a comment.
+
 The whole trace is held in memory. A report on 9.6 million lines, from 20 sensors, 100 handlers and
 12 motors, took about 30 seconds and 760 MB.
 
 ## What's proved, and what's tested
 
-The proofs begin with the description and the events as they were read, and end with the figures that
-are handed to the code that prints them. They take the assumptions in [NOTES.md](NOTES.md) as given.
+Apart from the first below, the proofs begin with the description and the events as they were read,
+and end with the figures that are handed to the code that prints them. They take the assumptions in
+[NOTES.md](NOTES.md) as given.
+
+**A line of either file**
+
+- Splitting a line into words refuses it, with its number, if and only if it has anything but white
+  space after a carriage return, or isn't UTF-8 before its comment. That each line gets there, and
+  that every command then stops, is only tested.
 
 **The trace**
 
