@@ -214,3 +214,26 @@ test "a timer's own output moves with it, so reading that costs nothing" {
   expect advised(planner + "; reads wheels newest", planning(50, [("camera", "10")]))
     == [camera_advice]
 }
+
+test "both of a finding's counts have commas, and numbers and lengths have none" {
+  description = reflex("queue 1200").replace("sensor eye", "sensor eye stale 1000ms")
+  lines = "0 publish leg;".repeat(1100)
+    + "0 end walk; 0 start walk;"
+    + "0 publish leg;".repeat(1300)
+    + "0 end walk;"
+    + "0 publish eye;".repeat(2600)
+    + List.filled_by(1200, n => run(n + 2000, "walk", "leg")).join("")
+    + "4000 publish eye;".repeat(1000)
+    + "14000 start walk"
+  expect said(description, lines) == [
+    "stalled eye -> leg: 1,000 of 3,600 samples got no answer. "
+      + "The first is eye #2601, which had waited 10000.000 ms when the trace ended.",
+    "stale eye -> leg: 1,200 of 1,200 commands used a reading over 1000.000 ms old. "
+      + "The worst is leg #3600, at 3200.000 ms.",
+    "dropped eye -> walk: 1,400 of 3,600 messages fell out of a full queue.",
+    "backlog eye -> walk: 1,199 of 1,201 used messages had to wait while a run took an older one.",
+    "blind leg: 1,300 of 3,600 commands used no reading at all.",
+    "incomplete leg: 1,100 of 3,600 commands may have used older readings than are shown, "
+      + "by way of a run that began before the trace.",
+  ]
+}

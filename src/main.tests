@@ -64,6 +64,17 @@ test "a robot that has stopped reacting is reported" with scenarios {
   })
 }
 
+test "a finding's counts have commas, and a table's have none" with scenarios {
+  input = "0 publish s\n".repeat(1002) + "0.001 start h\n0.005 publish m\n0.005 end h\n"
+  with_rover(() => {
+    write_file("bot", "sensor s\nmotor m\nhandler h\n  reads s queue 1\n  writes m\n")
+    printed = run_command("report bot -", input: input).stdout.lines()
+    expect printed[1] == "  dropped     s -> h: 1,001 of 1,002 messages fell out of a full queue."
+    expect printed.last()
+      == "  s -> h       1002     1            0     1001        0       0      0"
+  })
+}
+
 test "a mistake is reported with its file and line, and there's no report" with scenarios {
   with_rover(() => {
     write_file("typo", "sensor eye\nmotor")
