@@ -53,6 +53,7 @@
 - A reading is stale if its age is over its sensor's limit. With no limit, it never is.
 - `stalled` findings come before all others, in the order of the routes.
 - A command with no reading from a sensor is left out of that route's ages.
+- A finding's counts have commas between the thousands. Message numbers, lengths, tables and CSV don't.
 - Percentiles go by nearest rank. Lengths are rounded to a microsecond, except in CSV.
 - If a reading reached a run by several inputs, its path is the one by which it arrived last.
 - A stage's mean is taken over all the route's commands, even those whose path missed that stage, so

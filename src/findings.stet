@@ -107,5 +107,5 @@ fn at_motors(robot: Robot, history: History) -> List<Finding> {
 }
 
 fn share(part: Int, whole: Int, noun: Str) -> Text {
-  "{part} of {whole.with_noun(noun, "{noun}s")}"
+  "{part.with_commas()} of {whole.with_noun(noun, "{noun}s")}"
 }
