@@ -1,27 +1,9 @@
 # Notes
 
 ## Open questions
-- **When does a message arrive?** The trace only says when it was published, so that is taken as its
-  arrival. If transport is slow, a handler that starts just after a publish is credited with a
-  message that it may not have had yet.
-- **How much does a run take from a queue?** One message, the oldest, from each of its queues. A
-  handler that drains its queue in one run would be shown with a backlog that it doesn't have.
-- **Which message does a full queue drop?** The oldest, as in ROS.
-- **Does a feedback loop keep a reading alive?** Yes, since reuse never makes a value younger. Behind
-  a filter that reads its own output, the oldest reading is the first that it ever saw.
-- **What was waiting when the trace began?** Nothing, as far as the program knows. A queue that
-  already had a backlog is shown with shorter waits than it really had. A `newest` input that already
-  held a value is shown as empty, so an early command may be called complete and fresh, though it
-  reused an old reading. The alternative is to call it incomplete, even after a cold start.
-- **Should a timer's advice leave a margin?** It leaves none, and fires the timer just as a message
-  arrives. On a robot with more jitter than the trace shows, that can land in the worst phase.
-- **Should the advice weigh later stages?** It doesn't.
 - **Can a sensor and a motor that were never joined be stalled?** No, since they have no route and no
   reaction time. So if a handler is dead from the start, its sensor reaches another motor, and its
   motor gets commands from elsewhere, the findings may still say "none".
-- **Should `readings` list every reading behind a feedback loop?** It does, so its output grows with
-  the square of the trace's length: 3,000 commands give 4.5 million rows. The alternative is to list
-  only each sensor's oldest and newest.
 
 ## Rules that must always hold
 1. A handler never consumes a message that arrived after it started.
@@ -37,6 +19,11 @@
 9. No event or declaration is silently lost behind a carriage return.
 
 ## Other rules
+- A message arrives when it's published.
+- `queue` gives a run one message, the oldest, and when full drops its oldest.
+- Inputs are taken to be empty when the trace begins.
+- A feedback loop keeps its first reading alive, and `readings` lists every reading behind it.
+- Timer advice leaves no margin for jitter, and doesn't weigh later stages.
 - A handler has one run at a time, and only publishes while it's running.
 - A trace may begin and end in mid-run. A command that descends from a run with no recorded start is
   called incomplete, and its ages cover only the readings that are known.

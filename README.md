@@ -82,14 +82,30 @@ handler drive timer        # With `timer`, its phase is checked. The trace gives
 ```
 
 Times are seconds on one clock, to at most nine places. Lines may come in any order, but those with
-the same time are taken in the order given. A message arrives when it's published, and a run reads
-all its inputs as it starts. [NOTES.md](NOTES.md) has the other assumptions.
+the same time are taken in the order given. A run reads all its inputs as it starts.
 
 In both files, lines end in LF or CR LF. A line that has anything but white space after a carriage
 return is refused, even within a comment.
 
-The whole trace is held in memory. A report on 9.6 million lines, from 20 sensors, 100 handlers and
-12 motors, took about 30 seconds and 760 MB.
+## Limits
+
+- **A message arrives when it's published.** If transport is slow, a handler that starts just after a
+  publish is credited with a message that it may not have had yet.
+- **`queue` gives a run one message, and when full drops its oldest.** A handler that really drains
+  its queue in one run is shown with a backlog, and ages, that it doesn't have.
+- **Inputs are taken to be empty when the trace begins.** So an early command may have reused a
+  reading that isn't shown, and a queue that already had a backlog is shown with shorter waits than it
+  had. Recording from before the robot starts avoids that.
+- **A feedback loop keeps its first reading alive, and `readings` lists every reading behind it.**
+  Behind a filter that reads its own output, the oldest reading is the first that it ever saw, and
+  3,000 commands can give 4.5 million rows.
+- **Timer advice leaves no margin for jitter, and doesn't weigh later stages.** It fires the timer
+  just as a message arrives. On a robot with more jitter than the trace shows, that can land in the
+  worst phase.
+- **The whole trace is held in memory.** A report on 9.6 million lines, from 20 sensors, 100 handlers
+  and 12 motors, took about 30 seconds and 760 MB.
+
+[NOTES.md](NOTES.md) has the other assumptions.
 
 ## What's proved, and what's tested
 
