@@ -1,9 +1,7 @@
 # Notes
 
 ## Open questions
-- **Can a sensor and a motor that were never joined be stalled?** No, since they have no route and no
-  reaction time. So if a handler is dead from the start, its sensor reaches another motor, and its
-  motor gets commands from elsewhere, the findings may still say "none".
+None.
 
 ## Rules that must always hold
 1. A handler never consumes a message that arrived after it started.
@@ -17,10 +15,20 @@
 8. Taking a timer's advice adds the wait that the finding names, and less than a tenth of the period
    at each of that timer's inputs that it measures and doesn't name.
 9. No event or declaration is silently lost behind a carriage return.
+10. An `all` input leaves nothing waiting when a run starts, and gives it nothing that arrived later.
+11. Holding a message never makes its readings younger, and never counts it twice.
+12. A run's skew is between two readings that really reached it, each the newest from its sensor that
+    did.
 
 ## Other rules
 - A message arrives when it's published.
 - `queue` gives a run one message, the oldest, and when full drops its oldest.
+- `all` gives a run every message that's waiting, so it never has a backlog. It drops as `queue` does.
+- With `hold`, a run that finds nothing waiting gets the last message that the input gave, never its
+  whole batch. With an age, it has to start no more than that long after the message was published.
+  The age never keeps a run from a waiting message.
+- A run that gets a held message counts as reused, and its delays are split as for `newest`. The
+  message stays used, and takes no room in the queue.
 - Inputs are taken to be empty when the trace begins.
 - A feedback loop keeps its first reading alive, and `readings` lists every reading behind it.
 - Timer advice leaves no margin for jitter, and doesn't weigh later stages.
@@ -34,11 +42,20 @@
   and no handler may write a sensor.
 - All that a run publishes depends on all that it consumed, and on nothing from its earlier runs. To
   give a handler a memory, have it read a topic that it writes.
-- A run that finds a queue empty gets nothing from it.
+- A run that finds nothing waiting or held at an input gets nothing from it, and counts as empty.
 - A message counts as used from the first time that it's read, however often it's reused or replaced.
 - Each topic's messages are numbered from 1.
 - A reading is stale if its age is over its sensor's limit. With no limit, it never is.
-- `stalled` findings come before all others, in the order of the routes.
+- `stalled` findings come before all others, in the order of the routes. A sensor and a motor that
+  were never joined have no route, so they can't be stalled.
+- A handler that never starts, publishes or ends in the trace gets an `idle` finding. These come in
+  the description's order, just before the `unused` findings.
+- A run's skew is the time from the earliest to the latest of each sensor's newest known reading
+  behind all that it got, new or reused. It's measured if there are two sensors or more, even if the
+  run publishes nothing, or also rests on a run from before the trace.
+- A skew is over if it's above its handler's limit before rounding. `skew` findings come straight
+  after the `stale` ones, in the description's order. Each names the first run with the greatest skew,
+  by its earliest reading and then its latest. Equal times go by the trace's order.
 - A command with no reading from a sensor is left out of that route's ages.
 - A finding's counts have commas between the thousands. Message numbers, lengths, tables and CSV don't.
 - Percentiles go by nearest rank. Lengths are rounded to a microsecond, except in CSV.
@@ -51,6 +68,8 @@
 - A timer's period is the median time between its starts. Its phase is unlucky for an input if one is
   found that would cut the mean wait by a quarter of the period, over at least 8 messages, and the
   input isn't mostly backlogged. At most two phases are tried, so a better one may be missed.
+- Each message of a batch counts towards a timer's mean wait, and towards the 8. A held message that's
+  given again counts towards neither, and nor does what the timer's first run got.
 - A phase is tried by playing the input's traffic again, with every start but the first moved. The
   saving is the fall in the mean wait of the messages that those runs use. A shift is rounded down to
   a microsecond, and is less than a period.
@@ -60,4 +79,5 @@
   enough, but an input with no mean wait before or after the shift is left out. A cost never changes
   the advice, even if it's more than the saving.
 - What a timer sets off moves with it, so it gets no advice about its own output or a reply to that.
-  A handler that isn't marked `timer` is taken to be set off by the latest new message that it got.
+  A handler that isn't marked `timer` is taken to be set off by the latest new message that it got,
+  and never by a held one.
