@@ -7,7 +7,17 @@ import ./timers
 import ./times { millis }
 import ./usage { Usage }
 
-pub type Kind = stalled | stale | dropped | backlog | phase | unused | silent | blind | incomplete
+pub type Kind =
+  | stalled
+  | stale
+  | dropped
+  | backlog
+  | phase
+  | idle
+  | unused
+  | silent
+  | blind
+  | incomplete
 
 pub data Finding { kind: Kind, text: Text }
 
@@ -15,6 +25,10 @@ pub fn all(robot: Robot, history: History, joined: [Route]) -> List<Finding> {
   var found = joined.filter_map(route => stalled(robot, history, route))
   found.append(joined.filter_map(route => stale(robot, history, route)))
   for input: InputId, _ in robot.inputs { found.append(at_input(robot, history, input)) }
+
+  for handler in history.idle {
+    found.push(Finding { kind: :idle, text: "{handler.name}: it never ran." })
+  }
 
   for sensor in robot.sensors {
     if joined.all(route => route.sensor != sensor) {

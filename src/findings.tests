@@ -55,7 +55,8 @@ test "a sensor that's never used is pointed out, even if another is" {
 
 test "gaps in the chain are pointed out" {
   unused: Text = "unused eye: no reading reached a motor."
-  expect said(reflex("newest"), "0 publish eye") == [unused, "silent leg: it got no commands."]
+  expect said(reflex("newest"), "0 publish eye")
+    == ["idle walk: it never ran.", unused, "silent leg: it got no commands."]
   expect said(reflex("newest"), run(0, "walk", "leg"))
     == [unused, "blind leg: 1 of 1 command used no reading at all."]
 }
@@ -236,4 +237,21 @@ test "both of a finding's counts have commas, and numbers and lengths have none"
     "incomplete leg: 1,100 of 3,600 commands may have used older readings than are shown, "
       + "by way of a run that began before the trace.",
   ]
+}
+
+test "idle handlers come in the description's order, between the inputs and the unused sensors" {
+  description = "sensor ear; handler wave;" + reflex("queue 1") + "; handler chart; writes map"
+  expect said(description, "0 publish eye; 0 publish eye;" + run(1, "walk", "leg")) == [
+    "dropped eye -> walk: 1 of 2 messages fell out of a full queue.",
+    "idle wave: it never ran.",
+    "idle chart: it never ran.",
+    "unused ear: no reading reached a motor.",
+  ]
+}
+
+test "any one event of its own keeps a handler from being idle" {
+  description = reflex("newest") + "; handler chart; writes map; handler sketch; writes map"
+  event = each("0 start chart;", "0 publish map chart;", "0 end chart;")
+  expect said(description, event + "0 publish eye;" + run(1, "walk", "leg"))
+    == ["idle sketch: it never ran."]
 }

@@ -23,7 +23,8 @@ pub type History {
   pub readonly inboxes: List<Inbox>,  // There's one for each input.
   pub readonly messages: List<Message> = [],
   pub readonly runs: List<Run> = [],
-  pub readonly now: Time = 0,  // The time of the latest event, of any kind.
+  pub readonly now: Time = 0,      // The time of the latest event, of any kind.
+  pub idle: List<HandlerId> = [],  // The handlers that have no event, in the description's order.
 }
   // A handler never consumes a message that arrived after it started.
   claim every run in @runs {

@@ -29,6 +29,15 @@ pub fn replay(robot: Robot, take events: List<Event>) -> History {
   // The history lasts until the latest event of any kind.
   claim if succeeds and in_order.last() is some(latest) { result.now == latest.at }
 
+  // A handler is idle just if it never starts, publishes or ends.
+  claim if succeeds {
+    every handler: HandlerId {
+      result.idle.has(handler)
+        == (Int(handler) < robot.handlers.size
+          and every event in in_order { timeline.handler_of(event.action) != handler })
+    }
+  }
+
   events.sort_by(event => event.at)
   var player = Player {
     history: History.new(robot.inputs),
@@ -42,6 +51,10 @@ pub fn replay(robot: Robot, take events: List<Event>) -> History {
     invariant has_played(player, events[..at]) and timeline.is_possible(events[..at])
 
     player.play(robot, event, proof_only(events[..at]))
+  }
+
+  for handler: HandlerId, _ in robot.handlers {
+    if player.activities[handler] is :unseen { player.history.idle.push(handler) }
   }
 
   player.history
