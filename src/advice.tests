@@ -30,7 +30,7 @@ fn beats(edit rng: random.Rng, first: Int, gap: Int) -> List<Int> {
 }
 
 fn drawn_policy(edit rng: random.Rng) -> Text {
-  ["newest", "queue", "queue 1", "queue 2", "queue 5"][rng.below(5)]
+  ["newest", "queue", "queue 1", "queue 2", "queue 5", "all", "all 2", "all 5"][rng.below(8)]
 }
 
 fn drawn_samples(edit rng: random.Rng) -> List<Int> {

@@ -255,3 +255,8 @@ test "any one event of its own keeps a handler from being idle" {
   expect said(description, event + "0 publish eye;" + run(1, "walk", "leg"))
     == ["idle sketch: it never ran."]
 }
+
+test "each message of a batch counts towards the eight that advice needs" {
+  count = each(7, 8)
+  expect advised(timed("all"), "60 publish eye;".repeat(count) + ticks(0)).size == count - 7
+}

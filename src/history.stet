@@ -186,9 +186,7 @@ pub fn History.start(edit self, handler: HandlerId, started: Time) -> RunId {
       is_served(before[done], @inboxes[done], done, @inputs[done].handler == handler, run, reads)
     }
 
-    if input.handler == handler and @inboxes[at].consume(run) is some(got) {
-      reads.push(Read { input: InputId(at), message: got.message, first_by: got.first_by })
-    }
+    if input.handler == handler { serve(edit @inboxes[at], InputId(at), run, edit reads) }
   }
 
   added = Run { handler, started, next_message: @messages.size, reads }
@@ -219,6 +217,19 @@ pub fn History.start(edit self, handler: HandlerId, started: Time) -> RunId {
   @runs.push(added)
   @now = started
   run
+}
+
+// Adds what one input gives to a run.
+fn serve(edit box: Inbox, input: InputId, run: RunId, edit reads: List<Read>) {
+  if box.held() is some(again) {
+    reads.push(Read { input, message: again.message, first_by: again.first_by })
+    return
+  }
+
+  batch = box.consume(run)
+  for got in box.deliveries[batch.first..batch.end] {
+    reads.push(Read { input, message: got.message, first_by: run })
+  }
 }
 
 // A run's end leaves no record, but shows that the trace went on until then.
@@ -296,7 +307,7 @@ pub proof fn never_goes_back(
   require earlier < later < history.runs.size, first.input == second.input
   require history.runs[earlier].reads.has(first), history.runs[later].reads.has(second)
   claim first.message <= second.message
-  claim if history.inputs[Int(first.input)].policy is :queue(_) { first.message < second.message }
+  claim if history.inputs[Int(first.input)].policy is not :newest { first.message < second.message }
 
   spec at = Int(first.input)
   spec input = history.inputs[at]

@@ -5,8 +5,8 @@ pub type MessageId = Size
 
 pub type Depth = Int where it >= 1
 
-// A queue with no depth has no limit.
-pub type Policy = newest | queue(depth: Depth?)
+// With no depth, there's no limit.
+pub type Policy = newest | queue(depth: Depth?) | all(depth: Depth?)
 
 // A run's position among all those in the trace, in the order that they started.
 pub type RunId = Size
@@ -19,7 +19,7 @@ pub data Tally { used: Int, overwritten: Int, dropped: Int, waiting: Int }
 
 pub fn Tally.delivered(self) -> Int { @used + @overwritten + @dropped + @waiting }
 
-// What a run got from an input. It's a reused value if `first_by` is an earlier run.
+// A message that an input has given, and the first run that got it.
 pub data Consumed { message: MessageId, first_by: RunId }
 
 pub type Inbox {
@@ -44,15 +44,15 @@ pub type Inbox {
 pub spec fn is_crowded_out(policy: Policy, followers: Int) -> Bool {
   match policy {
     :newest => followers >= 1
-    :queue(some(depth)) => followers >= depth
-    :queue(none) => false
+    :queue(some(depth)) | :all(some(depth)) => followers >= depth
+    :queue(none) | :all(none) => false
   }
 }
 
 fn Policy.room(self) -> Depth? {
   match self {
     :newest => 1
-    :queue(depth) => depth
+    :queue(depth) | :all(depth) => depth
   }
 }
 
@@ -85,7 +85,7 @@ pub fn Inbox.deliver(edit self, message: MessageId) {
   if @policy.room() is some(room) and @deliveries.size - @first_waiting == room {
     @deliveries[@first_waiting].fate = match @policy {
       :newest => :overwritten
-      :queue(_) => :dropped
+      :queue(_) | :all(_) => :dropped
     }
 
     @first_waiting += 1
@@ -94,49 +94,55 @@ pub fn Inbox.deliver(edit self, message: MessageId) {
   @deliveries.push(Delivery { message, fate: :waiting })
 }
 
-// A run gets the oldest message that's waiting, and no other fate changes. If there's none, a queue
-// gives nothing, and an input that keeps the newest gives its last one again.
-pub spec fn is_after_run(before: Inbox, after: Inbox, run: RunId, got: Consumed?) -> Bool {
-  if after.policy != before.policy { return false }
-  if before.deliveries.find_where(delivery => delivery.fate is :waiting) is some(oldest) {
-    message = before.deliveries[oldest].message
-    return got == Consumed { message, first_by: run }
-      and after.deliveries
-        == before.deliveries.with_item_at(oldest, Delivery { message, fate: :used(run) })
-  }
+// A run takes the oldest message that's waiting, or with `all`, every one.
+pub spec fn is_next(inbox: Inbox, at: Int) -> Bool {
+  0 <= at < inbox.deliveries.size
+    and inbox.deliveries[at].fate is :waiting
+    and (inbox.policy is :all(_)
+      or every earlier in 0..at { inbox.deliveries[earlier].fate is not :waiting })
+}
 
-  after.deliveries == before.deliveries
-    and if before.policy is :newest and before.deliveries.last() is some(kept) {
-      got is some(again)
-        and kept == Delivery { message: again.message, fate: :used(again.first_by) }
-    } else {
-      got is none
+// What a run takes is used, and no other fate changes.
+pub spec fn is_after_run(before: Inbox, after: Inbox, run: RunId) -> Bool {
+  after.policy == before.policy
+    and after.deliveries.size == before.deliveries.size
+    and every at, was in before.deliveries {
+      after.deliveries[at].message == was.message
+        and after.deliveries[at].fate == if is_next(before, at) { :used(run) } else { was.fate }
     }
 }
 
-pub fn Inbox.consume(edit self, run: RunId) -> Consumed? {
-  claim is_after_run(old self, self, run, result)
+// The deliveries from `first` up to `end`, which is left out.
+pub data Batch { first: Size, end: Size }
+
+// Returns the waiting messages that a run takes, which may be none.
+pub fn Inbox.consume(edit self, run: RunId) -> Batch {
+  claim is_after_run(old self, self, run)
   claim keeps_record(old @deliveries, @deliveries)
   claim @deliveries.size == (old @deliveries).size
 
-  // What's consumed was delivered here, and is counted as used.
-  claim if result is some(got) {
-    any delivery in @deliveries {
-      delivery.message == got.message and delivery.fate == :used(got.first_by)
-    }
+  // What's consumed was delivered here, and is counted as used. None of it is left out.
+  claim result.first <= result.end <= @deliveries.size
+  claim every at in result.first..result.end { @deliveries[at].fate == :used(run) }
+  claim every at in 0..@deliveries.size {
+    (result.first <= at < result.end) == is_next(old self, at)
   }
 
-  if edit @deliveries.get(@first_waiting) is some(oldest) {
-    oldest.fate = :used(run)
-    @first_waiting += 1
-    return Consumed { message: oldest.message, first_by: run }
+  first = @first_waiting
+  @first_waiting = match @policy {
+    :newest | :queue(_) => min(first + 1, @deliveries.size)
+    :all(_) => @deliveries.size
   }
 
-  if @policy is :newest and @deliveries.last() is some(kept) and kept.fate is :used(first_by) {
-    return Consumed { message: kept.message, first_by }
-  }
+  for at in first..@first_waiting { @deliveries[at].fate = :used(run) }
+  Batch { first, end: @first_waiting }
+}
 
-  none
+// Returns the message that's given again to a run that finds nothing waiting.
+pub fn Inbox.held(self) -> Consumed? {
+  last = try @deliveries.last()
+  :used(first_by) = last.fate else return none
+  if @policy is :newest { Consumed { message: last.message, first_by } } else { none }
 }
 
 pub fn Inbox.tally(self) -> Tally {

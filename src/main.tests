@@ -221,3 +221,117 @@ test "a damaged file gets an answer or a refusal, and never both" (
       | (1, true, false)
   })
 }
+
+// In the trace, semicolons stand for line breaks.
+fn expect_output(arguments: Str, description: Str, lines: Str, expected: Str) {
+  with_rover(() => {
+    write_file("bot.robot", description)
+    write_file("bot.trace", lines.replace(";", "\n"))
+    expect run_command(arguments) == CommandResult { stdout: "{expected}\n" }
+  })
+}
+
+test "a handler that's dead from the start is reported" with scenarios {
+  description = """
+    sensor camera
+    sensor imu
+    motor wheels
+    motor head
+    handler avoid
+      reads camera newest
+      writes brake
+    handler look
+      reads camera newest
+      writes head
+    handler log
+      reads imu all
+    handler drive
+      reads imu newest
+      reads brake newest
+      writes wheels
+    """
+
+  lines = """
+    0.000 end log
+    0.000 publish camera; 0.001 publish imu
+    0.002 start look; 0.004 publish head; 0.004 end look
+    0.005 start drive; 0.007 publish wheels; 0.007 end drive
+    """
+
+  expected = """
+    Findings
+      idle        avoid: it never ran.
+
+    Reaction time, from a sample to the first command that reflects it (ms)
+      route           answered  unanswered    min  median    p95    max
+      camera -> head         1           0  4.000   4.000  4.000  4.000
+      imu -> wheels          1           0  6.000   6.000  6.000  6.000
+
+    Age of the oldest reading behind each command (ms)
+      route           commands  stale    min  median    p95    max  worst
+      camera -> head         1      -  4.000   4.000  4.000  4.000     #1
+      imu -> wheels          1      -  6.000   6.000  6.000  6.000     #1
+
+    Where that age accumulated: camera -> head (mean ms)
+      input           unread  reused  running  total
+      camera -> look   2.000   0.000    2.000  4.000
+
+    Where that age accumulated: imu -> wheels (mean ms)
+      input         unread  reused  running  total
+      imu -> drive   4.000   0.000    2.000  6.000
+
+    What became of each message (reused and empty count runs)
+      input            delivered  used  overwritten  dropped  waiting  reused  empty
+      camera -> avoid          1     0            0        0        1       0      0
+      camera -> look           1     1            0        0        0       0      0
+      imu -> log               1     0            0        0        1       0      0
+      imu -> drive             1     1            0        0        0       0      0
+      brake -> drive           0     0            0        0        0       0      1
+    """
+
+  expect_output("report bot.robot bot.trace", description, lines, expected)
+}
+
+test "a handler that drains its queue uses every message in it" with scenarios {
+  description = """
+    sensor imu stale 16ms
+    motor wheels
+    handler fuse timer
+      reads imu all 3
+      writes wheels
+    """
+
+  lines = """
+    0.000 publish imu; 0.005 publish imu; 0.010 publish imu; 0.015 publish imu
+    0.020 start fuse; 0.020 publish imu; 0.022 publish wheels; 0.022 end fuse
+    0.040 publish imu
+    0.040 start fuse; 0.042 publish wheels; 0.042 end fuse
+    0.060 start fuse; 0.061 publish imu; 0.062 publish wheels; 0.062 end fuse
+    """
+
+  expected = """
+    Findings
+      stale       imu -> wheels: 2 of 2 commands used a reading over 16.000 ms old.
+                  The worst is wheels #2, at 22.000 ms.
+      dropped     imu -> fuse: 1 of 7 messages fell out of a full queue.
+      blind       wheels: 1 of 3 commands used no reading at all.
+
+    Reaction time, from a sample to the first command that reflects it (ms)
+      route          answered  unanswered    min  median     p95     max
+      imu -> wheels         6           1  2.000  12.000  22.000  22.000
+
+    Age of the oldest reading behind each command (ms)
+      route          commands  stale     min  median     p95     max  worst
+      imu -> wheels         2      2  17.000  17.000  22.000  22.000     #2
+
+    Where that age accumulated: imu -> wheels (mean ms)
+      input        unread  reused  running   total
+      imu -> fuse  17.500   0.000    2.000  19.500
+
+    What became of each message (reused and empty count runs)
+      input        delivered  used  overwritten  dropped  waiting  reused  empty
+      imu -> fuse          7     5            0        1        1       0      1
+    """
+
+  expect_output("report bot.robot bot.trace", description, lines, expected)
+}

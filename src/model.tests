@@ -30,10 +30,12 @@ data Packet {
   was_left: Bool = false,
 }
 
+type Kind = newest | queue | all
+
 data Slot {
   handler: Text,
   topic: Text,
-  is_queue: Bool,
+  kind: Kind,
   room: Int?,  // It's none if there's no limit.
   packets: List<Packet> = [],
   fates: List<Text> = [],
@@ -63,8 +65,8 @@ fn World.wire(edit self, edit rng: random.Rng) {
     if rng.below(4) == 0 { @jobs[handler] = Job { started: 0, is_traced: false } }
     for topic in sensors + outputs {
       if rng.below(2) == 0 { continue }
-      is_queue = rng.below(2) == 0
-      room: Int? = if not is_queue {
+      kind = [Kind.newest, :queue, :all][rng.below(3)]
+      room: Int? = if kind is :newest {
         1
       } else if rng.below(4) == 0 {
         none
@@ -72,9 +74,10 @@ fn World.wire(edit self, edit rng: random.Rng) {
         1 + rng.below(3)
       }
 
-      policy = if not is_queue { "newest" } else if room is some(n) { "queue {n}" } else { "queue" }
+      var policy = "{kind.name}"
+      if kind is not :newest and room is some(depth) { policy.add(" {depth}") }
       @description.add("reads {topic} {policy};")
-      @slots.push(Slot { handler, topic, is_queue, room })
+      @slots.push(Slot { handler, topic, kind, room })
     }
   }
 }
@@ -94,7 +97,7 @@ fn World.send(edit self, topic: Str, take cargo: Cargo) {
     if slot.packets.size <= room { continue }
     lost = slot.packets.remove(0)
     if lost.first_read is none {
-      slot.fates[lost.number - 1] = if slot.is_queue { "dropped," } else { "overwritten," }
+      slot.fates[lost.number - 1] = if slot.kind is :newest { "overwritten," } else { "dropped," }
     }
   }
 
@@ -110,18 +113,21 @@ fn World.start(edit self, handler: Str) {
       continue
     }
 
-    edit packet = slot.packets[0]
-    if packet.was_left { slot.backlogged += 1 }
-    if packet.first_read is none {
-      packet.first_read = @now
-      slot.fates[packet.number - 1] = "used,{@now - packet.at}.000000"
-    } else {
-      slot.reused += 1
+    count = if slot.kind is :all { slot.packets.size } else { 1 }
+    for edit packet in slot.packets[..count] {
+      if packet.was_left { slot.backlogged += 1 }
+      if packet.first_read is none {
+        packet.first_read = @now
+        slot.fates[packet.number - 1] = "used,{@now - packet.at}.000000"
+      } else {
+        slot.reused += 1
+      }
+
+      job.got.push(copy packet)
     }
 
-    job.got.push(copy packet)
-    if slot.is_queue {
-      slot.packets.remove(0)
+    if slot.kind is not :newest {
+      slot.packets.remove_range(0, count)
       for edit left in slot.packets { left.was_left = true }
     }
   }

@@ -64,13 +64,7 @@ fn Robot.add_line(edit self, line: Int, words: [Str]) {
     ["motor", name] => @motors.push(@declare(line, name, :motor))
     ["handler", name] => @add_handler(line, Handler { name, is_timer: false })
     ["handler", name, "timer"] => @add_handler(line, Handler { name, is_timer: true })
-    ["reads", name, "newest"] => @add_input(line, name, :newest)
-    ["reads", name, "queue"] => @add_input(line, name, :queue(none))
-    ["reads", name, "queue", digits] => {
-      depth = parse_depth(digits)
-        else fail Mistake { line, message: "expected a depth of 1 or more, but got {digits}" }
-      @add_input(line, name, :queue(depth))
-    }
+    ["reads", name, ..] => @add_input(line, name, parse_policy(line, words[2..]))
     ["writes", name] => @add_output(line, name)
     [keyword, ..] => fail Mistake { line, message: "expected {usage(keyword)}" }
   }
@@ -80,12 +74,26 @@ table usage(keyword: Str) -> Str {
   "sensor"  => "sensor TOPIC [stale AGE]"
   "motor"   => "motor TOPIC"
   "handler" => "handler NAME [timer]"
-  "reads"   => "reads TOPIC newest, or reads TOPIC queue [DEPTH]"
+  "reads"   => "reads TOPIC newest, or reads TOPIC queue|all [DEPTH]"
   "writes"  => "writes TOPIC"
   else      => "sensor, motor, handler, reads or writes"
 }
 
-fn parse_depth(digits: Str) -> Depth? { Depth.of(try digits.to_int()) }
+fn parse_policy(line: Int, words: [Str]) -> Policy {
+  match words {
+    ["newest"] => :newest
+    ["queue"] => :queue(none)
+    ["queue", digits] => :queue(parse_depth(line, digits))
+    ["all"] => :all(none)
+    ["all", digits] => :all(parse_depth(line, digits))
+    else => fail Mistake { line, message: "expected {usage("reads")}" }
+  }
+}
+
+fn parse_depth(line: Int, digits: Str) -> Depth {
+  if digits.to_int() is some(number) and Depth.of(number) is some(depth) { return depth }
+  fail Mistake { line, message: "expected a depth of 1 or more, but got {digits}" }
+}
 
 // A topic between two handlers needs no declaration, so naming one creates it.
 fn Robot.mention(edit self, line: Int, name: Str) -> TopicId {

@@ -44,7 +44,7 @@ test "a line that's wrong is named" {
   expect complaint("reads a newest") == "1: expected a handler above this line"
   expect complaint("handler h;reads a queue 0") == "2: expected a depth of 1 or more, but got 0"
   expect complaint("handler h;reads a")
-    == "2: expected reads TOPIC newest, or reads TOPIC queue [DEPTH]"
+    == "2: expected reads TOPIC newest, or reads TOPIC queue|all [DEPTH]"
 }
 
 test "nothing may be said twice" {

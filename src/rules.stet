@@ -61,12 +61,12 @@ pub spec fn is_true_fate(
   match fate {
     :used(run) => is_first_reader(runs, input, message, run)
     :overwritten => policy is :newest and is_lost(messages, runs, input, policy, message)
-    :dropped => policy is :queue(_) and is_lost(messages, runs, input, policy, message)
+    :dropped => policy is :queue(_) | :all(_) and is_lost(messages, runs, input, policy, message)
     :waiting => is_waiting(messages, runs, input, policy, message)
   }
 }
 
-// Whether this is the message that an input has to give to a run that starts now.
+// Whether this is a message that an input has to give to a run that starts now.
 pub spec fn is_due(messages: [Message], runs: [Run], at: Int, input: Input, id: Int) -> Bool {
   if not 0 <= id < messages.size or messages[id].topic != input.topic { return false }
   match input.policy {
@@ -76,6 +76,7 @@ pub spec fn is_due(messages: [Message], runs: [Run], at: Int, input: Input, id: 
         not is_waiting(messages, runs, at, input.policy, earlier)
       }
     }
+    :all(_) => is_waiting(messages, runs, at, input.policy, id)
   }
 }
 

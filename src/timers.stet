@@ -153,14 +153,16 @@ fn moved(steps: [Step], earlier_by: Nanos) -> List<Step> {
 
 // How long the used messages went unread, leaving out any that waited for the timer to start up.
 fn mean_wait(policy: inbox.Policy, steps: [Step]) -> Nanos? {
-  var held = Inbox.new(policy), total: i128 = 0, count = 0, runs = 0
+  var input = Inbox.new(policy), total: i128 = 0, count = 0, runs = 0
   for position, step in steps {
     if not step.is_start {
-      held.deliver(position)
+      input.deliver(position)
       continue
     }
 
-    if held.consume(runs) is some(got) and got.first_by == runs and runs > 0 {
+    batch = input.consume(runs)
+    for got in input.deliveries[batch.first..batch.end] {
+      if runs == 0 { continue }
       total += step.at - steps[got.message].at
       count += 1
     }

@@ -17,13 +17,15 @@ pub fn of(history: History, input: InputId) -> Usage {
   var usage = Usage {}, first_new: MessageId? = none
   for id, run in history.runs {
     if run.handler != handler { continue }
-    match (run.reads.first_where(got => got.input == input), first_new) {
-      (none, _) => usage.empty += 1
-      (some(got), _) if got.first_by != id => usage.reused += 1
-      (some(_), none) => {}  // The wait for a first run is only the time that it took to start up.
-      (some(got), some(first)) if got.message < first => usage.backlogged += 1
-      (some(got), some(_)) =>
-        usage.phase_waits.push(run.started - history.messages[got.message].published)
+    if run.reads.all(got => got.input != input) { usage.empty += 1 }
+    for got in run.reads {
+      if got.input != input { continue }
+      match first_new {
+        _ if got.first_by != id => usage.reused += 1
+        none => {}  // The wait for a first run is only the time that it took to start up.
+        some(first) if got.message < first => usage.backlogged += 1
+        some(_) => usage.phase_waits.push(run.started - history.messages[got.message].published)
+      }
     }
 
     first_new = run.next_message

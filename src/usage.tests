@@ -13,3 +13,9 @@ test "a message that an earlier run left is backlog, and not a matter of phase" 
     + "11 end walk; 20 start walk"
   expect usage_with("queue", lines) == Usage { backlogged: 1, phase_waits: [10 * ms] }
 }
+
+test "each message of a batch has a wait, and none is backlog" {
+  lines = "0 publish eye; 0 publish eye; 1 start walk; 1 end walk; 2 publish eye; 3 publish eye;"
+    + "10 start walk; 10 end walk; 20 start walk"
+  expect usage_with("all", lines) == Usage { empty: 1, phase_waits: [8 * ms, 7 * ms] }
+}

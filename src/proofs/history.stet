@@ -38,13 +38,12 @@ proof fn publishing_keeps_fates(
   claim has_true_fates(after, at, messages + [next], runs)
 }
 
-// The run read from this input just what it was given.
-spec fn reads_just(reads: [Read], at: Int, given: inbox.Consumed?) -> Bool {
-  (every got in reads {
-    if Int(got.input) == at {
-      given == inbox.Consumed { message: got.message, first_by: got.first_by }
-    }
-  }) and (given is none or any got in reads { Int(got.input) == at })
+// Whether an input gives a run this message, either as new or again.
+spec fn gives(before: Inbox, run: RunId, message: MessageId, first_by: RunId) -> Bool {
+  before.held() == inbox.Consumed { message, first_by }
+    or (first_by == run and any at, delivery in before.deliveries {
+      delivery.message == message and inbox.is_next(before, at)
+    })
 }
 
 // What a start does at one input. It leaves another handler's alone.
@@ -57,10 +56,12 @@ spec fn is_served(
   reads: [Read],
 ) -> Bool {
   opaque
-  if not is_own { return after == before and reads_just(reads, at, none) }
-  any given: inbox.Consumed? {
-    inbox.is_after_run(before, after, run, given) and reads_just(reads, at, given)
-  }
+  (if is_own { inbox.is_after_run(before, after, run) } else { after == before })
+    and every got: Read {
+      if Int(got.input) == at {
+        reads.has(got) == (is_own and gives(before, run, got.message, got.first_by))
+      }
+    }
 }
 
 proof fn starting_keeps_records(
