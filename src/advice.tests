@@ -30,7 +30,11 @@ fn beats(edit rng: random.Rng, first: Int, gap: Int) -> List<Int> {
 }
 
 fn drawn_policy(edit rng: random.Rng) -> Text {
-  ["newest", "queue", "queue 1", "queue 2", "queue 5", "all", "all 2", "all 5"][rng.below(8)]
+  if rng.below(5) == 0 { return "newest" }
+  kind = ["queue", "all"][rng.below(2)]
+  depth = ["", "1", "2", "5"][rng.below(4)]
+  hold = ["", "", "hold", "hold 60ms"][rng.below(4)]
+  "{kind} {depth} {hold}"
 }
 
 fn drawn_samples(edit rng: random.Rng) -> List<Int> {

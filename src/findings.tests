@@ -260,3 +260,16 @@ test "each message of a batch counts towards the eight that advice needs" {
   count = each(7, 8)
   expect advised(timed("all"), "60 publish eye;".repeat(count) + ticks(0)).size == count - 7
 }
+
+test "a held message sets no handler off, and doesn't count towards the eight" {
+  description =
+    "sensor eye; motor leg; handler walk timer; reads map queue hold; writes leg; writes goal;"
+      + "handler chart; reads goal all hold; writes map"
+
+  // Only the first of chart's runs is a reply, so the other maps stay put when the timer moves.
+  count = each(7, 8)
+  maps = List.filled_by(count, n => run(59 + n * 100, "chart", "map")).join("")
+  advice = advised(description, ticks(0) + "50.5 publish goal;" + maps)
+  expect advice
+    == List.filled(count - 7, "40.000 ms earlier would cut their mean wait by about 35.000 ms.")
+}

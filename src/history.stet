@@ -183,10 +183,21 @@ pub fn History.start(edit self, handler: HandlerId, started: Time) -> RunId {
     invariant every other in at..before.size { @inboxes[other] == before[other] }
     invariant every got in reads { Int(got.input) < at }
     invariant every done in 0..at {
-      is_served(before[done], @inboxes[done], done, @inputs[done].handler == handler, run, reads)
+      is_served(
+        before[done],
+        @inboxes[done],
+        done,
+        @inputs[done].handler == handler,
+        @messages,
+        run,
+        started,
+        reads,
+      )
     }
 
-    if input.handler == handler { serve(edit @inboxes[at], InputId(at), run, edit reads) }
+    if input.handler == handler {
+      serve(edit @inboxes[at], InputId(at), @messages, run, started, edit reads)
+    }
   }
 
   added = Run { handler, started, next_message: @messages.size, reads }
@@ -201,7 +212,7 @@ pub fn History.start(edit self, handler: HandlerId, started: Time) -> RunId {
   prove every at, input in @inputs {
     every id in 0..@messages.size {
       has_read(added, at, id)
-        == (input.handler == handler and rules.is_due(@messages, @runs, at, input, id))
+        == (input.handler == handler and rules.is_due(@messages, @runs, started, at, input, id))
     }
   } by {
     starting_gives_what_is_due(@messages, @runs, added, at, input, before[at], @inboxes[at])
@@ -220,8 +231,16 @@ pub fn History.start(edit self, handler: HandlerId, started: Time) -> RunId {
 }
 
 // Adds what one input gives to a run.
-fn serve(edit box: Inbox, input: InputId, run: RunId, edit reads: List<Read>) {
-  if box.held() is some(again) {
+fn serve(
+  edit box: Inbox,
+  input: InputId,
+  messages: [Message],
+  run: RunId,
+  started: Time,
+  edit reads: List<Read>,
+) {
+  if box.held() is some(again)
+      and box.policy.gives_again(started - messages[again.message].published) {
     reads.push(Read { input, message: again.message, first_by: again.first_by })
     return
   }
@@ -296,7 +315,8 @@ pub proof fn reads_only_own_inputs(history: History, run: RunId, got: Read) {
     and input.topic == history.messages[got.message].topic
 }
 
-// An input never goes back to an older message, and a queue never gives the same one twice.
+// An input never goes back to an older message, and a queue that holds nothing never gives the
+// same one twice.
 pub proof fn never_goes_back(
   history: History,
   earlier: RunId,
@@ -307,7 +327,9 @@ pub proof fn never_goes_back(
   require earlier < later < history.runs.size, first.input == second.input
   require history.runs[earlier].reads.has(first), history.runs[later].reads.has(second)
   claim first.message <= second.message
-  claim if history.inputs[Int(first.input)].policy is not :newest { first.message < second.message }
+  claim if history.inputs[Int(first.input)].policy is :queue(_, :off) | :all(_, :off) {
+    first.message < second.message
+  }
 
   spec at = Int(first.input)
   spec input = history.inputs[at]
@@ -316,6 +338,20 @@ pub proof fn never_goes_back(
 
   // Each message was due when its run started.
   prove has_read(history.runs[later], at, second.message)
-  prove rules.is_due(then, history.runs[..earlier], at, input, first.message)
-  prove rules.is_due(now, history.runs[..later], at, input, second.message)
+  prove rules.is_due(
+    then,
+    history.runs[..earlier],
+    history.runs[earlier].started,
+    at,
+    input,
+    first.message,
+  )
+  prove rules.is_due(
+    now,
+    history.runs[..later],
+    history.runs[later].started,
+    at,
+    input,
+    second.message,
+  )
 }

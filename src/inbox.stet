@@ -1,12 +1,16 @@
 // One input of one handler: what was delivered to it, and what became of each message.
+import ./times { Nanos }
 
 // A message's position among all those in the trace, in the order that they were published.
 pub type MessageId = Size
 
 pub type Depth = Int where it >= 1
 
+// How long after it was published an input's last message may be given again.
+pub type Hold = off | up_to(age: Nanos) | forever
+
 // With no depth, there's no limit.
-pub type Policy = newest | queue(depth: Depth?) | all(depth: Depth?)
+pub type Policy = newest | queue(depth: Depth?, hold: Hold) | all(depth: Depth?, hold: Hold)
 
 // A run's position among all those in the trace, in the order that they started.
 pub type RunId = Size
@@ -44,15 +48,26 @@ pub type Inbox {
 pub spec fn is_crowded_out(policy: Policy, followers: Int) -> Bool {
   match policy {
     :newest => followers >= 1
-    :queue(some(depth)) | :all(some(depth)) => followers >= depth
-    :queue(none) | :all(none) => false
+    :queue(some(depth), _) | :all(some(depth), _) => followers >= depth
+    :queue(none, _) | :all(none, _) => false
   }
 }
 
 fn Policy.room(self) -> Depth? {
   match self {
     :newest => 1
-    :queue(depth) | :all(depth) => depth
+    :queue(depth, _) | :all(depth, _) => depth
+  }
+}
+
+pub fn Policy.gives_again(self, age: Nanos) -> Bool {
+  match self {
+    :newest => true
+    :queue(_, hold) | :all(_, hold) => match hold {
+      :off => false
+      :up_to(limit) => age <= limit
+      :forever => true
+    }
   }
 }
 
@@ -85,7 +100,7 @@ pub fn Inbox.deliver(edit self, message: MessageId) {
   if @policy.room() is some(room) and @deliveries.size - @first_waiting == room {
     @deliveries[@first_waiting].fate = match @policy {
       :newest => :overwritten
-      :queue(_) | :all(_) => :dropped
+      :queue(_, _) | :all(_, _) => :dropped
     }
 
     @first_waiting += 1
@@ -98,7 +113,7 @@ pub fn Inbox.deliver(edit self, message: MessageId) {
 pub spec fn is_next(inbox: Inbox, at: Int) -> Bool {
   0 <= at < inbox.deliveries.size
     and inbox.deliveries[at].fate is :waiting
-    and (inbox.policy is :all(_)
+    and (inbox.policy is :all(_, _)
       or every earlier in 0..at { inbox.deliveries[earlier].fate is not :waiting })
 }
 
@@ -130,19 +145,20 @@ pub fn Inbox.consume(edit self, run: RunId) -> Batch {
 
   first = @first_waiting
   @first_waiting = match @policy {
-    :newest | :queue(_) => min(first + 1, @deliveries.size)
-    :all(_) => @deliveries.size
+    :newest | :queue(_, _) => min(first + 1, @deliveries.size)
+    :all(_, _) => @deliveries.size
   }
 
   for at in first..@first_waiting { @deliveries[at].fate = :used(run) }
   Batch { first, end: @first_waiting }
 }
 
-// Returns the message that's given again to a run that finds nothing waiting.
+// Returns the last message that was given, unless another is waiting. The policy says whether a run
+// gets it again.
 pub fn Inbox.held(self) -> Consumed? {
   last = try @deliveries.last()
   :used(first_by) = last.fate else return none
-  if @policy is :newest { Consumed { message: last.message, first_by } } else { none }
+  Consumed { message: last.message, first_by }
 }
 
 pub fn Inbox.tally(self) -> Tally {

@@ -22,6 +22,7 @@ test "the newest message overwrites an unread one, and is reused until the next 
   expect inbox.taken_by(10) == [1]
   expect inbox.taken_by(11).is_empty()
   expect inbox.held() == Consumed { message: 1, first_by: 10 }
+  expect inbox.policy.gives_again(Int.max_value())
   inbox.deliver(2)
   expect inbox.held() is none
   expect inbox.fates() == [:overwritten, :used(10), :waiting]
@@ -29,23 +30,21 @@ test "the newest message overwrites an unread one, and is reused until the next 
 }
 
 test "a full queue drops its oldest, and gives each of the rest once" {
-  var inbox = after_deliveries(:queue(2), 3)
+  var inbox = after_deliveries(:queue(2, :off), 3)
   expect inbox.taken_by(10) == [1]
   expect inbox.taken_by(11) == [2]
-  expect inbox.taken_by(12).is_empty()
-  expect inbox.held() is none
+  expect inbox.taken_by(12).is_empty() and not inbox.policy.gives_again(0)
   expect inbox.fates() == [:dropped, :used(10), :used(11)]
   expect inbox.tally() == Tally { used: 2, overwritten: 0, dropped: 1, waiting: 0 }
 }
 
 test "a queue with no depth drops nothing" {
-  expect after_deliveries(:queue(none), 1000).tally().waiting == 1000
+  expect after_deliveries(:queue(none, :off), 1000).tally().waiting == 1000
 }
 
 test "`all` drops as a queue does, and gives the rest to one run" {
-  var inbox = after_deliveries(:all(2), 3)
+  var inbox = after_deliveries(:all(2, :off), 3)
   expect inbox.taken_by(10) == [1, 2]
-  expect inbox.taken_by(11).is_empty()
-  expect inbox.held() is none
+  expect inbox.taken_by(11).is_empty() and not inbox.policy.gives_again(0)
   expect inbox.fates() == [:dropped, :used(10), :used(10)]
 }

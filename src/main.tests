@@ -335,3 +335,146 @@ test "a handler that drains its queue uses every message in it" with scenarios {
 
   expect_output("report bot.robot bot.trace", description, lines, expected)
 }
+
+test "a path follows a batch's last carrier, and splits a held message's delays" with scenarios {
+  description = """
+    sensor imu
+    sensor gps stale 30ms
+    motor wheels
+    handler split
+      reads imu queue
+      writes motion
+    handler fuse timer
+      reads motion all
+      reads gps all hold
+      writes wheels
+    """
+
+  lines = """
+    0.000 publish gps; 0.008 publish gps; 0.010 publish imu
+    0.011 start split; 0.014 publish motion; 0.014 end split
+    0.020 start fuse; 0.022 publish wheels; 0.022 end fuse
+    0.025 publish imu
+    0.026 start split; 0.027 publish motion; 0.029 publish motion; 0.029 end split
+    0.032 publish imu
+    0.033 start split; 0.036 publish motion; 0.036 end split
+    0.040 start fuse; 0.042 publish wheels; 0.042 end fuse
+    """
+
+  expected = """
+    wheels #2 was published at 0.042 s.
+
+    The readings behind it
+      reading  published (s)  age (ms)
+      gps #2           0.008    34.000  stale
+      imu #2           0.025    17.000
+      imu #3           0.032    10.000
+
+    Where its oldest imu reading aged (ms)
+      input              unread  reused  running   total
+      imu #2 -> split     1.000   0.000    3.000   4.000
+      motion #3 -> fuse  11.000   0.000    2.000  13.000
+      total              12.000   0.000    5.000  17.000
+
+    Where its oldest gps reading aged (ms)
+      input           unread  reused  running   total
+      gps #2 -> fuse  12.000  20.000    2.000  34.000
+    """
+
+  expect_output("explain bot.robot bot.trace wheels 2", description, lines, expected)
+}
+
+test "a held message counts as reused until it's too old" with scenarios {
+  description = """
+    sensor gps
+    motor wheels
+    handler fuse
+      reads gps queue 2 hold 50ms
+      writes wheels
+    """
+
+  lines = """
+    0.000 start fuse; 0.001 publish wheels; 0.001 end fuse
+    0.010 publish gps
+    0.020 start fuse; 0.021 publish wheels; 0.021 end fuse
+    0.040 start fuse; 0.041 publish wheels; 0.041 end fuse
+    0.045 publish gps; 0.050 publish gps
+    0.060 start fuse; 0.061 publish wheels; 0.061 end fuse
+    0.080 start fuse; 0.081 publish wheels; 0.081 end fuse
+    0.100 start fuse; 0.101 publish wheels; 0.101 end fuse
+    0.120 start fuse; 0.121 publish wheels; 0.121 end fuse
+    """
+
+  expected = """
+    Findings
+      backlog     gps -> fuse: 1 of 3 used messages had to wait while a run took an
+                  older one.
+      blind       wheels: 2 of 7 commands used no reading at all.
+
+    Reaction time, from a sample to the first command that reflects it (ms)
+      route          answered  unanswered     min  median     p95     max
+      gps -> wheels         3           0  11.000  16.000  31.000  31.000
+
+    Age of the oldest reading behind each command (ms)
+      route          commands  stale     min  median     p95     max  worst
+      gps -> wheels         5      -  11.000  31.000  51.000  51.000     #6
+
+    Where that age accumulated: gps -> wheels (mean ms)
+      input        unread  reused  running   total
+      gps -> fuse  19.000   8.000    1.000  28.000
+
+    What became of each message (reused and empty count runs)
+      input        delivered  used  overwritten  dropped  waiting  reused  empty
+      gps -> fuse          3     3            0        0        0       2      2
+    """
+
+  expect_output("report bot.robot bot.trace", description, lines, expected)
+}
+
+test "only the last reading of a batch is held" with scenarios {
+  description = """
+    sensor gps stale 50ms
+    motor wheels
+    handler fuse
+      reads gps all 5 hold 50ms
+      writes wheels
+    """
+
+  lines = """
+    0.000 publish gps; 0.010 publish gps
+    0.020 start fuse; 0.021 publish wheels; 0.021 end fuse
+    0.060 start fuse; 0.061 publish wheels; 0.061 end fuse
+    0.100 publish gps
+    0.110 start fuse; 0.111 publish wheels; 0.111 end fuse
+    0.150000001 start fuse; 0.151000001 publish wheels; 0.151000001 end fuse
+    0.200 publish gps
+    0.300 start fuse; 0.301 publish wheels; 0.301 end fuse
+    0.310 start fuse; 0.311 publish wheels; 0.311 end fuse
+    """
+
+  expected = """
+    motor,command,sent_s,sensor,sample,sampled_s,age_ms,stale,complete
+    wheels,1,0.021,gps,1,0.000,21.000000,false,true
+    wheels,1,0.021,gps,2,0.010,11.000000,false,true
+    wheels,2,0.061,gps,2,0.010,51.000000,true,true
+    wheels,3,0.111,gps,3,0.100,11.000000,false,true
+    wheels,4,0.151000001,,,,,,true
+    wheels,5,0.301,gps,4,0.200,101.000000,true,true
+    wheels,6,0.311,,,,,,true
+    """
+
+  expect_output("readings bot.robot bot.trace", description, lines, expected)
+}
+
+test "`newest` can't have a hold" with scenarios {
+  with_rover(() => {
+    write_file(
+      "bot",
+      "sensor gps\nmotor wheels\nhandler fuse\n  reads gps newest hold\n  writes wheels\n",
+    )
+    expect run_command("report bot -", input: "0.000 publish gps\n") == refusal(
+      1,
+      "bot:4: expected reads TOPIC newest, or reads TOPIC queue|all [DEPTH] [hold [AGE]]",
+    )
+  })
+}

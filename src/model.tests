@@ -37,6 +37,9 @@ data Slot {
   topic: Text,
   kind: Kind,
   room: Int?,  // It's none if there's no limit.
+  holds: Bool,
+  hold_limit: Int?,
+  held: Packet? = none,
   packets: List<Packet> = [],
   fates: List<Text> = [],
   reused: Int = 0,
@@ -76,8 +79,12 @@ fn World.wire(edit self, edit rng: random.Rng) {
 
       var policy = "{kind.name}"
       if kind is not :newest and room is some(depth) { policy.add(" {depth}") }
+      holds = kind is not :newest and rng.below(2) == 0
+      hold_limit: Int? = if holds and rng.below(3) > 0 { rng.below(25) } else { none }
+      if holds { policy.add(" hold") }
+      if hold_limit is some(limit) { policy.add(" {limit}ms") }
       @description.add("reads {topic} {policy};")
-      @slots.push(Slot { handler, topic, kind, room })
+      @slots.push(Slot { handler, topic, kind, room, holds, hold_limit })
     }
   }
 }
@@ -109,7 +116,14 @@ fn World.start(edit self, handler: Str) {
   for edit slot in @slots {
     if slot.handler != handler { continue }
     if slot.packets.is_empty() {
-      slot.empty += 1
+      if slot.held is some(packet)
+          and not (slot.hold_limit is some(limit) and @now > packet.at + limit) {
+        slot.reused += 1
+        job.got.push(copy packet)
+      } else {
+        slot.empty += 1
+      }
+
       continue
     }
 
@@ -127,6 +141,7 @@ fn World.start(edit self, handler: Str) {
     }
 
     if slot.kind is not :newest {
+      if slot.holds { slot.held = copy slot.packets[count - 1] }
       slot.packets.remove_range(0, count)
       for edit left in slot.packets { left.was_left = true }
     }

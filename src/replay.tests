@@ -32,6 +32,22 @@ test "each reader of a topic gets its own copy" {
   expect consumed(description, lines) == [[2], [1]]
 }
 
+fn starts(times: [Str]) -> Text { times.map(at => "{at} start walk; {at} end walk;").join("") }
+
+test "only a batch's last message is held, until it's past its age" {
+  lines = "0 publish eye; 1 publish eye;" + starts(["2", "6", "6.000001"])
+  expect consumed(reflex("all hold"), lines) == [[1, 2], [2], [2]]
+  expect consumed(reflex("all hold 5ms"), lines) == [[1, 2], [2], []]
+}
+
+test "the age never keeps a run from a waiting message, and a held one takes no room" {
+  lines = "0 publish eye;"
+    + starts(["0", "0"])
+    + "1 publish eye; 2 publish eye;"
+    + starts(["7", "8", "9"])
+  expect consumed(reflex("queue 2 hold 0ms"), lines) == [[1], [1], [2], [3], []]
+}
+
 test "a trace may begin and end in mid-run" {
   lines = "0 publish eye; 1 publish leg; 2 end walk; 3 start walk; 4 publish leg"
   (described, past) = played(reflex("newest"), lines)

@@ -1,5 +1,5 @@
 // The robot's description: its sensors, handlers and motors, and the topics that join them.
-import ./inbox { Depth, Policy }
+import ./inbox { Depth, Hold, Policy }
 import ./lines { Mistake }
 import ./times { Nanos }
 
@@ -56,17 +56,14 @@ fn Robot.add_line(edit self, line: Int, words: [Str]) {
   match words {
     [] => {}
     ["sensor", name] => @sensors.push(@declare(line, name, :sensor(none)))
-    ["sensor", name, "stale", length] => {
-      limit = times.parse_length(length)
-        else fail Mistake { line, message: "expected an age such as 80ms, but got {length}" }
-      @sensors.push(@declare(line, name, :sensor(limit)))
-    }
+    ["sensor", name, "stale", age] =>
+      @sensors.push(@declare(line, name, :sensor(parse_length(line, "an age", age))))
     ["motor", name] => @motors.push(@declare(line, name, :motor))
     ["handler", name] => @add_handler(line, Handler { name, is_timer: false })
     ["handler", name, "timer"] => @add_handler(line, Handler { name, is_timer: true })
     ["reads", name, ..] => @add_input(line, name, parse_policy(line, words[2..]))
     ["writes", name] => @add_output(line, name)
-    [keyword, ..] => fail Mistake { line, message: "expected {usage(keyword)}" }
+    [keyword, ..] => fail malformed(line, keyword)
   }
 }
 
@@ -74,20 +71,39 @@ table usage(keyword: Str) -> Str {
   "sensor"  => "sensor TOPIC [stale AGE]"
   "motor"   => "motor TOPIC"
   "handler" => "handler NAME [timer]"
-  "reads"   => "reads TOPIC newest, or reads TOPIC queue|all [DEPTH]"
+  "reads"   => "reads TOPIC newest, or reads TOPIC queue|all [DEPTH] [hold [AGE]]"
   "writes"  => "writes TOPIC"
   else      => "sensor, motor, handler, reads or writes"
 }
 
+fn malformed(line: Int, keyword: Str) -> Mistake {
+  Mistake { line, message: "expected {usage(keyword)}" }
+}
+
 fn parse_policy(line: Int, words: [Str]) -> Policy {
-  match words {
-    ["newest"] => :newest
-    ["queue"] => :queue(none)
-    ["queue", digits] => :queue(parse_depth(line, digits))
-    ["all"] => :all(none)
-    ["all", digits] => :all(parse_depth(line, digits))
-    else => fail Mistake { line, message: "expected {usage("reads")}" }
+  if words is ["newest"] { return :newest }
+  end = words.find("hold") else words.size
+  match words[..end] {
+    ["queue"] => :queue(none, parse_hold(line, words[end..]))
+    ["queue", digits] => :queue(parse_depth(line, digits), parse_hold(line, words[end..]))
+    ["all"] => :all(none, parse_hold(line, words[end..]))
+    ["all", digits] => :all(parse_depth(line, digits), parse_hold(line, words[end..]))
+    else => fail malformed(line, "reads")
   }
+}
+
+fn parse_hold(line: Int, words: [Str]) -> Hold {
+  match words {
+    [] => :off
+    ["hold"] => :forever
+    ["hold", age] => :up_to(parse_length(line, "an age", age))
+    else => fail malformed(line, "reads")
+  }
+}
+
+fn parse_length(line: Int, what: Str, word: Str) -> Nanos {
+  times.parse_length(word)
+    else fail Mistake { line, message: "expected {what} such as 80ms, but got {word}" }
 }
 
 fn parse_depth(line: Int, digits: Str) -> Depth {

@@ -18,7 +18,7 @@ test "a description is read, in any order" {
   expect robot.sensors.map(id => robot.topics[id].name) == ["camera", "bumper"]
   expect robot.motors.map(id => robot.topics[id].name) == ["wheels"]
   expect robot.handlers.map(handler => handler.is_timer) == [false, true]
-  expect robot.inputs.map(input => input.policy) == [:queue(2), :newest, :queue(none)]
+  expect robot.inputs.map(input => input.policy) == [:queue(2, :off), :newest, :queue(none, :off)]
   expect robot.handlers[1].inputs.map(id => robot.input_name(id))
     == ["objects -> drive", "bumper -> drive"]
 }
@@ -44,7 +44,31 @@ test "a line that's wrong is named" {
   expect complaint("reads a newest") == "1: expected a handler above this line"
   expect complaint("handler h;reads a queue 0") == "2: expected a depth of 1 or more, but got 0"
   expect complaint("handler h;reads a")
-    == "2: expected reads TOPIC newest, or reads TOPIC queue|all [DEPTH]"
+    == "2: expected reads TOPIC newest, or reads TOPIC queue|all [DEPTH] [hold [AGE]]"
+}
+
+fn policy_of(words: Str) -> Policy { parse(rover.replace("queue 2", words)).inputs[0].policy }
+
+test "a queue or a batch may have a depth, and then a hold" {
+  expect policy_of("all") == :all(none, :off)
+  expect policy_of("all hold") == :all(none, :forever)
+  expect policy_of("all 5 hold 500ms") == :all(5, :up_to(500_000_000))
+  expect policy_of("queue hold 0s") == :queue(none, :up_to(0))
+  expect policy_of("queue 1 hold") == :queue(1, :forever)
+}
+
+test "any other form of them is refused" {
+  for words in [
+    "newest hold", "hold", "hold all", "all 1 2", "all hold 1s 2", "queue hold 1s hold",
+  ] {
+    expect complaint("handler h;reads a {words}").starts_with("2: expected reads TOPIC")
+  }
+
+  expect complaint("handler h;reads a all 0 hold") == "2: expected a depth of 1 or more, but got 0"
+  for age in ["5", "-1ms", "hold"] {
+    expect complaint("handler h;reads a all hold {age}")
+      == "2: expected an age such as 80ms, but got {age}"
+  }
 }
 
 test "nothing may be said twice" {

@@ -1,7 +1,7 @@
 // What the inputs have to do, for claims. These rules are worded only in terms of what was
 // published and what the runs read, so they don't depend on the records that an Inbox keeps.
 import ./history { Message, Run }
-import ./inbox { Fate, MessageId, Policy, RunId, is_crowded_out }
+import ./inbox { Fate, Hold, MessageId, Policy, RunId, is_crowded_out }
 import ./robot { Input, TopicId }
 
 // An input is named by its position in the description.
@@ -61,22 +61,44 @@ pub spec fn is_true_fate(
   match fate {
     :used(run) => is_first_reader(runs, input, message, run)
     :overwritten => policy is :newest and is_lost(messages, runs, input, policy, message)
-    :dropped => policy is :queue(_) | :all(_) and is_lost(messages, runs, input, policy, message)
+    :dropped =>
+      policy is :queue(_, _) | :all(_, _) and is_lost(messages, runs, input, policy, message)
     :waiting => is_waiting(messages, runs, input, policy, message)
   }
 }
 
-// Whether this is a message that an input has to give to a run that starts now.
-pub spec fn is_due(messages: [Message], runs: [Run], at: Int, input: Input, id: Int) -> Bool {
-  if not 0 <= id < messages.size or messages[id].topic != input.topic { return false }
-  match input.policy {
-    :newest => every later in id + 1..messages.size { messages[later].topic != input.topic }
-    :queue(_) => is_waiting(messages, runs, at, input.policy, id) and every earlier in 0..id {
-      if messages[earlier].topic == input.topic {
-        not is_waiting(messages, runs, at, input.policy, earlier)
-      }
+// Whether none of the messages before `end` is waiting at an input.
+pub spec fn none_waits(messages: [Message], runs: [Run], at: Int, input: Input, end: Int) -> Bool {
+  every id, message in messages {
+    if id < end and message.topic == input.topic {
+      not is_waiting(messages, runs, at, input.policy, id)
     }
-    :all(_) => is_waiting(messages, runs, at, input.policy, id)
+  }
+}
+
+spec fn is_within(hold: Hold, age: Int) -> Bool {
+  hold is :forever or (hold is :up_to(limit) and age <= limit)
+}
+
+// Whether this is a message that an input has to give to a run that starts now.
+pub spec fn is_due(
+  messages: [Message],
+  runs: [Run],
+  now: Int,
+  at: Int,
+  input: Input,
+  id: Int,
+) -> Bool {
+  if not 0 <= id < messages.size or messages[id].topic != input.topic { return false }
+  is_latest = every later in id + 1..messages.size { messages[later].topic != input.topic }
+  waits = is_waiting(messages, runs, at, input.policy, id)
+  is_held = is_latest and none_waits(messages, runs, at, input, messages.size)
+  age = now - messages[id].published
+  match input.policy {
+    :newest => is_latest
+    :queue(_, hold) =>
+      (waits and none_waits(messages, runs, at, input, id)) or (is_held and is_within(hold, age))
+    :all(_, hold) => waits or (is_held and is_within(hold, age))
   }
 }
 
@@ -88,7 +110,7 @@ pub spec fn reads_what_is_due(inputs: [Input], messages: [Message], runs: [Run],
     and every at, input in inputs {
       every id in 0..messages.size {
         has_read(run, at, id)
-          == (input.handler == run.handler and is_due(messages, runs, at, input, id))
+          == (input.handler == run.handler and is_due(messages, runs, run.started, at, input, id))
       }
     }
 }

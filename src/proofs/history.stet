@@ -39,8 +39,17 @@ proof fn publishing_keeps_fates(
 }
 
 // Whether an input gives a run this message, either as new or again.
-spec fn gives(before: Inbox, run: RunId, message: MessageId, first_by: RunId) -> Bool {
-  before.held() == inbox.Consumed { message, first_by }
+spec fn gives(
+  before: Inbox,
+  messages: [Message],
+  run: RunId,
+  started: Time,
+  message: MessageId,
+  first_by: RunId,
+) -> Bool {
+  (before.held() == inbox.Consumed { message, first_by }
+      and messages.get(message) is some(held)
+      and before.policy.gives_again(started - held.published))
     or (first_by == run and any at, delivery in before.deliveries {
       delivery.message == message and inbox.is_next(before, at)
     })
@@ -52,14 +61,17 @@ spec fn is_served(
   after: Inbox,
   at: Int,
   is_own: Bool,
+  messages: [Message],
   run: RunId,
+  started: Time,
   reads: [Read],
 ) -> Bool {
   opaque
   (if is_own { inbox.is_after_run(before, after, run) } else { after == before })
     and every got: Read {
       if Int(got.input) == at {
-        reads.has(got) == (is_own and gives(before, run, got.message, got.first_by))
+        reads.has(got)
+          == (is_own and gives(before, messages, run, started, got.message, got.first_by))
       }
     }
 }
@@ -76,7 +88,16 @@ proof fn starting_keeps_records(
   require runs.size < 1 << 56
   require lists_topic(before.deliveries, input.topic, messages)
   require has_true_fates(before, at, messages, runs)
-  require is_served(before, after, at, input.handler == run.handler, runs.size, run.reads)
+  require is_served(
+    before,
+    after,
+    at,
+    input.handler == run.handler,
+    messages,
+    runs.size,
+    run.started,
+    run.reads,
+  )
   claim after.policy == before.policy
   claim lists_topic(after.deliveries, input.topic, messages)
   claim has_true_fates(after, at, messages, runs + [run])
@@ -144,9 +165,18 @@ proof fn starting_gives_what_is_due(
   require runs.size < 1 << 56, before.policy == input.policy
   require lists_topic(before.deliveries, input.topic, messages)
   require has_true_fates(before, at, messages, runs)
-  require is_served(before, after, at, input.handler == run.handler, runs.size, run.reads)
+  require is_served(
+    before,
+    after,
+    at,
+    input.handler == run.handler,
+    messages,
+    runs.size,
+    run.started,
+    run.reads,
+  )
   claim every id in 0..messages.size {
     has_read(run, at, id)
-      == (input.handler == run.handler and rules.is_due(messages, runs, at, input, id))
+      == (input.handler == run.handler and rules.is_due(messages, runs, run.started, at, input, id))
   }
 }
