@@ -115,7 +115,7 @@ fn Rig.run(self, earlier_by: Int) -> List<Outcome> {
   }
 
   (robot, history) = played(@description(), lines)
-  found = findings.all(robot, history, routes.all(robot, history))
+  found = findings.all(robot, history, routes.all(robot, history), [])
   start_up = history.runs.find_where(run => run.handler == history.inputs[0].handler)
   robot.handlers[0].inputs.map(input => {
     name = robot.input_name(input)

@@ -3,6 +3,7 @@ import ./history { History }
 import ./lineage
 import ./robot { InputId, Robot }
 import ./routes { Route }
+import ./skews { Skew }
 import ./timers
 import ./times { millis }
 import ./usage { Usage }
@@ -10,6 +11,7 @@ import ./usage { Usage }
 pub type Kind =
   | stalled
   | stale
+  | skew
   | dropped
   | backlog
   | phase
@@ -21,9 +23,10 @@ pub type Kind =
 
 pub data Finding { kind: Kind, text: Text }
 
-pub fn all(robot: Robot, history: History, joined: [Route]) -> List<Finding> {
+pub fn all(robot: Robot, history: History, joined: [Route], measured: [Skew]) -> List<Finding> {
   var found = joined.filter_map(route => stalled(robot, history, route))
   found.append(joined.filter_map(route => stale(robot, history, route)))
+  found.append(measured.filter_map(skew => skewed(robot, history, skew)))
   for input: InputId, _ in robot.inputs { found.append(at_input(robot, history, input)) }
 
   for handler in history.idle {
@@ -57,6 +60,15 @@ fn stale(robot: Robot, history: History, route: Route) -> Finding? {
     + "used a reading over {millis(limit)} ms old. The worst is "
     + "{route.motor.name} #{history.messages[route.stalest].number}, at {millis(route.ages.max)} ms."
   Finding { kind: :stale, text }
+}
+
+fn skewed(robot: Robot, history: History, skew: Skew) -> Finding? {
+  if skew.over_count == 0 { return none }
+  (earliest, latest) = (history.messages[skew.worst.oldest], history.messages[skew.worst.newest])
+  text = "{skew.handler.name}: {share(skew.over_count, skew.run_count, "run")} combined readings "
+    + "over {millis(skew.limit)} ms apart. The worst had {earliest.topic.name} #{earliest.number} "
+    + "and {latest.topic.name} #{latest.number}, {millis(skew.lengths.max)} ms apart."
+  Finding { kind: :skew, text }
 }
 
 fn at_input(robot: Robot, history: History, input: InputId) -> List<Finding> {

@@ -2,7 +2,8 @@ import ./helpers { played, reflex, run }
 
 fn said(description: Str, lines: Str) -> List<Text> {
   (described, past) = played(description, lines)
-  all(described, past, routes.all(described, past)).map(found => "{found.kind.name} {found.text}")
+  all(described, past, routes.all(described, past), skews.all(described, past))
+    .map(found => "{found.kind.name} {found.text}")
 }
 
 test "a healthy robot has no findings, even if it skips samples" {
@@ -272,4 +273,27 @@ test "a held message sets no handler off, and doesn't count towards the eight" {
   advice = advised(description, ticks(0) + "50.5 publish goal;" + maps)
   expect advice
     == List.filled(count - 7, "40.000 ms earlier would cut their mean wait by about 35.000 ms.")
+}
+
+fn fusing(limit: Str) -> Text { planner.replace("plan timer", "plan skew {limit}") }
+
+test "a skew is compared with its limit before it's rounded" {
+  (at, count) = each(("5", 0), ("5.000001", 1))
+  lines = "0 publish lidar; {at} publish camera;" + run(6, "plan", "wheels")
+  finding: Text = "skew plan: 1 of 1 run combined readings over 5.000 ms apart. "
+    + "The worst had lidar #1 and camera #1, 5.000 ms apart."
+  expect said(fusing("5ms"), lines) == List.filled(count, finding)
+}
+
+test "the worst skew is the first, and readings with equal times go by the trace's order" {
+  description = "sensor imu; sensor gps;" + fusing("0ms") + "; reads imu all; reads gps all"
+  lines = List.filled_by(2, n => {
+    "{n}0 publish gps; {n}0 publish imu; {n}3 publish lidar; {n}3 publish camera;"
+      + run(n * 10 + 4, "plan", "wheels")
+  })
+
+  expect said(description, lines.join("")) == [
+    "skew plan: 2 of 2 runs combined readings over 0.000 ms apart. "
+      + "The worst had gps #1 and camera #1, 3.000 ms apart.",
+  ]
 }

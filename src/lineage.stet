@@ -2,7 +2,7 @@
 import ./history { History, Read, Source }
 import ./inbox { MessageId }
 
-// Of the readings from one source that are behind a message, the first and the last.
+// The first and the last of some readings, such as those from one source that are behind a message.
 pub data Span { oldest: MessageId, newest: MessageId }
 
 // Whether a chain of runs, each consuming what the one before published, joins two messages.
@@ -86,7 +86,8 @@ pub fn spans_from(history: History, source: Source) -> List<Span?> {
   spans
 }
 
-fn combined(spans: [Span?], causes: [Read]) -> Span? {
+// Returns the span of all that a run consumed.
+pub fn combined(spans: [Span?], causes: [Read]) -> Span? {
   claim every cause in causes {
     if spans[cause.message] is some(part) {
       result is some(ends) and ends.oldest <= part.oldest and part.newest <= ends.newest

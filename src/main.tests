@@ -470,11 +470,140 @@ test "`newest` can't have a hold" with scenarios {
   with_rover(() => {
     write_file(
       "bot",
-      "sensor gps\nmotor wheels\nhandler fuse\n  reads gps newest hold\n  writes wheels\n",
+      "sensor gps\nmotor wheels\nhandler fuse skew 5ms\n  reads gps newest hold\n  writes wheels\n",
     )
     expect run_command("report bot -", input: "0.000 publish gps\n") == refusal(
       1,
       "bot:4: expected reads TOPIC newest, or reads TOPIC queue|all [DEPTH] [hold [AGE]]",
     )
   })
+}
+
+test "the skew between a run's sensors is reported" with scenarios {
+  description = """
+    sensor camera
+    sensor imu
+    motor wheels
+    handler detect timer skew 1ms
+      reads camera queue
+      writes objects
+    handler fuse skew 30ms
+      reads objects newest
+      reads imu all
+      writes wheels
+    """
+
+  lines = """
+    0.000 publish imu
+    0.002 start fuse; 0.003 publish wheels; 0.003 end fuse
+    0.005 publish camera
+    0.006 start detect; 0.015 publish objects; 0.015 end detect
+    0.015 publish imu
+    0.020 start fuse; 0.021 publish wheels; 0.021 end fuse
+    0.025 publish imu; 0.035 publish imu
+    0.040 start fuse; 0.041 publish wheels; 0.041 end fuse
+    0.045 publish imu; 0.055 publish imu
+    0.058 start fuse; 0.059 publish wheels; 0.059 end fuse
+    0.060 publish imu; 0.065 publish camera
+    0.066 start detect; 0.075 publish objects; 0.075 end detect
+    0.080 start fuse; 0.081 publish wheels; 0.081 end fuse
+    0.100 start fuse; 0.101 publish wheels; 0.101 end fuse
+    0.115 publish imu
+    0.120 start fuse; 0.121 publish wheels; 0.121 end fuse
+    """
+
+  expected = """
+    Findings
+      skew        fuse: 2 of 5 runs combined readings over 30.000 ms apart. The
+                  worst had camera #1 and imu #6, 50.000 ms apart.
+
+    Reaction time, from a sample to the first command that reflects it (ms)
+      route             answered  unanswered     min  median     p95     max
+      camera -> wheels         2           0  16.000  16.000  16.000  16.000
+      imu -> wheels            8           0   3.000   6.000  21.000  21.000
+
+    Age of the oldest reading behind each command (ms)
+      route             commands  stale     min  median     p95     max  worst
+      camera -> wheels         6      -  16.000  36.000  56.000  56.000     #7
+      imu -> wheels            6      -   3.000   6.000  21.000  21.000     #5
+
+    Where that age accumulated: camera -> wheels (mean ms)
+      input             unread  reused  running   total
+      camera -> detect   1.000   0.000    9.000  10.000
+      objects -> fuse    5.000  19.667    1.000  25.667
+      total              6.000  19.667   10.000  35.667
+
+    Where that age accumulated: imu -> wheels (mean ms)
+      input        unread  reused  running   total
+      imu -> fuse  10.000   0.000    1.000  11.000
+
+    Skew between the sensors that a run combined (ms)
+      handler  runs  over    min  median     p95     max
+      fuse        5     2  5.000  30.000  50.000  50.000
+
+    What became of each message (reused and empty count runs)
+      input             delivered  used  overwritten  dropped  waiting  reused  empty
+      camera -> detect          2     2            0        0        0       0      0
+      objects -> fuse           2     2            0        0        0       4      1
+      imu -> fuse               8     8            0        0        0       0      1
+    """
+
+  expect_output("report bot.robot bot.trace", description, lines, expected)
+}
+
+test "timer advice counts each message of a batch, and no held one" with scenarios {
+  description = """
+    sensor imu
+    sensor gps
+    motor wheels
+    handler fuse timer
+      reads imu all
+      reads gps queue hold
+      writes wheels
+    """
+
+  lines = """
+    0.000 start fuse; 0.001 publish wheels; 0.001 end fuse
+    0.010 publish imu; 0.012 publish imu; 0.095 publish gps
+    0.100 start fuse; 0.101 publish wheels; 0.101 end fuse
+    0.110 publish imu; 0.112 publish imu
+    0.200 start fuse; 0.201 publish wheels; 0.201 end fuse
+    0.210 publish imu; 0.212 publish imu; 0.295 publish gps
+    0.300 start fuse; 0.301 publish wheels; 0.301 end fuse
+    0.310 publish imu; 0.312 publish imu
+    0.400 start fuse; 0.401 publish wheels; 0.401 end fuse
+    """
+
+  expected = """
+    Findings
+      phase       imu -> fuse: messages arrive at a bad point in the timer's 100.000
+                  ms period. Firing it 88.000 ms earlier would cut their mean wait
+                  by about 88.000 ms. It would add about 12.000 ms at gps -> fuse.
+      blind       wheels: 1 of 5 commands used no reading at all.
+
+    Reaction time, from a sample to the first command that reflects it (ms)
+      route          answered  unanswered     min  median     p95     max
+      imu -> wheels         8           0  89.000  89.000  91.000  91.000
+      gps -> wheels         2           0   6.000   6.000   6.000   6.000
+
+    Age of the oldest reading behind each command (ms)
+      route          commands  stale     min  median      p95      max  worst
+      imu -> wheels         4      -  91.000  91.000   91.000   91.000     #2
+      gps -> wheels         4      -   6.000   6.000  106.000  106.000     #3
+
+    Where that age accumulated: imu -> wheels (mean ms)
+      input        unread  reused  running   total
+      imu -> fuse  90.000   0.000    1.000  91.000
+
+    Where that age accumulated: gps -> wheels (mean ms)
+      input        unread  reused  running   total
+      gps -> fuse   5.000  50.000    1.000  56.000
+
+    What became of each message (reused and empty count runs)
+      input        delivered  used  overwritten  dropped  waiting  reused  empty
+      imu -> fuse          8     8            0        0        0       0      1
+      gps -> fuse          2     2            0        0        0       2      1
+    """
+
+  expect_output("report bot.robot bot.trace", description, lines, expected)
 }

@@ -53,7 +53,14 @@ data Job { started: Int, got: List<Packet> = [], is_traced: Bool = true }
 
 data Line { at: Int, handler: Text?, text: Text }
 
+// A run that had both sensors' readings, and the newest from each.
+data Fusion { handler: Text, earliest: Reading, latest: Reading }
+
+fn Fusion.skew(self) -> Int { @latest.at - @earliest.at }
+
 data World {
+  skew_limits: Map<Text, Int> = Map(),
+  fusions: List<Fusion> = [],
   slots: List<Slot> = [],
   jobs: Map<Text, Job> = Map(),
   sent: List<Packet> = [],
@@ -64,7 +71,13 @@ data World {
 
 fn World.wire(edit self, edit rng: random.Rng) {
   for handler in handlers {
-    @description.add("handler {handler}; writes map; writes leg; writes arm;")
+    @description.add("handler {handler}")
+    if rng.below(4) > 0 {
+      @skew_limits[handler] = rng.below(12)
+      @description.add(" skew {@skew_limits[handler]}ms")
+    }
+
+    @description.add("; writes map; writes leg; writes arm;")
     if rng.below(4) == 0 { @jobs[handler] = Job { started: 0, is_traced: false } }
     for topic in sensors + outputs {
       if rng.below(2) == 0 { continue }
@@ -145,6 +158,12 @@ fn World.start(edit self, handler: Str) {
       slot.packets.remove_range(0, count)
       for edit left in slot.packets { left.was_left = true }
     }
+  }
+
+  readings = job.got.flat_map(packet => packet.cargo.readings).sorted_by(each => each.order)
+  if readings.last() is some(latest)
+      and readings.last_where(each => each.sensor != latest.sensor) is some(earliest) {
+    @fusions.push(Fusion { handler, earliest, latest })
   }
 
   @jobs[handler] = job
@@ -515,6 +534,32 @@ test "the report counts the commands that are blind or incomplete" (seed: u64, s
 
   expect findings(printed, "blind") == blind
   expect findings(printed, "incomplete") == incomplete
+}
+
+test "the report prints each handler's skews" (seed: u64, steps: u8) {
+  world = lived(seed, steps)
+  (robot, history) = played(world.description, world.trace())
+  printed = report.summary(robot, history)
+  var rows = List<Text>(), skewed = List<Text>()
+  for handler, limit in world.skew_limits {
+    runs = world.fusions.filter(run => run.handler == handler)
+    skews = runs.map(run => run.skew())
+    worst = runs.first_where(run => run.skew() == skews.max()) else continue
+    over = skews.count(skew => skew > limit)
+    rows.push("{handler} {runs.size} {over} {shown_ranks(skews)}")
+    if over == 0 { continue }
+    skewed.push(
+      "{handler}: {over} of {runs.size.with_noun("run", "runs")} combined readings over "
+        + "{limit}.000 ms apart. The worst had {worst.earliest.sensor} #{worst.earliest.number} "
+        + "and {worst.latest.sensor} #{worst.latest.number}, {worst.skew()}.000 ms apart."
+    )
+  }
+
+  expect printed.contains("Skew between") == not rows.is_empty()
+  expect body(printed, "Skew between") == rows
+  expect findings(printed, "skew") == skewed
+  ahead = findings(printed, "stalled").size + findings(printed, "stale").size
+  expect all_findings(printed)[ahead..ahead + skewed.size].all(line => line.starts_with("skew "))
 }
 
 // Logs an event that can't happen now, and returns what's wrong with it. Nothing is impossible for

@@ -5,19 +5,22 @@ import ./history { History }
 import ./layout
 import ./robot { InputId, Robot }
 import ./routes { Route }
+import ./skews { Skew }
 import ./times { Spread }
 import ./usage
 import ./waits { Stage }
 
 pub fn summary(robot: Robot, history: History) -> Text {
   joined = routes.all(robot, history)
-  var sections: List<Text> = [findings_section(findings.all(robot, history, joined))]
+  measured = skews.all(robot, history)
+  var sections: List<Text> = [findings_section(findings.all(robot, history, joined, measured))]
   if not joined.is_empty() {
     sections.push(reactions_section(robot, joined))
     sections.push(ages_section(robot, history, joined))
     for route in joined { sections.push(waits_section(robot, route)) }
   }
 
+  if not measured.is_empty() { sections.push(skews_section(robot, measured)) }
   sections.push(inputs_section(robot, history))
   sections.join("\n")
 }
@@ -86,6 +89,16 @@ fn is_fed_by(robot: Robot, stage: Stage, others: [Stage]) -> Bool {
   others.any(
     other => other.input != stage.input and stage.input.topic.writers.has(other.input.handler)
   )
+}
+
+fn skews_section(robot: Robot, measured: [Skew]) -> Text {
+  var rows: List<List<Text>> = [["handler", "runs", "over", "min", "median", "p95", "max"]]
+  for skew in measured {
+    counts: List<Text> = [skew.handler.name, "{skew.run_count}", "{skew.over_count}"]
+    rows.push(counts + spread_cells(skew.lengths))
+  }
+
+  layout.section("Skew between the sensors that a run combined (ms)", rows)
 }
 
 fn inputs_section(robot: Robot, history: History) -> Text {

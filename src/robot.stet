@@ -11,7 +11,7 @@ pub type Role = sensor(stale_after: Nanos?) | motor | between
 
 // `line` is where the description first names it.
 pub data Topic { name: Text, line: Int, role: Role = :between, writers: List<HandlerId> = [] }
-pub data Handler { name: Text, is_timer: Bool, inputs: List<InputId> = [] }
+pub data Handler { name: Text, is_timer: Bool, skew_limit: Nanos?, inputs: List<InputId> = [] }
 pub data Input { handler: HandlerId, topic: TopicId, policy: Policy }
 
 pub type Robot {
@@ -59,8 +59,7 @@ fn Robot.add_line(edit self, line: Int, words: [Str]) {
     ["sensor", name, "stale", age] =>
       @sensors.push(@declare(line, name, :sensor(parse_length(line, "an age", age))))
     ["motor", name] => @motors.push(@declare(line, name, :motor))
-    ["handler", name] => @add_handler(line, Handler { name, is_timer: false })
-    ["handler", name, "timer"] => @add_handler(line, Handler { name, is_timer: true })
+    ["handler", name, ..] => @add_handler(line, parse_handler(line, name, words[2..]))
     ["reads", name, ..] => @add_input(line, name, parse_policy(line, words[2..]))
     ["writes", name] => @add_output(line, name)
     [keyword, ..] => fail malformed(line, keyword)
@@ -70,7 +69,7 @@ fn Robot.add_line(edit self, line: Int, words: [Str]) {
 table usage(keyword: Str) -> Str {
   "sensor"  => "sensor TOPIC [stale AGE]"
   "motor"   => "motor TOPIC"
-  "handler" => "handler NAME [timer]"
+  "handler" => "handler NAME [timer] [skew LIMIT]"
   "reads"   => "reads TOPIC newest, or reads TOPIC queue|all [DEPTH] [hold [AGE]]"
   "writes"  => "writes TOPIC"
   else      => "sensor, motor, handler, reads or writes"
@@ -78,6 +77,16 @@ table usage(keyword: Str) -> Str {
 
 fn malformed(line: Int, keyword: Str) -> Mistake {
   Mistake { line, message: "expected {usage(keyword)}" }
+}
+
+fn parse_handler(line: Int, name: Str, words: [Str]) -> Handler {
+  skew_limit: Nanos? = match words {
+    [] | ["timer"] => none
+    ["skew", limit] | ["timer", "skew", limit] => parse_length(line, "a limit", limit)
+    else => fail malformed(line, "handler")
+  }
+
+  Handler { name, is_timer: words is ["timer", ..], skew_limit }
 }
 
 fn parse_policy(line: Int, words: [Str]) -> Policy {

@@ -71,6 +71,16 @@ test "any other form of them is refused" {
   }
 }
 
+test "a handler may have a skew limit, after `timer`" {
+  robot = parse(rover.replace("detect", "detect skew 0us").replace("timer", "timer skew 1.5ms"))
+  expect robot.handlers.map(handler => handler.is_timer) == [false, true]
+  expect robot.handlers.filter_map(handler => handler.skew_limit) == [0, 1_500_000]
+  expect complaint("handler h skew 5") == "1: expected a limit such as 80ms, but got 5"
+  for words in ["skew", "skew 1ms timer", "timer timer", "skew 1ms skew 1ms", "1ms"] {
+    expect complaint("handler h {words}") == "1: expected handler NAME [timer] [skew LIMIT]"
+  }
+}
+
 test "nothing may be said twice" {
   expect complaint("sensor a;motor a") == "2: a is already declared"
   expect complaint("handler h;handler h timer") == "2: h is already declared"
