@@ -269,6 +269,16 @@ pub fn History.causes(self, message: MessageId) -> [Read] {
   if @messages[message].source is :run(run) { @runs[run].reads } else { [] }
 }
 
+// Going over this many reads again costs about as much as remembering what they led to.
+const few_reads = 16
+
+// Returns the run that published a message, if it consumed many. It may publish as many, so callers
+// go over its reads once, and not once for each message.
+pub fn History.large_run(self, message: MessageId) -> RunId? {
+  :run(run) = @messages[message].source else return none
+  if @runs[run].reads.size > few_reads { run } else { none }
+}
+
 // Returns how old a reading was when a later message was published.
 pub fn History.age(self, reading: MessageId, message: MessageId) -> Nanos {
   @messages[message].published - @messages[reading].published

@@ -1,6 +1,6 @@
 // Follows messages back to the sensor readings behind them.
 import ./history { History, Read, Source }
-import ./inbox { MessageId }
+import ./inbox { MessageId, RunId }
 
 // The first and the last of some readings, such as those from one source that are behind a message.
 pub data Span { oldest: MessageId, newest: MessageId }
@@ -68,14 +68,19 @@ pub fn spans_from(history: History, source: Source) -> List<Span?> {
   claim every id, span in result { is_span_of(history, source, id, span) }
   claim is_traceable(history, result)
 
-  var spans = List<Span?>()
+  var spans = List<Span?>(), by_run = Map<RunId, Span?>()
   for id, message in history.messages {
     invariant spans.size == id
     invariant is_traceable(history, spans)
     invariant every done, span in spans { is_span_of(history, source, done, span) }
+    invariant every run, span in by_run {
+      run < history.runs.size and is_combined(spans, history.runs[run].reads, span)
+    }
 
     span: Span? = if message.source == source {
       Span { oldest: id, newest: id }
+    } else if history.large_run(id) is some(run) {
+      by_run.get_or_insert_by(run, () => combined(spans, history.causes(id)))
     } else {
       combined(spans, history.causes(id))
     }
@@ -86,18 +91,22 @@ pub fn spans_from(history: History, source: Source) -> List<Span?> {
   spans
 }
 
+spec fn is_combined(spans: [Span?], causes: [Read], whole: Span?) -> Bool {
+  (every cause in causes {
+    cause.message < spans.size
+      and if spans[cause.message] is some(part) {
+        whole is some(ends) and ends.oldest <= part.oldest and part.newest <= ends.newest
+      }
+  })
+    and if whole is some(ends) {
+      (any cause in causes { spans[cause.message]?.oldest == ends.oldest })
+        and any cause in causes { spans[cause.message]?.newest == ends.newest }
+    }
+}
+
 // Returns the span of all that a run consumed.
 pub fn combined(spans: [Span?], causes: [Read]) -> Span? {
-  claim every cause in causes {
-    if spans[cause.message] is some(part) {
-      result is some(ends) and ends.oldest <= part.oldest and part.newest <= ends.newest
-    }
-  }
-
-  claim if result is some(ends) {
-    (any cause in causes { spans[cause.message]?.oldest == ends.oldest })
-      and any cause in causes { spans[cause.message]?.newest == ends.newest }
-  }
+  claim is_combined(spans, causes, result)
 
   var whole: Span? = none
   for cause in causes {
@@ -128,13 +137,21 @@ pub proof fn never_younger(
 
 // Says, for each message, whether anything from a matching source is behind it.
 pub fn descendants(history: History, matches: fn(Source) -> Bool) -> List<Bool> {
-  var marks = List<Bool>()
+  var marks = List<Bool>(), by_run = Map<RunId, Bool>()
   for id, message in history.messages {
-    marks.push(matches(message.source) or history.causes(id).any(cause => marks[cause.message]))
+    inherits = if history.large_run(id) is some(run) {
+      by_run.get_or_insert_by(run, () => has_marked(marks, history.causes(id)))
+    } else {
+      has_marked(marks, history.causes(id))
+    }
+
+    marks.push(matches(message.source) or inherits)
   }
 
   marks
 }
+
+fn has_marked(marks: [Bool], causes: [Read]) -> Bool { causes.any(cause => marks[cause.message]) }
 
 pub data Behind {
   readings: List<MessageId>,  // The oldest is first.
@@ -148,12 +165,15 @@ spec fn is_origin_of(history: History, origin: MessageId, message: MessageId) ->
     and leads_to(history, origin, message)
 }
 
-// All the origins of some messages, so that a search needn't go back any further than those.
-type Shortcuts = Map<MessageId, List<MessageId>>
+// All the origins behind some runs, so that a search needn't go back any further than those.
+type Shortcuts = Map<RunId, List<MessageId>>
 
 spec fn are_true(history: History, shortcuts: Shortcuts) -> Bool {
-  every message, origins in shortcuts {
-    every id: MessageId { origins.has(id) == is_origin_of(history, id, message) }
+  every run, origins in shortcuts {
+    run < history.runs.size and every id: MessageId {
+      origins.has(id)
+        == any got in history.runs[run].reads { is_origin_of(history, id, got.message) }
+    }
   }
 }
 
@@ -210,6 +230,8 @@ const steps_per_weight = 8
 fn Tracer.add_shortcut(edit self, message: MessageId) {
   require message < @history.messages.size
 
+  :run(run) = @history.messages[message].source else return
+  if @shortcuts.has(run) { return }
   origins = origins_among(@history, ancestors(@history, @shortcuts, message))
   if @weight > @history.messages.size {
     @shortcuts.clear()
@@ -217,7 +239,7 @@ fn Tracer.add_shortcut(edit self, message: MessageId) {
   }
 
   @weight += 1 + origins.size
-  @shortcuts[message] = origins
+  @shortcuts[run] = origins
 }
 
 fn origins_among(history: History, messages: [MessageId]) -> List<MessageId> {
@@ -236,19 +258,22 @@ fn ancestors(history: History, shortcuts: Shortcuts, message: MessageId) -> List
   claim every other in result { result.count_of(other) == 1 }
 
   var found: List<MessageId> = [message], seen = Set.of([message]), done = 0
+  var large_runs = Set<RunId>()
   while done < found.size {
     invariant every other: MessageId { seen.has(other) == found.has(other) }
     invariant every other in found { found.count_of(other) == 1 }
     invariant every other in found { leads_to(history, other, message) }
     invariant every other in found[..done] { is_followed_up(history, found, other) }
+    invariant every run in large_runs { is_run_followed_up(history, found, run) }
 
     effect = found[done]
-    for earlier in step_back(history, shortcuts, effect) {
+    done += 1
+    :run(run) = history.messages[effect].source else continue
+    if history.large_run(effect) is not none and not large_runs.add(run) { continue }
+    for earlier in step_back(history, shortcuts, run) {
       proof leads_on(history, earlier, effect, message)
       if seen.add(earlier) { found.push(earlier) }
     }
-
-    done += 1
   }
 
   prove every other: MessageId {
@@ -260,14 +285,25 @@ fn ancestors(history: History, shortcuts: Shortcuts, message: MessageId) -> List
   found
 }
 
-// Returns a message's origins if it has a shortcut, and otherwise its causes.
-fn step_back(history: History, shortcuts: Shortcuts, message: MessageId) -> List<MessageId> {
-  require message < history.messages.size
+// Returns a run's origins if it has a shortcut, and otherwise what it consumed.
+fn step_back(history: History, shortcuts: Shortcuts, run: RunId) -> List<MessageId> {
+  require run < history.runs.size
   proved require are_true(history, shortcuts)
-  claim every earlier in result { leads_to(history, earlier, message) }
-  claim is_followed_up(history, result, message)
+  claim every id, message in history.messages {
+    if message.source == :run(run) {
+      every earlier in result { leads_to(history, earlier, id) }
+    }
+  }
 
-  shortcuts.get(message) else history.causes(message).map(cause => cause.message)
+  claim is_run_followed_up(history, result, run)
+
+  shortcuts.get(run) else history.runs[run].reads.map(cause => cause.message)
+}
+
+spec fn is_run_followed_up(history: History, found: [MessageId], run: RunId) -> Bool {
+  every id, message in history.messages {
+    if message.source == :run(run) { is_followed_up(history, found, id) }
+  }
 }
 
 // Whether each origin behind a message is found, or is behind an earlier message that's found.

@@ -220,7 +220,14 @@ fn World.step(edit self, edit rng: random.Rng) {
 fn lived(seed: u64, steps: u8) -> World {
   var world = World {}, rng = random.new(seed)
   world.wire(edit rng)
-  for _ in 0..Int(steps) + 30 { world.step(edit rng) }
+  burst_at = rng.below(600)
+  for at in 0..Int(steps) + 30 {
+    world.step(edit rng)
+
+    // Some sessions have a burst of samples, which can make a large batch.
+    for _ in 0..if at == burst_at { 20 } else { 0 } { world.sample(sensors[at % 2]) }
+  }
+
   if rng.below(2) == 0 { world.shuffle_lines(edit rng) }
   world
 }

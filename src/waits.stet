@@ -2,7 +2,7 @@
 part proofs/waits
 
 import ./history { History, Read }
-import ./inbox { MessageId }
+import ./inbox { MessageId, RunId }
 import ./lineage { Span }
 import ./robot { InputId }
 import ./times { Nanos }
@@ -34,7 +34,7 @@ spec fn is_hop_to(history: History, hop: Hop, effect: MessageId) -> Bool {
 }
 
 // Returns the hop by which a message got its oldest reading, or none if it's that reading itself.
-// If the reading came by several inputs, this follows the one where it arrived last.
+// If the reading came in several messages, this follows the one that arrived last.
 fn last_hop(history: History, spans: [Span?], message: MessageId) -> Hop? {
   require message < spans.size <= history.messages.size
   claim never panics
@@ -61,27 +61,62 @@ fn last_hop(history: History, spans: [Span?], message: MessageId) -> Hop? {
     (result is none) == (span.oldest == message)
   }
 
-  :run(id) = history.messages[message].source else return none
-  run = history.runs[id]
-  oldest = (try spans[message]).oldest
-  var carrier: Read? = none
-  for at, got in run.reads {
-    invariant if carrier is some(best) {
-      run.reads.has(best) and spans[best.message]?.oldest == oldest
-    }
+  hop_by(history, try carrier(spans, history.causes(message), (try spans[message]).oldest), message)
+}
 
-    invariant every seen in run.reads[..at] {
+// For a large run and a reading, the last of its reads to bring that reading.
+type Carriers = Map<(RunId, MessageId), Read?>
+
+spec fn are_true(history: History, spans: [Span?], known: Carriers) -> Bool {
+  every key, got in known {
+    key.0 < history.runs.size and got == carrier(spans, history.runs[key.0].reads, key.1)
+  }
+}
+
+// Is `last_hop`, but goes over a large run's reads only once for all its messages.
+fn remembered_hop(
+  history: History,
+  spans: [Span?],
+  message: MessageId,
+  edit known: Carriers,
+) -> Hop? {
+  require message < spans.size <= history.messages.size
+  proved require are_true(history, spans, known)
+  claim result == last_hop(history, spans, message)
+  claim are_true(history, spans, known)
+
+  run = history.large_run(message) else return last_hop(history, spans, message)
+  oldest = (try spans[message]).oldest
+  got = known.get_or_insert_by((run, oldest), () => carrier(spans, history.runs[run].reads, oldest))
+  hop_by(history, try got, message)
+}
+
+// Returns the last to arrive of the messages that have this as their oldest reading.
+fn carrier(spans: [Span?], reads: [Read], oldest: MessageId) -> Read? {
+  claim if result is some(best) { reads.has(best) and spans[best.message]?.oldest == oldest }
+  claim every got in reads {
+    if spans[got.message]?.oldest == oldest { result is some(best) and got.message <= best.message }
+  }
+
+  var last: Read? = none
+  for at, got in reads {
+    invariant if last is some(best) { reads.has(best) and spans[best.message]?.oldest == oldest }
+    invariant every seen in reads[..at] {
       if spans[seen.message]?.oldest == oldest {
-        carrier is some(best) and seen.message <= best.message
+        last is some(best) and seen.message <= best.message
       }
     }
 
-    if spans[got.message]?.oldest == oldest and got.message >= (carrier?.message else 0) {
-      carrier = got
-    }
+    if spans[got.message]?.oldest == oldest and got.message >= (last?.message else 0) { last = got }
   }
 
-  got = try carrier
+  last
+}
+
+// Returns the hop to a message from one that its run consumed, or none if it has no run.
+fn hop_by(history: History, got: Read, message: MessageId) -> Hop? {
+  :run(id) = history.messages[message].source else return none
+  run = history.runs[id]
   first_read = history.runs[got.first_by].started
   delay = Delay {
     unread: first_read - history.messages[got.message].published,
@@ -253,13 +288,15 @@ pub fn stages(history: History, spans: [Span?], commands: [MessageId]) -> List<S
     paths_through[command] += 1
   }
 
+  var carriers: Carriers = Map()
   for message in reverse 0..spans.size {
+    invariant are_true(history, spans, carriers)
     invariant paths_through.size == spans.size and paths_through.all(count => count >= 0)
     invariant is_accounted_for(history, spans, commands, sums, paths_through, message)
     invariant every _, sum in sums { sum.unread >= 0 and sum.reused >= 0 and sum.running >= 0 }
 
     count = paths_through[message]
-    if count > 0 and last_hop(history, spans, message) is some(hop) {
+    if count > 0 and remembered_hop(history, spans, message, edit carriers) is some(hop) {
       spec before = sums
       sums.get_or_insert(hop.input, Sum {}).add(hop.delay, count)
       prove every measure: Measure {
