@@ -209,13 +209,14 @@ pub fn Tracer.readings_behind(edit self, command: MessageId) -> Behind {
     and every id in result.readings { result.readings.count_of(id) == 1 }
 
   // The oldest go first, since the rest may use their shortcuts.
-  for message in @wanted.sorted() { @add_shortcut(message) }
+  for message in @wanted.sorted() {
+    // A large batch can take up all of `wanted`, and leave out the past that its messages share.
+    for earlier in @add_shortcut(message).sorted() { _ = @add_shortcut(earlier) }
+  }
+
   found = ancestors(@history, @shortcuts, command)
   origins = origins_among(@history, found)
-
-  // Later commands will come by way of the nearest messages. The longer this search was for what it
-  // found, the more of them get a shortcut.
-  @wanted = copy found[..found.size / (steps_per_weight * (origins.size + 1))]
+  @wanted = worth_shortcuts(found, origins)
 
   Behind {
     readings: origins.filter(id => @history.messages[id].source is :sensor(_)).sorted(),
@@ -226,13 +227,22 @@ pub fn Tracer.readings_behind(edit self, command: MessageId) -> Behind {
 // A search has to take this many steps for each unit of weight that it adds.
 const steps_per_weight = 8
 
+// Later searches will come by way of the nearest messages. The longer this one was for what it
+// found, the more of them get a shortcut.
+fn worth_shortcuts(found: [MessageId], origins: [MessageId]) -> List<MessageId> {
+  copy found[..found.size / (steps_per_weight * (origins.size + 1))]
+}
+
 // Starts afresh once the shortcuts outweigh the trace, which takes many times its length in steps.
-fn Tracer.add_shortcut(edit self, message: MessageId) {
+// Returns the messages that its own search shows to be worth one.
+fn Tracer.add_shortcut(edit self, message: MessageId) -> List<MessageId> {
   require message < @history.messages.size
 
-  :run(run) = @history.messages[message].source else return
-  if @shortcuts.has(run) { return }
-  origins = origins_among(@history, ancestors(@history, @shortcuts, message))
+  :run(run) = @history.messages[message].source else return []
+  if @shortcuts.has(run) { return [] }
+  found = ancestors(@history, @shortcuts, message)
+  origins = origins_among(@history, found)
+  nearest = worth_shortcuts(found, origins)
   if @weight > @history.messages.size {
     @shortcuts.clear()
     @weight = 0
@@ -240,6 +250,7 @@ fn Tracer.add_shortcut(edit self, message: MessageId) {
 
   @weight += 1 + origins.size
   @shortcuts[run] = origins
+  nearest
 }
 
 fn origins_among(history: History, messages: [MessageId]) -> List<MessageId> {
