@@ -18,6 +18,12 @@ pub data Read { input: InputId, message: MessageId, first_by: RunId }
 // `next_message` is the first that came too late for the run, even if its time is the same.
 pub data Run { handler: HandlerId, started: Time, next_message: MessageId, reads: List<Read> }
 
+// A run's reads are in the order of their inputs.
+pub fn Run.reads_from(self, input: InputId) -> [Read] {
+  rest = @reads[@reads.partition_point(got => Int(got.input) < Int(input))..]
+  rest[..rest.find_where(got => got.input != input) else rest.size]
+}
+
 pub type History {
   pub readonly inputs: List<Input>,
   pub readonly inboxes: List<Inbox>,  // There's one for each input.

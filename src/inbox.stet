@@ -144,12 +144,12 @@ pub fn Inbox.consume(edit self, run: RunId) -> Batch {
   }
 
   first = @first_waiting
-  @first_waiting = match @policy {
-    :newest | :queue(_, _) => min(first + 1, @deliveries.size)
-    :all(_, _) => @deliveries.size
+  while @first_waiting < @deliveries.size {
+    @deliveries[@first_waiting].fate = :used(run)
+    @first_waiting += 1
+    if @policy is not :all(_, _) { break }
   }
 
-  for at in first..@first_waiting { @deliveries[at].fate = :used(run) }
   Batch { first, end: @first_waiting }
 }
 

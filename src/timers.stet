@@ -161,13 +161,12 @@ fn mean_wait(policy: inbox.Policy, steps: [Step]) -> Nanos? {
     }
 
     batch = input.consume(runs)
-    for got in input.deliveries[batch.first..batch.end] {
-      if runs == 0 { continue }
-      total += step.at - steps[got.message].at
+    runs += 1
+    if runs == 1 { continue }
+    for taken in batch.first..batch.end {
+      total += step.at - steps[input.deliveries[taken].message].at
       count += 1
     }
-
-    runs += 1
   }
 
   if count == 0 { none } else { Int(total / count) }

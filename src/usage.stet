@@ -17,9 +17,9 @@ pub fn of(history: History, input: InputId) -> Usage {
   var usage = Usage {}, first_new: MessageId? = none
   for id, run in history.runs {
     if run.handler != handler { continue }
-    if run.reads.all(got => got.input != input) { usage.empty += 1 }
-    for got in run.reads {
-      if got.input != input { continue }
+    reads = run.reads_from(input)
+    if reads.is_empty() { usage.empty += 1 }
+    for got in reads {
       match first_new {
         _ if got.first_by != id => usage.reused += 1
         none => {}  // The wait for a first run is only the time that it took to start up.
