@@ -245,6 +245,13 @@ fn serve(
   started: Time,
   edit reads: List<Read>,
 ) {
+  claim inbox.is_after_run(old box, box, run)
+  claim (old reads).is_prefix_of(reads)
+  claim every place in (old reads).size..reads.size { reads[place].input == input }
+  claim if every got in old reads { got.input != input } {
+    is_served(old box, box, Int(input), true, messages, run, started, reads)
+  }
+
   if box.held() is some(again)
       and box.policy.gives_again(started - messages[again.message].published) {
     reads.push(Read { input, message: again.message, first_by: again.first_by })
@@ -252,8 +259,24 @@ fn serve(
   }
 
   batch = box.consume(run)
-  for got in box.deliveries[batch.first..batch.end] {
-    reads.push(Read { input, message: got.message, first_by: run })
+  spec before = reads
+  for at in batch.first..batch.end {
+    invariant before.is_prefix_of(reads) and reads.size == before.size + at - batch.first
+    invariant every place in before.size..reads.size {
+      reads[place] == Read {
+        input,
+        message: box.deliveries[batch.first + place - before.size].message,
+        first_by: run,
+      }
+    }
+
+    invariant every done in batch.first..at {
+      any got in reads {
+        got.input == input and got.message == box.deliveries[done].message
+      }
+    }
+
+    reads.push(Read { input, message: box.deliveries[at].message, first_by: run })
   }
 }
 
@@ -370,4 +393,25 @@ pub proof fn never_goes_back(
     input,
     second.message,
   )
+}
+
+// An `all` input leaves nothing waiting when a run starts, and gives it nothing that arrived later.
+pub proof fn all_is_drained(history: History, run: RunId, at: Size) {
+  require run < history.runs.size, at < history.inputs.size
+  require history.inputs[at].policy is :all(_, _)
+  require history.inputs[at].handler == history.runs[run].handler
+
+  spec arrived = history.messages[..history.runs[run].next_message]
+  claim rules.none_waits(arrived, history.runs[..run + 1], at, history.inputs[at], arrived.size)
+  claim every id: MessageId {
+    if has_read(history.runs[run], at, id) { id < arrived.size }
+  }
+}
+
+// However often a message is given again, it's only new to one run.
+pub proof fn is_new_once(history: History, earlier: RunId, later: RunId, first: Read, again: Read) {
+  require earlier < later < history.runs.size
+  require history.runs[earlier].reads.has(first), history.runs[later].reads.has(again)
+  require first.input == again.input, first.message == again.message
+  claim again.first_by == first.first_by and again.first_by != later
 }

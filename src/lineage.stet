@@ -91,7 +91,7 @@ pub fn spans_from(history: History, source: Source) -> List<Span?> {
   spans
 }
 
-spec fn is_combined(spans: [Span?], causes: [Read], whole: Span?) -> Bool {
+pub spec fn is_combined(spans: [Span?], causes: [Read], whole: Span?) -> Bool {
   (every cause in causes {
     cause.message < spans.size
       and if spans[cause.message] is some(part) {
@@ -278,13 +278,20 @@ fn ancestors(history: History, shortcuts: Shortcuts, message: MessageId) -> List
     invariant every run in large_runs { is_run_followed_up(history, found, run) }
 
     effect = found[done]
-    done += 1
-    :run(run) = history.messages[effect].source else continue
-    if history.large_run(effect) is not none and not large_runs.add(run) { continue }
-    for earlier in step_back(history, shortcuts, run) {
-      proof leads_on(history, earlier, effect, message)
-      if seen.add(earlier) { found.push(earlier) }
+    if history.messages[effect].source is :run(run)
+        and (history.large_run(effect) is none or large_runs.add(run)) {
+      steps = step_back(history, shortcuts, run)
+      for earlier in steps {
+        proof leads_on(history, earlier, effect, message)
+        if seen.add(earlier) { found.push(earlier) }
+      }
+
+      prove every earlier in steps { found.has(earlier) }
+      prove is_run_followed_up(history, found, run)
     }
+
+    prove is_followed_up(history, found, effect)
+    done += 1
   }
 
   prove every other: MessageId {

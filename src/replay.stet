@@ -49,15 +49,31 @@ pub fn replay(robot: Robot, take events: List<Event>) -> History {
   for at, event in events {
     // The events so far could have happened, and the player has recorded just those.
     invariant has_played(player, events[..at]) and timeline.is_possible(events[..at])
+    invariant player.activities.items.size == robot.handlers.size
 
     player.play(robot, event, proof_only(events[..at]))
   }
 
-  for handler: HandlerId, _ in robot.handlers {
-    if player.activities[handler] is :unseen { player.history.idle.push(handler) }
+  player.history.idle = player.unseen(robot)
+  player.history
+}
+
+fn Player.unseen(self, robot: Robot) -> List<HandlerId> {
+  claim every handler: HandlerId {
+    result.has(handler)
+      == (Int(handler) < robot.handlers.size and @activities.get(handler) is some(:unseen))
   }
 
-  player.history
+  var unseen = List<HandlerId>()
+  for handler: HandlerId, _ in robot.handlers {
+    invariant every other: HandlerId {
+      unseen.has(other) == (Int(other) < Int(handler) and @activities.get(other) is some(:unseen))
+    }
+
+    if @activities[handler] is :unseen { unseen.push(handler) }
+  }
+
+  unseen
 }
 
 fn Player.play(edit self, robot: Robot, event: Event, before: ProofOnly<List<Event>>) {
@@ -69,6 +85,7 @@ fn Player.play(edit self, robot: Robot, event: Event, before: ProofOnly<List<Eve
   }
 
   claim @history.inputs == old @history.inputs and @history.now <= event.at
+  claim @activities.items.size == old @activities.items.size
 
   spec history = @history
   line = event.line

@@ -1,5 +1,8 @@
 // Measures how far apart in time the readings were that a handler's runs combined.
+part proofs/skews
+
 import ./history { History, Run }
+import ./inbox { MessageId }
 import ./lineage { Span }
 import ./robot { HandlerId, Robot, TopicId }
 import ./times { Nanos, Spread }
@@ -13,13 +16,113 @@ pub data Skew {
   worst: Span,  // The two readings of the first run that has the greatest skew.
 }
 
+spec fn has_reached(history: History, sensor: TopicId, reading: MessageId, run: Run) -> Bool {
+  any got in run.reads {
+    lineage.is_behind(history, :sensor(sensor), reading, got.message)
+  }
+}
+
+spec fn is_newest(history: History, sensor: TopicId, reading: MessageId, run: Run) -> Bool {
+  opaque
+  has_reached(history, sensor, reading, run) and every other: MessageId {
+    if has_reached(history, sensor, other, run) { other <= reading }
+  }
+}
+
+// Both ends really reached the run, and each is the newest from its sensor that did. No sensor's
+// newest is outside them.
+spec fn is_extent(history: History, sensors: [TopicId], run: Run, extent: Span?) -> Bool {
+  opaque
+  (if extent is some(ends) {
+    (any sensor in sensors { is_newest(history, sensor, ends.oldest, run) })
+      and any sensor in sensors { is_newest(history, sensor, ends.newest, run) }
+  })
+    and every sensor in sensors {
+      every reading: MessageId {
+        if is_newest(history, sensor, reading, run) {
+          extent is some(ends) and ends.oldest <= reading <= ends.newest
+        }
+      }
+    }
+}
+
+spec fn limit_of(robot: Robot, handler: HandlerId) -> Nanos? {
+  (try robot.handlers.get(Int(handler))).skew_limit
+}
+
+spec fn are_extents(robot: Robot, history: History, sensors: [TopicId], extents: [Span?]) -> Bool {
+  extents.size == history.runs.size and every id, run in history.runs {
+    if limit_of(robot, run.handler) is not none { is_extent(history, sensors, run, extents[id]) }
+  }
+}
+
+// The extents of a handler's runs before `end` that had two sensors or more.
+spec fn measured_in(history: History, extents: [Span?], handler: HandlerId, end: Int) -> [Span] {
+  if end <= 0 { return [] }
+  before = measured_in(history, extents, handler, end - 1)
+  if history.runs.get(end - 1)?.handler == handler
+      and extents.get(end - 1) is some(some(ends))
+      and ends.oldest != ends.newest {
+    before + [ends]
+  } else {
+    before
+  }
+}
+
+spec fn length_of(history: History, ends: Span) -> Int {
+  (history.messages.get(ends.newest)?.published else 0)
+    - (history.messages.get(ends.oldest)?.published else 0)
+}
+
+spec fn has_true_figures(history: History, extents: [Span?], skew: Skew) -> Bool {
+  opaque
+  measured = measured_in(history, extents, skew.handler, history.runs.size)
+  lengths = measured.map(ends => length_of(history, ends))
+  skew.run_count == measured.size
+    and skew.over_count == lengths.count(length => length > skew.limit)
+    and times.is_spread_of(lengths, skew.lengths)
+    and lengths.find(skew.lengths.max) is some(worst)
+    and measured[worst] == skew.worst
+}
+
+// Each row is true, and no handler before `end` that should have one is left out.
+spec fn are_rows(
+  robot: Robot,
+  history: History,
+  extents: [Span?],
+  skews: [Skew],
+  end: Int,
+) -> Bool {
+  (every skew in skews {
+    limit_of(robot, skew.handler) == skew.limit and has_true_figures(history, extents, skew)
+  })
+    and every handler: HandlerId {
+      if Int(handler) < end
+          and limit_of(robot, handler) is not none
+          and not measured_in(history, extents, handler, history.runs.size).is_empty() {
+        any skew in skews { skew.handler == handler }
+      }
+    }
+}
+
 // Returns the figures of each handler that has a limit and a measured run, in the description's
 // order.
 pub fn all(robot: Robot, history: History) -> List<Skew> {
+  claim if robot.handlers.all(handler => handler.skew_limit is none) {
+    result.is_empty()
+  } else {
+    any extents: List<Span?> {
+      are_extents(robot, history, robot.sensors, extents)
+        and are_rows(robot, history, extents, result, robot.handlers.size)
+    }
+  }
+
   if robot.handlers.all(handler => handler.skew_limit is none) { return [] }
   extents = extents_of_runs(robot, history)
   var skews = List<Skew>()
   for handler: HandlerId, _ in robot.handlers {
+    invariant are_rows(robot, history, extents, skews, Int(handler))
+
     limit = handler.skew_limit else continue
     if of_handler(history, extents, handler, limit) is some(skew) { skews.push(skew) }
   }
@@ -30,26 +133,52 @@ pub fn all(robot: Robot, history: History) -> List<Skew> {
 // A run's extent has the earliest and the latest of each sensor's newest reading behind it. It's
 // none if the run has no reading, or its handler has no limit.
 fn extents_of_runs(robot: Robot, history: History) -> List<Span?> {
+  claim are_extents(robot, history, robot.sensors, result)
+
   var extents: List<Span?> = List.filled(history.runs.size, none)
-  for sensor in robot.sensors {
+  for at, sensor in robot.sensors {
+    invariant are_extents(robot, history, robot.sensors[..at], extents)
+
     spans = lineage.spans_from(history, :sensor(sensor))
     for id, run in history.runs {
-      if run.handler.skew_limit is none { continue }
-      reading = lineage.combined(spans, run.reads)?.newest else continue
-      so_far = extents[id] else Span { oldest: reading, newest: reading }
-      extents[id] = Span {
-        oldest: min(so_far.oldest, reading),
-        newest: max(so_far.newest, reading),
+      invariant extents.size == history.runs.size
+      invariant every other, each in history.runs {
+        if limit_of(robot, each.handler) is not none {
+          if other < id {
+            is_extent(history, robot.sensors[..at + 1], each, extents[other])
+          } else {
+            is_extent(history, robot.sensors[..at], each, extents[other])
+          }
+        }
       }
+
+      if run.handler.skew_limit is none { continue }
+      span = lineage.combined(spans, run.reads)
+      proof finds_newest(history, sensor, spans, run, span)
+      proof adds_sensor(history, robot.sensors, at, run, extents[id], span?.newest)
+      extents[id] = widened(extents[id], span?.newest)
     }
   }
 
   extents
 }
 
+fn widened(extent: Span?, reading: MessageId?) -> Span? {
+  id = reading else return extent
+  ends = extent else return Span { oldest: id, newest: id }
+  Span { oldest: min(ends.oldest, id), newest: max(ends.newest, id) }
+}
+
 fn of_handler(history: History, extents: [Span?], handler: HandlerId, limit: Nanos) -> Skew? {
+  claim (result is none) == measured_in(history, extents, handler, history.runs.size).is_empty()
+  claim if result is some(skew) {
+    skew.handler == handler and skew.limit == limit and has_true_figures(history, extents, skew)
+  }
+
   var measured = List<Span>()
   for id, run in history.runs {
+    invariant measured == measured_in(history, extents, handler, id)
+
     // With only one sensor, both ends are the same reading.
     if run.handler == handler and extents[id] is some(ends) and ends.oldest != ends.newest {
       measured.push(ends)
@@ -57,6 +186,7 @@ fn of_handler(history: History, extents: [Span?], handler: HandlerId, limit: Nan
   }
 
   lengths = measured.map(ends => history.age(ends.oldest, ends.newest))
+  prove lengths == measured.map(ends => length_of(history, ends))
   spread = try times.spread(lengths)
   Skew {
     handler,

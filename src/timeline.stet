@@ -19,6 +19,8 @@ pub spec fn topic_of(action: Action) -> TopicId? {
 }
 
 pub spec fn last_action(events: [Event], handler: HandlerId) -> Action? {
+  claim (result is none) == every event in events { handler_of(event.action) != handler }
+
   last = try events.last()
   if handler_of(last.action) == handler {
     last.action

@@ -38,21 +38,41 @@ proof fn publishing_keeps_fates(
   claim has_true_fates(after, at, messages + [next], runs)
 }
 
-// Whether an input gives a run this message, either as new or again.
-spec fn gives(
+spec fn given_again(box: Inbox, messages: [Message], started: Time) -> inbox.Consumed? {
+  held = try box.held()
+  if box.policy.gives_again(started - (try messages.get(held.message)).published) {
+    held
+  } else {
+    none
+  }
+}
+
+// The run read from this input just what it was given, either as new or again.
+spec fn reads_just(
   before: Inbox,
+  at: Int,
   messages: [Message],
   run: RunId,
   started: Time,
-  message: MessageId,
-  first_by: RunId,
+  reads: [Read],
 ) -> Bool {
-  (before.held() == inbox.Consumed { message, first_by }
-      and messages.get(message) is some(held)
-      and before.policy.gives_again(started - held.published))
-    or (first_by == run and any at, delivery in before.deliveries {
-      delivery.message == message and inbox.is_next(before, at)
+  again = given_again(before, messages, started)
+  (every got in reads {
+    if Int(got.input) == at {
+      again == inbox.Consumed { message: got.message, first_by: got.first_by }
+        or (got.first_by == run and any place, delivery in before.deliveries {
+          delivery.message == got.message and inbox.is_next(before, place)
+        })
+    }
+  })
+    and (if again is some(held) {
+      any got in reads { Int(got.input) == at and got.message == held.message }
     })
+    and every place, delivery in before.deliveries {
+      if inbox.is_next(before, place) {
+        any got in reads { Int(got.input) == at and got.message == delivery.message }
+      }
+    }
 }
 
 // What a start does at one input. It leaves another handler's alone.
@@ -67,13 +87,11 @@ spec fn is_served(
   reads: [Read],
 ) -> Bool {
   opaque
-  (if is_own { inbox.is_after_run(before, after, run) } else { after == before })
-    and every got: Read {
-      if Int(got.input) == at {
-        reads.has(got)
-          == (is_own and gives(before, messages, run, started, got.message, got.first_by))
-      }
-    }
+  if not is_own {
+    return after == before and every got in reads { Int(got.input) != at }
+  }
+
+  inbox.is_after_run(before, after, run) and reads_just(before, at, messages, run, started, reads)
 }
 
 proof fn starting_keeps_records(
