@@ -43,6 +43,9 @@ Where that age accumulated: camera -> wheels (mean ms)
   start of the run that carried it on, and **running** until that run publishes.
 - A **phase** finding ends with its cost at each of the timer's other inputs whose mean wait would
   rise by a tenth of the period or more: "It would add about 60.000 ms at lidar -> plan."
+- A run's **skew** is the time from the earliest to the latest of each sensor's newest known reading
+  behind it. It's measured if the run had two sensors or more, and its handler has a `skew` limit.
+- A handler is **idle** if it never starts, publishes or ends in the trace.
 
 To see one command's readings, and the path of each sensor's oldest:
 
@@ -72,6 +75,18 @@ handler drive timer        # With `timer`, its phase is checked. The trace gives
   writes wheels
 ```
 
+A fusion filter might be:
+
+```
+handler fuse timer skew 30ms  # With `skew`, runs whose readings are further apart are flagged.
+  reads imu all               # Each run takes all that's waiting. It may have a depth too.
+  reads gps all 5 hold 500ms  # If none is waiting, a run gets the last one again, up to this age.
+  writes pose
+```
+
+`hold` may end a `queue` or an `all` line. Its age counts from when the message was published, and
+without one there's no limit.
+
 ## The trace
 
 ```
@@ -91,8 +106,8 @@ return is refused, even within a comment.
 
 - **A message arrives when it's published.** If transport is slow, a handler that starts just after a
   publish is credited with a message that it may not have had yet.
-- **`queue` gives a run one message, and when full drops its oldest.** A handler that really drains
-  its queue in one run is shown with a backlog, and ages, that it doesn't have.
+- **A run takes one of a queue's messages or all of them, and a full queue drops its oldest.** A
+  handler that takes a few at a time can't be described.
 - **Inputs are taken to be empty when the trace begins.** So an early command may have reused a
   reading that isn't shown, and a queue that already had a backlog is shown with shorter waits than it
   had. Recording from before the robot starts avoids that.
@@ -127,18 +142,23 @@ and end with the figures that are handed to the code that prints them. They take
 - The events are refused if, and only if, a handler starts while it's running, or publishes or ends
   after its run has ended. The refusal has the line of the earliest such event, the exit code is 1,
   and none of the four commands goes on to its report.
+- A handler is found to be idle if, and only if, none of the events is its own. Turning that into a
+  finding is only tested.
 
 **What a run consumes**
 
 - No run consumes a message that was published after it started.
-- A run gets the latest message on each of its `newest` inputs, and the oldest that's still in each of
-  its queues, whenever there is one. It gets nothing else.
-- An input never goes back to an older message, and a queue never gives the same one twice.
+- A run gets the latest message on each of its `newest` inputs, the oldest that's waiting at each
+  `queue`, and every one that's waiting at each `all`. Where none is waiting and there's a `hold`, it
+  gets the latest again, unless that's past the age. It gets nothing else.
+- An `all` input leaves nothing waiting when a run starts.
+- An input never goes back to an older message, and only `newest` or `hold` gives the same one to two
+  runs. It's only new to the first of them.
 
 **What becomes of a message**
 
 - It's used at an input if a run read it there. Otherwise it's overwritten once another has reached a
-  `newest` input, dropped once as many as a queue's depth have come after it, and waiting until then.
+  `newest` input, dropped once as many as its depth have come after it, and waiting until then.
 - An input's four counts are of just those messages, and add up to the number that were published on
   its topic. Once a message has stopped waiting, its fate never changes.
 
@@ -147,8 +167,8 @@ and end with the figures that are handed to the code that prints them. They take
 - The readings that are found behind a command are exactly the samples joined to it by a chain of
   consumed messages, each listed once. `explain` and `readings` call it incomplete if, and only if,
   such a chain joins it to a run from before the trace.
-- A command's age for a sensor is that of the oldest of those readings, however they were reused or
-  combined. A route's number of commands, stale count, worst command, and least, median, p95 and
+- A command's age for a sensor is that of the oldest of those readings, however they were reused, held
+  or combined. A route's number of commands, stale count, worst command, and least, median, p95 and
   greatest age are those of these ages.
 - If a reading led to a command, there's a route from its sensor to that motor, and the route's
   greatest age is at least that reading's.
@@ -163,6 +183,13 @@ and end with the figures that are handed to the code that prints them. They take
 - Each of a route's mean waits is the mean over those paths, rounded down to a nanosecond. Apart from
   that rounding, they add up to the mean age.
 
+**Skew**
+
+- A run's skew is between two readings that really reached it, each the newest from its sensor that
+  did. No other sensor's newest comes before the first or after the second.
+- Just the handlers with a limit and a measured run get figures. Their number of runs, count over the
+  limit, worst run's readings, and least, median, p95 and greatest skew are those of these skews.
+
 **Timers**
 
 - A shift that's advised is a whole number of microseconds, above zero and below the period, and the
@@ -175,7 +202,7 @@ checked at run time that an index is in range, that a number fits, and that a ro
 The rest is only tested:
 
 - The printed tables of `report` and `explain`, both kinds of CSV, the counts of reused, empty and
-  backlogged runs, and the stalled, stale, dropped, backlog, blind and incomplete findings are
+  backlogged runs, and the stalled, stale, skew, dropped, backlog, blind and incomplete findings are
   compared with a simulated robot whose messages carry their true readings. It has every kind of
   input, ties, shuffled lines and runs from before the trace, and can log an impossible event.
 - The advice on timers is tested by taking it: a simulated robot is run again with its timer moved,
@@ -183,4 +210,5 @@ The rest is only tested:
   the report named, or by less than a tenth of the period if it named nothing.
 - Reading the files has tests of its own, including the refusal of a line that's malformed, names
   something unknown or has the wrong writer. So have the other findings, the order of the mean waits'
-  rows, the layout, and each command's speed on long traces with feedback loops.
+  rows, the layout, and each command's speed on long traces with feedback loops, or with batches of
+  100,000 messages.
