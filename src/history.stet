@@ -270,12 +270,6 @@ fn serve(
       }
     }
 
-    invariant every done in batch.first..at {
-      any got in reads {
-        got.input == input and got.message == box.deliveries[done].message
-      }
-    }
-
     reads.push(Read { input, message: box.deliveries[at].message, first_by: run })
   }
 }

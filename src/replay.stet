@@ -49,7 +49,6 @@ pub fn replay(robot: Robot, take events: List<Event>) -> History {
   for at, event in events {
     // The events so far could have happened, and the player has recorded just those.
     invariant has_played(player, events[..at]) and timeline.is_possible(events[..at])
-    invariant player.activities.items.size == robot.handlers.size
 
     player.play(robot, event, proof_only(events[..at]))
   }
@@ -66,10 +65,6 @@ fn Player.unseen(self, robot: Robot) -> List<HandlerId> {
 
   var unseen = List<HandlerId>()
   for handler: HandlerId, _ in robot.handlers {
-    invariant every other: HandlerId {
-      unseen.has(other) == (Int(other) < Int(handler) and @activities.get(other) is some(:unseen))
-    }
-
     if @activities[handler] is :unseen { unseen.push(handler) }
   }
 

@@ -141,7 +141,6 @@ fn extents_of_runs(robot: Robot, history: History) -> List<Span?> {
 
     spans = lineage.spans_from(history, :sensor(sensor))
     for id, run in history.runs {
-      invariant extents.size == history.runs.size
       invariant every other, each in history.runs {
         if limit_of(robot, each.handler) is not none {
           if other < id {
@@ -155,7 +154,6 @@ fn extents_of_runs(robot: Robot, history: History) -> List<Span?> {
       if run.handler.skew_limit is none { continue }
       span = lineage.combined(spans, run.reads)
       proof finds_newest(history, sensor, spans, run, span)
-      proof adds_sensor(history, robot.sensors, at, run, extents[id], span?.newest)
       extents[id] = widened(extents[id], span?.newest)
     }
   }

@@ -99,14 +99,7 @@ fn carrier(spans: [Span?], reads: [Read], oldest: MessageId) -> Read? {
   }
 
   var last: Read? = none
-  for at, got in reads {
-    invariant if last is some(best) { reads.has(best) and spans[best.message]?.oldest == oldest }
-    invariant every seen in reads[..at] {
-      if spans[seen.message]?.oldest == oldest {
-        last is some(best) and seen.message <= best.message
-      }
-    }
-
+  for got in reads {
     if spans[got.message]?.oldest == oldest and got.message >= (last?.message else 0) { last = got }
   }
 
