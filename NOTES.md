@@ -8,10 +8,11 @@ None.
 2. Each delivered sample is counted once: as used, overwritten, dropped or still waiting.
 3. Reusing an old value never makes it younger, even when it's combined with a fresh one.
 4. A command is only blamed on readings that really led to it.
-5. The waiting and running along a reading's path add up to its age.
+5. The waiting and running along a reading's path add up to its age. Its wait to be published, which
+   is its sensor's lag, is part of that.
 6. A trace that can't have happened is refused, with its line, and gets no report.
-7. A route is called stalled exactly when its first unanswered sample had waited, by the trace's
-   latest event of any kind, more than twice the route's greatest reaction time.
+7. A route is called stalled exactly when its first unanswered sample had waited, from when it was
+   taken to the trace's latest event of any kind, more than twice the route's greatest reaction time.
 8. Taking a timer's advice adds the wait that the finding names, and less than a tenth of the period
    at each of that timer's inputs that it measures and doesn't name.
 9. No event or declaration is silently lost behind a carriage return.
@@ -19,9 +20,18 @@ None.
 11. Holding a message never makes its readings younger, and never counts it twice.
 12. A run's skew is between two readings that really reached it, each the newest from its sensor that
     did.
+13. A lag adds just its own length to the age of each of that sensor's readings, however many stages
+    they pass through, and nothing to another sensor's.
+14. A description with no lag gets the same answers as it did before `lag` was added, as quickly.
 
 ## Other rules
 - A message arrives when it's published.
+- A sample was taken its sensor's lag before it was published, which may be before zero. Ages,
+  reaction times, a stalled sample's wait and skews count from then. Timer advice, `hold`,
+  `deliveries`, the delays at an input and the order of a command's readings go by when it was
+  published.
+- A lag above zero is the first row of that sensor's tables of delays, in `report` and `explain`. It
+  isn't spent at an input, so it's only in the `total` column.
 - `queue` gives a run one message, the oldest, and when full drops its oldest.
 - `all` gives a run every message that's waiting, so it never has a backlog. It drops as `queue` does.
 - With `hold`, a run that finds nothing waiting gets the last message that the input gave, never its
@@ -50,9 +60,9 @@ None.
   were never joined have no route, so they can't be stalled.
 - A handler that never starts, publishes or ends in the trace gets an `idle` finding. These come in
   the description's order, just before the `unused` findings.
-- A run's skew is the time from the earliest to the latest of each sensor's newest known reading
-  behind all that it got, new or reused. It's measured if there are two sensors or more, even if the
-  run publishes nothing, or also rests on a run from before the trace.
+- A run's skew is the time from the first taken to the last taken of each sensor's newest known
+  reading behind all that it got, new or reused. It's measured if there are two sensors or more, even
+  if the run publishes nothing, or also rests on a run from before the trace.
 - A skew is over if it's above its handler's limit before rounding. `skew` findings come straight
   after the `stale` ones, in the description's order. Each names the first run with the greatest skew,
   by its earliest reading and then its latest. Equal times go by the trace's order.
