@@ -4,7 +4,7 @@ part proofs/history
 import ./inbox { Delivery, Inbox, MessageId, RunId }
 import ./robot { HandlerId, Input, InputId, TopicId }
 import ./rules { followers, has_read, ids_on, is_first_reader, is_true_fate, was_read }
-import ./times { Nanos, Time }
+import ./times { Elapsed, Time }
 
 // A run that began before the trace did has no record, so nobody knows what it consumed.
 pub type Source = sensor(TopicId) | run(RunId) | before_trace
@@ -303,8 +303,8 @@ pub fn History.large_run(self, message: MessageId) -> RunId? {
 }
 
 // Returns how old a reading was when a later message was published.
-pub fn History.age(self, reading: MessageId, message: MessageId) -> Nanos {
-  @messages[message].published - @messages[reading].published
+pub fn History.age(self, reading: MessageId, message: MessageId) -> Elapsed {
+  times.elapsed(@messages[reading].published, @messages[message].published)
 }
 
 pub fn History.published_on(self, topic: TopicId) -> List<MessageId> {

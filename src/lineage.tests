@@ -1,7 +1,7 @@
 import ./helpers { ms, played, reflex, run }
 
 // For each command, the ages in ms of the first sensor's oldest and newest readings behind it.
-fn ages(description: Str, lines: Str) -> List<(Int, Int)?> {
+fn ages(description: Str, lines: Str) -> List<(u64, u64)?> {
   (robot, past) = played(description, lines)
   spans = spans_from(past, :sensor(robot.sensors[0]))
   past.published_on(robot.motors[0]).map(id => {

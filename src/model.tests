@@ -329,7 +329,7 @@ test "each route's ages, reactions and waits are inferred" (seed: u64, steps: u8
     route = found.first_where(each => each.name(robot) == "{sensor} -> {motor}") else continue
     for (spread, lengths) in [(route.ages, ages[..]), (route.reactions, reactions[..])] {
       expect [0, 50, 95, 100].filter_map(percent => ranked(lengths, percent))
-        == [spread.min, spread.median, spread.p95, spread.max]
+        == [spread.min, spread.median, spread.p95, spread.max].map(length => Int(length))
     }
 
     expect route.command_count == ages.size

@@ -1,7 +1,7 @@
 // The robot's description: its sensors, handlers and motors, and the topics that join them.
 import ./inbox { Depth, Hold, Policy }
 import ./lines { Mistake }
-import ./times { Nanos }
+import ./times { Elapsed, Nanos }
 
 pub type TopicId = index of Robot.topics
 pub type HandlerId = index of Robot.handlers
@@ -35,7 +35,7 @@ pub fn Topic.stale_after(self) -> Nanos? {
   if @role is :sensor(limit) { limit } else { none }
 }
 
-pub fn Topic.is_stale(self, age: Nanos) -> Bool { @stale_after() is some(limit) and age > limit }
+pub fn Topic.is_stale(self, age: Elapsed) -> Bool { @stale_after() is some(limit) and age > limit }
 
 pub fn parse(description: [u8]) -> Robot {
   var robot = Robot {}, line = 0

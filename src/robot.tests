@@ -27,7 +27,7 @@ test "a reading is stale once it's past its sensor's limit, if there is one" {
   robot = parse(rover)
   (camera, bumper) = (robot.topics[robot.sensors[0]], robot.topics[robot.sensors[1]])
   expect not camera.is_stale(80_000_000) and camera.is_stale(80_000_001)
-  expect not bumper.is_stale(Int.max_value())
+  expect not bumper.is_stale(Elapsed.max_value())
 }
 
 // Semicolons stand for line breaks.

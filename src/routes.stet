@@ -6,7 +6,7 @@ import ./inbox { MessageId }
 import ./lineage { Span }
 import ./robot { Robot, TopicId }
 import ./rules { ids_on }
-import ./times { Nanos, Spread }
+import ./times { Elapsed, Spread }
 import ./waits { Stage }
 
 pub data Route {
@@ -24,7 +24,7 @@ pub data Route {
 }
 
 // A route's first unanswered sample, and how long it had waited when the trace ended.
-pub data Stall { sample: MessageId, waited: Nanos }
+pub data Stall { sample: MessageId, waited: Elapsed }
 
 pub fn Route.name(self, robot: Robot) -> Text { "{@sensor.name} -> {@motor.name}" }
 
@@ -52,7 +52,7 @@ spec fn has_true_ages(robot: Robot, history: History, spans: [Span?], route: Rou
 spec fn has_true_reactions(history: History, spans: [Span?], route: Route) -> Bool {
   opaque
   samples = ids_on(history.messages, route.sensor)
-  any reactions: List<Nanos> {
+  any reactions: List<Elapsed> {
     are_reactions(history, spans, samples, ids_on(history.messages, route.motor), reactions)
       and times.is_spread_of(reactions, route.reactions)
       and route.answered_count == reactions.size
@@ -187,13 +187,13 @@ fn between(
   route
 }
 
-fn find_stall(history: History, unanswered: [MessageId], slowest: Nanos) -> Stall? {
+fn find_stall(history: History, unanswered: [MessageId], slowest: Elapsed) -> Stall? {
   sample = try unanswered.first()
-  waited = history.now - history.messages[sample].published
+  waited = times.elapsed(history.messages[sample].published, history.now)
   if waited > i128(slowest) * 2 { Stall { sample, waited } } else { none }
 }
 
-pub data Aged { command: MessageId, age: Nanos }
+pub data Aged { command: MessageId, age: Elapsed }
 
 spec fn with_readings(spans: [Span?], commands: [Int]) -> [Int] {
   commands.filter(command => spans.get(command) is some(some(_)))
@@ -222,7 +222,7 @@ spec fn are_reactions(
   spans: [Span?],
   samples: [Int],
   commands: [Int],
-  reactions: [Nanos],
+  reactions: [Elapsed],
 ) -> Bool {
   reactions.size <= samples.size and every at, sample in samples {
     if commands.first_where(command => answers(spans, command, sample)) is some(answer) {
@@ -242,11 +242,11 @@ fn reaction_times(
   spans: [Span?],
   samples: [MessageId],
   commands: [MessageId],
-) -> List<Nanos> {
+) -> List<Elapsed> {
   proved require samples.is_sorted()
   claim are_reactions(history, spans, samples, commands, result)
 
-  var reactions = List<Nanos>()
+  var reactions = List<Elapsed>()
   for at, command in commands {
     invariant are_reactions(history, spans, samples, commands[..at], reactions)
 

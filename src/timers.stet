@@ -2,7 +2,7 @@
 import ./history { History }
 import ./inbox { Inbox }
 import ./robot { HandlerId, InputId, Robot }
-import ./times { Nanos, Time }
+import ./times { Elapsed, Nanos, Time }
 
 // With fewer messages than this, a pattern in their waits is likely to be chance.
 const min_messages = 8
@@ -15,14 +15,14 @@ pub data Cost { input: InputId, added: Nanos }
 
 // The median time between starts, so that a few late or skipped ticks don't change it.
 pub fn period(history: History, handler: HandlerId) -> Nanos? {
-  var gaps = List<Nanos>(), previous: Time? = none
+  var gaps = List<Elapsed>(), previous: Time? = none
   for run in history.runs {
     if run.handler != handler { continue }
-    if previous is some(started) { gaps.push(run.started - started) }
+    if previous is some(started) { gaps.push(times.elapsed(started, run.started)) }
     previous = run.started
   }
 
-  times.spread(gaps)?.median
+  Nanos((try times.spread(gaps)).median)
 }
 
 // A phase is unlucky if another would save at least a quarter of the period.

@@ -7,6 +7,10 @@ pub type Time = Int where it >= 0
 // A length of time.
 pub type Nanos = Int
 
+// The time from one thing to a later one. It has room for the whole of the trace's clock, and for
+// something that happened before that began.
+pub type Elapsed = u64
+
 type Seconds = Decimal(9)
 type ExactMillis = Decimal(6)
 type Thousandths = Decimal(3)
@@ -28,21 +32,28 @@ pub fn seconds(time: Time) -> Text {
 }
 
 // Shows a length in milliseconds for people, rounded to a microsecond.
-pub fn millis(length: Nanos) -> Text { Thousandths.units(length).div(1000, :half_up).text() }
+pub fn millis(length: i128) -> Text {
+  Thousandths.units(Int((Elapsed(length) + 500) / 1000)).text()
+}
 
 // Shows a length in milliseconds for programs, with nothing rounded.
-pub fn exact_millis(length: Nanos) -> Text { ExactMillis.units(length).text() }
+pub fn exact_millis(length: i128) -> Text {
+  nanos = Elapsed(length)
+  "{nanos / 1_000_000}.{(nanos % 1_000_000).zero_pad(6)}"
+}
 
-pub data Spread { min: Nanos, median: Nanos, p95: Nanos, max: Nanos }
+pub fn elapsed(from: Int, to: Int) -> Elapsed { Elapsed(i128(to) - from) }
+
+pub data Spread { min: Elapsed, median: Elapsed, p95: Elapsed, max: Elapsed }
 
 // Whether this is the least of the lengths that the given share of them don't exceed.
-spec fn is_percentile(lengths: [Nanos], percent: Int, length: Nanos) -> Bool {
+spec fn is_percentile(lengths: [Int], percent: Int, length: Int) -> Bool {
   lengths.count(each => each < length) * 100
     < lengths.size * percent
     <= lengths.count(each => each <= length) * 100
 }
 
-pub spec fn is_spread_of(lengths: [Nanos], spread: Spread) -> Bool {
+pub spec fn is_spread_of(lengths: [Int], spread: Spread) -> Bool {
   lengths.has(spread.min)
     and lengths.has(spread.max)
     and (every length in lengths { spread.min <= length <= spread.max })
@@ -51,7 +62,7 @@ pub spec fn is_spread_of(lengths: [Nanos], spread: Spread) -> Bool {
 }
 
 // Percentiles go by nearest rank, so each is a length that really occurred.
-pub fn spread(lengths: [Nanos]) -> Spread? {
+pub fn spread(lengths: [Elapsed]) -> Spread? {
   claim if result is some(found) { is_spread_of(lengths, found) } else { lengths.is_empty() }
 
   if lengths.is_empty() { return none }
@@ -64,7 +75,7 @@ pub fn spread(lengths: [Nanos]) -> Spread? {
   }
 }
 
-fn percentile(sorted: [Nanos], percent: Int) -> Nanos {
+fn percentile(sorted: [Elapsed], percent: Int) -> Elapsed {
   proved require sorted.is_sorted()
   claim is_percentile(sorted, percent, result)
 

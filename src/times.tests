@@ -24,8 +24,14 @@ test "showing times and lengths" {
   expect exact_millis(1_234_500) == "1.234500"
 }
 
+test "a length that's too long for the clock is still shown" {
+  length = elapsed(-1_000_000, Int.max_value())
+  expect millis(length) == "9223372036855.776" and exact_millis(length) == "9223372036855.775807"
+}
+
 test "percentiles go by nearest rank" {
   expect spread([]) is none
   expect spread([7]) == Spread { min: 7, median: 7, p95: 7, max: 7 }
-  expect spread(List.filled_by(40, i => 40 - i)) == Spread { min: 1, median: 20, p95: 38, max: 40 }
+  expect spread(List.filled_by(40, i => Elapsed(40 - i)))
+    == Spread { min: 1, median: 20, p95: 38, max: 40 }
 }

@@ -29,7 +29,7 @@ proof fn reactions_are_true(
   spans: [Span?],
   samples: [MessageId],
   commands: [MessageId],
-  reactions: List<Nanos>,
+  reactions: List<Elapsed>,
   route: Route,
 ) {
   require samples.map(id => Int(id)) == ids_on(history.messages, route.sensor)
