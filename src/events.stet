@@ -47,7 +47,7 @@ fn publication(robot: Robot, line: Int, name: Str, named_writer: HandlerId?) -> 
     fail Mistake { line, message: "the description doesn't say that {writer.name} writes {name}" }
   }
 
-  if topic.role is :sensor(_) { return :sample(topic) }
+  if topic.role is :sensor(_, _) { return :sample(topic) }
   [writer] = topic.writers
     else fail Mistake { line, message: "several handlers write {name}, so name one after it" }
   :publish(topic, writer)

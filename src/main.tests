@@ -607,3 +607,21 @@ test "timer advice counts each message of a batch, and no held one" with scenari
 
   expect_output("report bot.robot bot.trace", description, lines, expected)
 }
+
+test "a lag that's too long, or comes before `stale`, is refused with its line" with scenarios {
+  (words, message) = each(
+    ("lag 3600.000000001s", "expected a lag of at most 3600s, but got 3600.000000001s"),
+    ("lag 40ms stale 120ms", "expected sensor TOPIC [stale AGE] [lag LENGTH]"),
+  )
+  with_rover(() => {
+    write_file("bot", lone_camera(words))
+    expect run_command("report bot -", input: one_frame.replace(";", "\n"))
+      == refusal(1, "bot:2: {message}")
+  })
+}
+
+fn lone_camera(words: Str) -> Text {
+  "motor wheels\nsensor camera {words}\nhandler drive\n  reads camera newest\n  writes wheels\n"
+}
+
+const one_frame = "1.000 publish camera; 1.001 start drive; 1.002 publish wheels; 1.002 end drive"

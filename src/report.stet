@@ -53,7 +53,7 @@ fn ages_section(robot: Robot, history: History, joined: [Route]) -> Text {
     ["route", "commands", "stale", "min", "median", "p95", "max", "worst"],
   ]
   for route in joined {
-    stale = if route.sensor.role is :sensor(none) { "-" } else { "{route.stale_count}" }
+    stale = if route.sensor.role is :sensor(none, _) { "-" } else { "{route.stale_count}" }
     counts: List<Text> = [route.name(robot), "{route.command_count}", stale]
     rows.push(counts + spread_cells(route.ages) + ["#{history.messages[route.stalest].number}"])
   }

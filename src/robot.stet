@@ -7,7 +7,10 @@ pub type TopicId = index of Robot.topics
 pub type HandlerId = index of Robot.handlers
 pub type InputId = index of Robot.inputs
 
-pub type Role = sensor(stale_after: Nanos?) | motor | between
+// How long before it's published each of a sensor's samples is taken. It's an hour at most.
+pub type Lag = Nanos where 0 <= it <= 3_600_000_000_000
+
+pub type Role = sensor(stale_after: Nanos?, lag: Lag) | motor | between
 
 // `line` is where the description first names it.
 pub data Topic { name: Text, line: Int, role: Role = :between, writers: List<HandlerId> = [] }
@@ -32,7 +35,11 @@ pub fn Robot.input_name(self, input: InputId) -> Text {
 }
 
 pub fn Topic.stale_after(self) -> Nanos? {
-  if @role is :sensor(limit) { limit } else { none }
+  if @role is :sensor(limit, _) { limit } else { none }
+}
+
+pub fn Topic.lag(self) -> Lag {
+  if @role is :sensor(_, lag) { lag } else { 0 }
 }
 
 pub fn Topic.is_stale(self, age: Elapsed) -> Bool { @stale_after() is some(limit) and age > limit }
@@ -55,9 +62,7 @@ fn Robot.add_line(edit self, line: Int, words: [Str]) {
 
   match words {
     [] => {}
-    ["sensor", name] => @sensors.push(@declare(line, name, :sensor(none)))
-    ["sensor", name, "stale", age] =>
-      @sensors.push(@declare(line, name, :sensor(parse_length(line, "an age", age))))
+    ["sensor", name, ..] => @sensors.push(@declare(line, name, parse_sensor(line, words[2..])))
     ["motor", name] => @motors.push(@declare(line, name, :motor))
     ["handler", name, ..] => @add_handler(line, parse_handler(line, name, words[2..]))
     ["reads", name, ..] => @add_input(line, name, parse_policy(line, words[2..]))
@@ -67,7 +72,7 @@ fn Robot.add_line(edit self, line: Int, words: [Str]) {
 }
 
 table usage(keyword: Str) -> Str {
-  "sensor"  => "sensor TOPIC [stale AGE]"
+  "sensor"  => "sensor TOPIC [stale AGE] [lag LENGTH]"
   "motor"   => "motor TOPIC"
   "handler" => "handler NAME [timer] [skew LIMIT]"
   "reads"   => "reads TOPIC newest, or reads TOPIC queue|all [DEPTH] [hold [AGE]]"
@@ -77,6 +82,21 @@ table usage(keyword: Str) -> Str {
 
 fn malformed(line: Int, keyword: Str) -> Mistake {
   Mistake { line, message: "expected {usage(keyword)}" }
+}
+
+fn parse_sensor(line: Int, words: [Str]) -> Role {
+  match words {
+    [] => :sensor(none, 0)
+    ["stale", age] => :sensor(parse_length(line, "an age", age), 0)
+    ["lag", lag] => :sensor(none, parse_lag(line, lag))
+    ["stale", age, "lag", lag] => :sensor(parse_length(line, "an age", age), parse_lag(line, lag))
+    else => fail malformed(line, "sensor")
+  }
+}
+
+fn parse_lag(line: Int, word: Str) -> Lag {
+  Lag.of(parse_length(line, "a lag", word))
+    else fail Mistake { line, message: "expected a lag of at most 3600s, but got {word}" }
 }
 
 fn parse_handler(line: Int, name: Str, words: [Str]) -> Handler {
@@ -177,11 +197,11 @@ fn Robot.add_output(edit self, line: Int, name: Str) {
 fn Robot.check_wiring(self) {
   for topic in @topics {
     (line, name) = (topic.line, topic.name)
-    if topic.role is :sensor(_) and topic.writers.first() is some(writer) {
+    if topic.role is :sensor(_, _) and topic.writers.first() is some(writer) {
       fail Mistake { line, message: "{name} is a sensor, so {writer.name} can't write it" }
     }
 
-    if topic.role is not :sensor(_) and topic.writers.is_empty() {
+    if topic.role is not :sensor(_, _) and topic.writers.is_empty() {
       fail Mistake { line, message: "{name} isn't a sensor, and no handler writes it" }
     }
   }

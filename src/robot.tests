@@ -38,13 +38,41 @@ fn complaint(description: Str) -> Text {
 
 test "a line that's wrong is named" {
   expect complaint(";senser a") == "2: expected sensor, motor, handler, reads or writes"
-  expect complaint("sensor") == "1: expected sensor TOPIC [stale AGE]"
+  expect complaint("sensor") == "1: expected sensor TOPIC [stale AGE] [lag LENGTH]"
   expect complaint("sensor a stale 80") == "1: expected an age such as 80ms, but got 80"
   expect complaint("sensor a\u{1b}") == "1: the line has a control character"
   expect complaint("reads a newest") == "1: expected a handler above this line"
   expect complaint("handler h;reads a queue 0") == "2: expected a depth of 1 or more, but got 0"
   expect complaint("handler h;reads a")
     == "2: expected reads TOPIC newest, or reads TOPIC queue|all [DEPTH] [hold [AGE]]"
+}
+
+fn camera_with(words: Str) -> Role {
+  robot = parse(rover.replace("stale 80ms", words))
+  robot.topics[robot.sensors[0]].role
+}
+
+test "a sensor may have a lag of up to an hour, after `stale`" {
+  expect camera_with("stale 120ms lag 40ms") == :sensor(120_000_000, 40_000_000)
+  expect camera_with("lag 250us") == :sensor(none, 250_000)
+  expect camera_with("lag 3600s") == :sensor(none, 3_600_000_000_000)
+  expect camera_with("lag 0ms") == camera_with("")
+}
+
+test "any other form of a lag is refused" {
+  for words in ["lag", "lag 1ms stale 2ms", "lag 1ms lag 1ms", "stale lag 1ms", "stale 2ms lag"] {
+    expect complaint(";sensor a {words}") == "2: expected sensor TOPIC [stale AGE] [lag LENGTH]"
+  }
+
+  for lag in ["40", "-1ms", "1h", "0.0001us"] {
+    expect complaint("sensor a lag {lag}") == "1: expected a lag such as 80ms, but got {lag}"
+  }
+
+  expect complaint("sensor a lag 3600.000000001s")
+    == "1: expected a lag of at most 3600s, but got 3600.000000001s"
+  expect complaint("motor m lag 1ms") == "1: expected motor TOPIC"
+  expect complaint("handler h lag 1ms") == "1: expected handler NAME [timer] [skew LIMIT]"
+  expect complaint("handler h;reads a newest lag 1ms").starts_with("2: expected reads TOPIC")
 }
 
 fn policy_of(words: Str) -> Policy { parse(rover.replace("queue 2", words)).inputs[0].policy }

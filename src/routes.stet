@@ -42,7 +42,7 @@ spec fn has_true_ages(robot: Robot, history: History, spans: [Span?], route: Rou
     and ages.find(route.ages.max) is some(worst)
     and commands[worst] == route.stalest
     and route.stale_count
-      == if robot.topics.get(Int(route.sensor))?.role is some(:sensor(some(limit))) {
+      == if robot.topics.get(Int(route.sensor))?.role is some(:sensor(some(limit), _)) {
         ages.count(age => age > limit)
       } else {
         0
