@@ -22,7 +22,14 @@ type Feed =
 data Side { topic: Text, policy: Text, samples: List<Int> = [] }
 
 // A sensor, and a timer whose first input is the feed. Times are in nanoseconds.
-data Rig { feed: Feed, policy: Text, samples: List<Int>, ticks: List<Int>, sides: List<Side> = [] }
+data Rig {
+  feed: Feed,
+  policy: Text,
+  samples: List<Int>,
+  ticks: List<Int>,
+  sides: List<Side> = [],
+  lag: Int = 0,
+}
 
 fn beats(edit rng: random.Rng, first: Int, gap: Int) -> List<Int> {
   jitter = [1, us, 200 * us, 4 * ms][rng.below(4)]
@@ -79,7 +86,7 @@ fn Rig.description(self) -> Text {
 
   sides = @sides.map(side => "reads {side.topic} {side.policy};").join("")
   """
-    sensor eye; sensor ear; sensor nose; sensor skin; motor leg;
+    sensor eye lag {@lag}ms; sensor ear lag {@lag / 2}ms; sensor nose; sensor skin; motor leg;
     handler walk timer; reads {topic} {@policy}; {sides} writes leg;
     handler see {if @feed is :other_timer { "timer" } else { "" }};
     reads eye queue; reads leg newest; writes map;
@@ -182,4 +189,9 @@ test "a timer that keeps up, but makes every message wait, gets advice" (seed: u
   if outcome.is_orderly and outcome.waits.all(wait => wait >= period / 3) {
     expect outcome.advice is not none
   }
+}
+
+test "a lag changes no advice" (feed: Feed, seed: u64, lag: u16) {
+  rig = Rig { ..drawn_rig(feed, seed), sides: drawn_sides(~seed) }
+  expect Rig { ..rig, lag }.run(0) == rig.run(0)
 }

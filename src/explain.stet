@@ -57,7 +57,7 @@ fn readings_section(
   var rows: List<List<Text>> = [["reading", "published (s)", "age (ms)"]]
   for id in readings {
     reading = history.messages[id]
-    age = history.age(id, command)
+    age = history.age(robot, id, command)
     var row: List<Text> = [
       label(robot, history, id),
       times.seconds(reading.published),

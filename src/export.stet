@@ -1,7 +1,7 @@
 // The details behind the report, as CSV.
 import csv
-import ./history { History }
-import ./inbox { Fate, MessageId }
+import ./history { History, Message }
+import ./inbox { Fate }
 import ./lineage
 import ./robot { Robot }
 import ./times
@@ -14,13 +14,14 @@ pub fn readings<E>(robot: Robot, history: History, write: fn([u8]) fails E) {
   for command, message in history.messages {
     if message.topic.role is not :motor { continue }
     behind = tracer.readings_behind(command)
-    sent = message_cells(robot, history, command)
+    sent = message_cells(robot, message, message.published)
     complete = "{behind.is_complete}"
     if behind.readings.is_empty() { write(row(sent + ["", "", "", "", "", complete])) }
     for reading in behind.readings {
-      age = history.age(reading, command)
-      is_stale = robot.topics[history.messages[reading].topic].is_stale(age)
-      sampled = message_cells(robot, history, reading)
+      age = history.age(robot, reading, command)
+      sample = history.messages[reading]
+      is_stale = robot.topics[sample.topic].is_stale(age)
+      sampled = message_cells(robot, sample, history.taken(robot, reading))
       write(row((copy sent) + sampled + [times.exact_millis(age), "{is_stale}", complete]))
     }
   }
@@ -38,7 +39,7 @@ pub fn deliveries<E>(robot: Robot, history: History, write: fn([u8]) fails E) {
         ""
       }
 
-      cells = message_cells(robot, history, delivery.message)
+      cells = message_cells(robot, history.messages[delivery.message], published)
       write(row(cells + [input.handler.name, fate_name(delivery.fate), unread]))
     }
   }
@@ -51,9 +52,8 @@ table fate_name(fate: Fate) -> Str {
   :waiting     => "waiting"
 }
 
-fn message_cells(robot: Robot, history: History, id: MessageId) -> List<Text> {
-  message = history.messages[id]
-  [message.topic.name, "{message.number}", times.seconds(message.published)]
+fn message_cells(robot: Robot, message: Message, time: Int) -> List<Text> {
+  [message.topic.name, "{message.number}", times.seconds(time)]
 }
 
 fn row(cells: [Text]) -> Text {

@@ -145,6 +145,15 @@ test "twice the slowest reaction may be too long for the clock" {
   expect said(reflex("newest"), lines).is_empty()
 }
 
+test "a lag counts towards a stalled sample's wait, and towards the slowest reaction" {
+  description = reflex("newest").replace("sensor eye", "sensor eye lag 30ms")
+  expect said(description, answered_once() + "44 start walk").is_empty()
+  expect said(description, answered_once() + "44.001 start walk") == [
+    "stalled eye -> leg: 1 of 2 samples got no answer. "
+      + "The first is eye #2, which had waited 64.001 ms when the trace ended.",
+  ]
+}
+
 test "stalled routes come before other findings, in the order of the routes" {
   description = "sensor camera stale 3ms; sensor lidar; motor wheels; motor arm;"
     + "handler drive; reads camera newest; reads lidar newest; writes wheels;"

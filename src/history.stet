@@ -2,7 +2,7 @@
 part proofs/history
 
 import ./inbox { Delivery, Inbox, MessageId, RunId }
-import ./robot { HandlerId, Input, InputId, TopicId }
+import ./robot { HandlerId, Input, InputId, Robot, TopicId }
 import ./rules { followers, has_read, ids_on, is_first_reader, is_true_fate, was_read }
 import ./times { Elapsed, Time }
 
@@ -302,9 +302,20 @@ pub fn History.large_run(self, message: MessageId) -> RunId? {
   if @runs[run].reads.size > few_reads { run } else { none }
 }
 
+// Returns when a sample was taken, which may be before zero.
+pub fn History.taken(self, robot: Robot, sample: MessageId) -> Int {
+  message = @messages[sample]
+  message.published - robot.topics[message.topic].lag()
+}
+
 // Returns how old a reading was when a later message was published.
-pub fn History.age(self, reading: MessageId, message: MessageId) -> Elapsed {
-  times.elapsed(@messages[reading].published, @messages[message].published)
+pub fn History.age(self, robot: Robot, reading: MessageId, message: MessageId) -> Elapsed {
+  times.elapsed(@taken(robot, reading), @messages[message].published)
+}
+
+// The time from one message's publishing to another's. For a reading, that's its age less its lag.
+pub spec fn transit(history: History, first: Int, last: Int) -> Int {
+  (history.messages.get(last)?.published else 0) - (history.messages.get(first)?.published else 0)
 }
 
 pub fn History.published_on(self, topic: TopicId) -> List<MessageId> {

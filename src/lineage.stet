@@ -1,6 +1,7 @@
 // Follows messages back to the sensor readings behind them.
 import ./history { History, Read, Source }
 import ./inbox { MessageId, RunId }
+import ./robot { Robot }
 
 // The first and the last of some readings, such as those from one source that are behind a message.
 pub data Span { oldest: MessageId, newest: MessageId }
@@ -124,6 +125,7 @@ pub fn combined(spans: [Span?], causes: [Read]) -> Span? {
 // Reusing an old value never makes it younger: however often it was reused on the way to a command,
 // and whatever it was combined with, the command is given at least that reading's true age.
 pub proof fn never_younger(
+  robot: Robot,
   history: History,
   source: Source,
   reading: MessageId,
@@ -131,7 +133,7 @@ pub proof fn never_younger(
 ) {
   require source is not :run(_), is_behind(history, source, reading, command)
   claim spans_from(history, source)[command] is some(span)
-    and history.age(span.oldest, command)
+    and history.age(robot, span.oldest, command)
       >= history.messages[command].published - history.messages[reading].published
 }
 

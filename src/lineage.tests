@@ -5,7 +5,9 @@ fn ages(description: Str, lines: Str) -> List<(u64, u64)?> {
   (robot, past) = played(description, lines)
   spans = spans_from(past, :sensor(robot.sensors[0]))
   past.published_on(robot.motors[0]).map(id => {
-    spans[id].map(span => (past.age(span.oldest, id) / ms, past.age(span.newest, id) / ms))
+    spans[id].map(
+      span => (past.age(robot, span.oldest, id) / ms, past.age(robot, span.newest, id) / ms)
+    )
   })
 }
 

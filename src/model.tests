@@ -13,7 +13,7 @@ const outputs: List<Text> = ["map", "leg", "arm"]
 const pairs: List<(Text, Text)> = [("eye", "leg"), ("eye", "arm"), ("ear", "leg"), ("ear", "arm")]
 const handlers: List<Text> = ["see", "think", "walk"]
 
-data Reading { order: Int, sensor: Text, number: Int, at: Int }
+data Reading { order: Int, sensor: Text, number: Int, taken: Int, published: Int }
 
 // The time that a sensor's oldest reading has spent at an input.
 data Spent { sensor: Text, input: Text, hop: Text, unread: Int, reused: Int, running: Int }
@@ -56,20 +56,28 @@ data Line { at: Int, handler: Text?, text: Text }
 // A run that had both sensors' readings, and the newest from each.
 data Fusion { handler: Text, earliest: Reading, latest: Reading }
 
-fn Fusion.skew(self) -> Int { @latest.at - @earliest.at }
+fn Fusion.skew(self) -> Int { @latest.published - @earliest.published }
 
 data World {
+  lags: Map<Text, Int> = Map(),
   skew_limits: Map<Text, Int> = Map(),
   fusions: List<Fusion> = [],
   slots: List<Slot> = [],
   jobs: Map<Text, Job> = Map(),
   sent: List<Packet> = [],
   now: Int = 0,
-  description: Text = "sensor eye stale 9ms; sensor ear; motor leg; motor arm;",
+  description: Text = "motor leg; motor arm;",
   lines: List<Line> = [],
 }
 
 fn World.wire(edit self, edit rng: random.Rng) {
+  for (sensor, limit) in [("eye", "stale 9ms"), ("ear", "")] {
+    has_lag = rng.below(2) == 0
+    @lags[sensor] = if has_lag { rng.below(12) } else { 0 }
+    lag = if has_lag { "lag {@lags[sensor]}ms" } else { "" }
+    @description.add("sensor {sensor} {limit} {lag};")
+  }
+
   for handler in handlers {
     @description.add("handler {handler}")
     if rng.below(4) > 0 {
@@ -105,7 +113,8 @@ fn World.wire(edit self, edit rng: random.Rng) {
 fn World.send(edit self, topic: Str, take cargo: Cargo) {
   (order, number) = (@sent.size, @sent.count(packet => packet.topic == topic) + 1)
   if sensors.has(topic) {
-    cargo.readings.push(Reading { order, sensor: topic, number, at: @now })
+    taken = @now - @lags[topic]
+    cargo.readings.push(Reading { order, sensor: topic, number, taken, published: @now })
   }
 
   packet = Packet { order, topic, number, at: @now, cargo }
@@ -242,7 +251,9 @@ fn World.shuffle_lines(edit self, edit rng: random.Rng) {
 
 fn World.trace(self) -> Text { @lines.map(line => "{line.at} {line.text}").join(";") }
 
-fn stamp(millis: Int) -> Text { "{millis / 1000}.{(millis % 1000).zero_pad(3)}" }
+fn stamp(millis: Int) -> Text {
+  if millis < 0 { "-{stamp(-millis)}" } else { "{millis / 1000}.{(millis % 1000).zero_pad(3)}" }
+}
 
 test "each message's fate is inferred" (seed: u64, steps: u8) {
   world = lived(seed, steps)
@@ -266,8 +277,8 @@ test "each command's readings are inferred" (seed: u64, steps: u8) {
       ("{command.topic},{command.number},{stamp(command.at)}", command.cargo.is_complete)
     if command.cargo.readings.is_empty() { expected.push("{sent},,,,,,{complete}") }
     for reading in command.cargo.readings {
-      age = command.at - reading.at
-      sampled = "{reading.sensor},{reading.number},{stamp(reading.at)}"
+      age = command.at - reading.taken
+      sampled = "{reading.sensor},{reading.number},{stamp(reading.taken)}"
       expected.push(
         "{sent},{sampled},{age}.000000,{reading.sensor == "eye" and age > 9},{complete}"
       )
@@ -295,19 +306,23 @@ data Truth {
 }
 
 fn Packet.age_of(self, sensor: Str) -> Int? {
-  @cargo.readings.filter(each => each.sensor == sensor).map(each => @at - each.at).max()
+  @cargo.readings.filter(each => each.sensor == sensor).map(each => @at - each.taken).max()
+}
+
+fn World.samples(self, sensor: Str) -> List<Reading> {
+  @sent.filter(packet => packet.topic == sensor).map(packet => packet.cargo.readings[0])
 }
 
 fn World.truth(self, sensor: Str, motor: Str) -> Truth {
   commands = @sent.filter(packet => packet.topic == motor)
-  samples = @sent.filter(packet => packet.topic == sensor)
+  samples = @samples(sensor)
   ages = commands.filter_map(command => command.age_of(sensor))
   reactions = samples.filter_map(sample => {
     answer = try commands.first_where(command => {
       command.cargo.readings.any(each => each.sensor == sensor and each.number >= sample.number)
     })
 
-    answer.at - sample.at
+    answer.at - sample.taken
   })
 
   Truth {
@@ -337,7 +352,8 @@ test "each route's ages, reactions and waits are inferred" (seed: u64, steps: u8
     expect route.answered_count == reactions.size
     expect route.unanswered_count == sample_count - reactions.size
 
-    expect spent.sum(each => each.unread + each.reused + each.running) == ages.sum()
+    expect spent.sum(each => each.unread + each.reused + each.running)
+      == ages.sum(age => age - world.lags[sensor])
     expect route.stages.map(stage => robot.input_name(stage.input)).sorted()
       == Set.of(spent.map(each => each.input)).keys().sorted()
     for stage in route.stages {
@@ -401,9 +417,9 @@ test "explain prints a command's readings, and the path of each sensor's oldest"
     )
     expect printed.contains("began before the trace") == not command.cargo.is_complete
     expect body(printed, "The readings behind it") == command.cargo.readings.map(reading => {
-      age = command.at - reading.at
+      age = command.at - reading.taken
       flag = if reading.sensor == "eye" and age > 9 { " stale" } else { "" }
-      "{reading.sensor} #{reading.number} {stamp(reading.at)} {age}.000{flag}"
+      "{reading.sensor} #{reading.number} {stamp(reading.published)} {age}.000{flag}"
     })
 
     for sensor in sensors {
@@ -474,12 +490,12 @@ test "the report begins with just the routes that are stalled" (
   for (sensor, motor) in pairs {
     Truth { reactions, sample_count, .. } = world.truth(sensor, motor)
     slowest = reactions.max() else continue
-    first = world.sent.filter(packet => packet.topic == sensor).get(reactions.size) else continue
-    if world.now - first.at <= 2 * slowest { continue }
+    first = world.samples(sensor).get(reactions.size) else continue
+    if world.now - first.taken <= 2 * slowest { continue }
     stalls.push(
       "{sensor} -> {motor}: {sample_count - reactions.size} of {sample_count} samples got no "
         + "answer. The first is {sensor} #{first.number}, which had waited "
-        + "{world.now - first.at}.000 ms when the trace ended."
+        + "{world.now - first.taken}.000 ms when the trace ended."
     )
   }
 

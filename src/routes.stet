@@ -164,9 +164,9 @@ fn between(
 
   claim (result is none) == commands_of(history, spans, motor).is_empty()
 
-  aged = command_ages(history, spans, commands)
+  aged = command_ages(robot, history, spans, commands)
   stalest = try aged.max_by(each => each.age)
-  reactions = reaction_times(history, spans, samples, commands)
+  reactions = reaction_times(robot, history, spans, samples, commands)
   reaction_spread = times.spread(reactions) else panic("the stalest command answered a sample")
   route = Route {
     sensor,
@@ -178,7 +178,7 @@ fn between(
     answered_count: reactions.size,
     unanswered_count: samples.size - reactions.size,
     reactions: reaction_spread,
-    stall: find_stall(history, samples[reactions.size..], reaction_spread.max),
+    stall: find_stall(robot, history, samples[reactions.size..], reaction_spread.max),
     stages: waits.stages(history, spans, aged.map(each => each.command)),
   }
 
@@ -187,9 +187,9 @@ fn between(
   route
 }
 
-fn find_stall(history: History, unanswered: [MessageId], slowest: Elapsed) -> Stall? {
+fn find_stall(robot: Robot, history: History, unanswered: [MessageId], slowest: Elapsed) -> Stall? {
   sample = try unanswered.first()
-  waited = times.elapsed(history.messages[sample].published, history.now)
+  waited = times.elapsed(history.taken(robot, sample), history.now)
   if waited > i128(slowest) * 2 { Stall { sample, waited } } else { none }
 }
 
@@ -200,7 +200,12 @@ spec fn with_readings(spans: [Span?], commands: [Int]) -> [Int] {
 }
 
 // Leaves out the commands that have no span.
-pub fn command_ages(history: History, spans: [Span?], commands: [MessageId]) -> List<Aged> {
+pub fn command_ages(
+  robot: Robot,
+  history: History,
+  spans: [Span?],
+  commands: [MessageId],
+) -> List<Aged> {
   proved require lineage.is_traceable(history, spans)
     and commands.all(command => command < spans.size)
   claim result.map(each => Int(each.command)) == with_readings(spans, commands)
@@ -208,7 +213,7 @@ pub fn command_ages(history: History, spans: [Span?], commands: [MessageId]) -> 
 
   commands.filter_map(command => Aged {
     command,
-    age: history.age((try spans[command]).oldest, command),
+    age: history.age(robot, (try spans[command]).oldest, command),
   })
 }
 
@@ -238,6 +243,7 @@ spec fn are_reactions(
 // A sample is answered by the first command that has it, or a later one, behind it. So losing a
 // sample makes its reaction slower, where counting only the survivors would hide the loss.
 fn reaction_times(
+  robot: Robot,
   history: History,
   spans: [Span?],
   samples: [MessageId],
@@ -262,7 +268,7 @@ fn reaction_times(
             == history.messages[command].published - history.messages[samples[new]].published
       }
 
-      reactions.push(history.age(sample, command))
+      reactions.push(history.age(robot, sample, command))
     }
   }
 

@@ -183,7 +183,12 @@ fn of_handler(history: History, extents: [Span?], handler: HandlerId, limit: Nan
     }
   }
 
-  lengths = measured.map(ends => history.age(ends.oldest, ends.newest))
+  lengths = measured.map(
+    ends => times.elapsed(
+      history.messages[ends.oldest].published,
+      history.messages[ends.newest].published,
+    )
+  )
   prove lengths == measured.map(ends => length_of(history, ends))
   spread = try times.spread(lengths)
   Skew {

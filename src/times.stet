@@ -26,8 +26,8 @@ pub fn parse_length(text: Str) -> Nanos? {
   Seconds.read(try text.strip_suffix("s"))?.units
 }
 
-// Shows a time in seconds, with all its digits and at least three places.
-pub fn seconds(time: Time) -> Text {
+// Shows a time in seconds, with all its digits and at least three places. It may be before zero.
+pub fn seconds(time: Int) -> Text {
   Seconds.units(time).text().trim_suffix("000").trim_suffix("000")
 }
 

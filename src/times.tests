@@ -20,6 +20,7 @@ test "a length needs a unit" {
 
 test "showing times and lengths" {
   expect seconds(1_000_000_000) == "1.000" and seconds(1500) == "0.000001500"
+  expect seconds(-30_000_000) == "-0.030" and seconds(-1) == "-0.000000001"
   expect millis(1_234_500) == "1.235" and millis(0) == "0.000"
   expect exact_millis(1_234_500) == "1.234500"
 }

@@ -1,7 +1,7 @@
 // Splits a reading's age into the time that it spent at each input on its way to a command.
 part proofs/waits
 
-import ./history { History, Read }
+import ./history { History, Read, transit }
 import ./inbox { MessageId, RunId }
 import ./lineage { Span }
 import ./robot { InputId }
@@ -39,7 +39,7 @@ fn last_hop(history: History, spans: [Span?], message: MessageId) -> Hop? {
   require message < spans.size <= history.messages.size
   claim never panics
   claim if result is some(hop) {
-    hop.delay.total() == history.age(hop.message, message) and is_forward(hop.delay)
+    hop.delay.total() == transit(history, hop.message, message) and is_forward(hop.delay)
   }
 
   claim if result is some(hop) {
@@ -148,14 +148,14 @@ pub fn path(history: History, spans: [Span?], command: MessageId) -> List<Hop> {
   // The delays add up to the reading's age, and none is negative.
   claim spans[command] is some(span)
     and result.sum(hop => hop.delay.unread + hop.delay.reused + hop.delay.running)
-      == history.age(span.oldest, command)
+      == transit(history, span.oldest, command)
   claim every hop in result { is_forward(hop.delay) }
 
   reading = spans[command]?.oldest else panic("the command has a reading behind it")
   var hops = List<Hop>(), message = command
   while message != reading {
     invariant hops.sum(hop => hop.delay.unread + hop.delay.reused + hop.delay.running)
-      == history.age(message, command)
+      == transit(history, message, command)
     invariant message <= command
       and spans[message]?.oldest == reading
       and hops.size <= command - message
