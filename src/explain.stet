@@ -78,6 +78,7 @@ fn path_section(robot: Robot, history: History, sensor: TopicId, command: Messag
   hops = waits.path(history, lineage.spans_from(history, :sensor(sensor)), command)
   layout.delays(
     "Where its oldest {sensor.name} reading aged (ms)",
+    robot.topics[sensor],
     hops.map(
       hop => ("{label(robot, history, hop.message)} -> {hop.input.handler.name}", hop.delay)
     ),

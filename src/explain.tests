@@ -30,6 +30,24 @@ test "every reading is listed with its own age, and the oldest is followed" {
     """
 }
 
+test "a lag is the first part of a reading's age, and leaves its published time alone" {
+  description = reflex("newest").replace("sensor eye", "sensor eye stale 20ms lag 40ms")
+  expect told(description, "10 publish eye;" + run(12, "walk", "leg"), 1) == """
+    leg #1 was published at 0.013 s.
+
+    The readings behind it
+      reading  published (s)  age (ms)
+      eye #1           0.010    43.000  stale
+
+    Where its oldest eye reading aged (ms)
+      input           unread  reused  running   total
+      eye lag              -       -        -  40.000
+      eye #1 -> walk   2.000   0.000    1.000   3.000
+      total            2.000   0.000    1.000  43.000
+
+    """
+}
+
 test "a command with no known reading says so" {
   expect told(reflex("newest"), run(0, "walk", "leg"), 1)
     == "leg #1 was published at 0.001 s.\n\nNo reading in the trace led to it.\n"

@@ -1,4 +1,5 @@
 import unicode { Align }
+import ./robot { Lag, Topic }
 import ./times
 import ./waits { Delay }
 
@@ -13,27 +14,33 @@ pub fn indented(title: Str, body: Str) -> Text {
   "{title}\n" + body.lines().map(line => "  {line}\n").join("")
 }
 
-// Lays out the delays at some named inputs, with their totals.
-pub fn delays(title: Str, parts: [(Text, Delay)]) -> Text {
+// Lays out a sensor's lag and its readings' delays at some named inputs, which add up to their age.
+pub fn delays(title: Str, sensor: Topic, parts: [(Text, Delay)]) -> Text {
   var rows: List<List<Text>> = [["input", "unread", "reused", "running", "total"]]
+  lag = sensor.lag()
+  if lag > 0 {
+    rows.push(["{sensor.name} lag", "-", "-", "-", times.millis(lag)])
+  }
+
   for (name, delay) in parts { rows.push(delay_row(name, delay)) }
 
-  if parts.size > 1 {
+  if parts.size > 1 or lag > 0 {
     total = Delay {
       unread: parts.sum(((_, delay)) => delay.unread),
       reused: parts.sum(((_, delay)) => delay.reused),
       running: parts.sum(((_, delay)) => delay.running),
     }
 
-    rows.push(delay_row("total", total))
+    rows.push(delay_row("total", total, lag))
   }
 
   section(title, rows)
 }
 
-fn delay_row(name: Str, delay: Delay) -> List<Text> {
+fn delay_row(name: Str, delay: Delay, lag: Lag = 0) -> List<Text> {
   var row: List<Text> = [name]
-  row.append([delay.unread, delay.reused, delay.running, delay.total()].map(times.millis))
+  row.append([delay.unread, delay.reused, delay.running].map(times.millis))
+  row.push(times.millis(i128(lag) + delay.total()))
   row
 }
 

@@ -739,6 +739,14 @@ test "with a lag of 40 ms, 13 of the rover's commands used a stale frame" with s
   })
 }
 
+test "a lag of zero is the same as none" with scenarios {
+  arguments = each("report bot trace", "explain bot trace wheels 18", "readings bot trace")
+  with_rover(() => {
+    write_file("bot", rover.replace("stale 120ms", "stale 120ms lag 0s"))
+    expect run_command(arguments) == run_command(arguments.replace("bot", "rover"))
+  })
+}
+
 test "the longest possible age doesn't overflow with the longest lag" with scenarios {
   end = "9223372036.854775807"
   input = "0 publish camera\n{end} start drive\n{end} publish wheels\n"

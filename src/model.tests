@@ -394,13 +394,17 @@ fn shown_ranks(lengths: [Int]) -> Text {
 }
 
 // A table of delays in nanoseconds, below its heading.
-fn delay_rows(parts: [(Text, List<Int>)]) -> List<Text> {
-  var all = copy parts
-  if parts.size > 1 {
-    all.push(("total", [0, 1, 2].map(n => parts.sum(part => part.1[n]))))
+fn World.delay_rows(self, sensor: Str, parts: [(Text, List<Int>)]) -> List<Text> {
+  var rows =
+    parts.map(((name, lengths)) => "{name} {lengths.map(shown).join(" ")} {shown(lengths.sum())}")
+  lag = @lags[sensor] * ms
+  if lag > 0 and not rows.is_empty() { rows.insert(0, "{sensor} lag - - - {shown(lag)}") }
+  if rows.size > 1 {
+    sums = [0, 1, 2].map(n => parts.sum(part => part.1[n]))
+    rows.push("total {sums.map(shown).join(" ")} {shown(lag + sums.sum())}")
   }
 
-  all.map(((name, lengths)) => "{name} {lengths.map(shown).join(" ")} {shown(lengths.sum())}")
+  rows
 }
 
 test "explain prints a command's readings, and the path of each sensor's oldest" (
@@ -424,9 +428,15 @@ test "explain prints a command's readings, and the path of each sensor's oldest"
 
     for sensor in sensors {
       path = command.cargo.spent.filter(each => each.sensor == sensor)
-      expect body(printed, "Where its oldest {sensor} reading aged") == delay_rows(
-        path.map(each => (each.hop, [each.unread * ms, each.reused * ms, each.running * ms]))
+      rows = body(printed, "Where its oldest {sensor} reading aged")
+      expect rows == world.delay_rows(
+        sensor,
+        path.map(each => (each.hop, [each.unread * ms, each.reused * ms, each.running * ms])),
       )
+
+      // The table ends with the reading's whole age.
+      age = command.age_of(sensor) else continue
+      expect rows[rows.size - 1].ends_with(" {age}.000")
     }
   }
 }
@@ -453,7 +463,7 @@ test "the report prints each route's reactions, ages, worst command and waits" (
     })
 
     expect body(printed, "Where that age accumulated: {name}").sorted()
-      == delay_rows(means).sorted()
+      == world.delay_rows(sensor, means).sorted()
     (some(greatest), some(number)) = (ages.max(), worst) else continue
     stale = ages.count(age => age > 9)
     stale_cell = if sensor == "eye" { "{stale}" } else { "-" }

@@ -68,6 +68,7 @@ fn spread_cells(spread: Spread) -> List<Text> {
 fn waits_section(robot: Robot, route: Route) -> Text {
   layout.delays(
     "Where that age accumulated: {route.name(robot)} (mean ms)",
+    robot.topics[route.sensor],
     from_sensor(robot, route).map(stage => (robot.input_name(stage.input), stage.mean)),
   )
 }
