@@ -306,3 +306,27 @@ test "the worst skew is the first, and readings with equal times go by the trace
       + "The worst had gps #1 and camera #1, 3.000 ms apart.",
   ]
 }
+
+fn lagging(gps: Str, camera: Str) -> Text {
+  "sensor gps lag {gps};"
+    + fusing("0ms").replace("sensor camera", "sensor camera lag {camera}")
+    + "; reads gps all"
+}
+
+test "a skew's ends are the readings taken first and last, and ties go by the trace's order" {
+  (gps, camera, worst) = each(
+    ("0ms", "30ms", "camera #1 and lidar #1, 20.000"),
+    ("1ms", "15ms", "gps #1 and lidar #1, 11.000"),
+    ("0ms", "20ms", "gps #1 and lidar #1, 10.000"),
+    ("0ms", "10ms", "gps #1 and camera #1, 10.000"),
+  )
+  lines = "0 publish gps; 10 publish lidar; 20 publish camera;" + run(21, "plan", "wheels")
+  expect said(lagging(gps, camera), lines) == [
+    "skew plan: 1 of 1 run combined readings over 0.000 ms apart. The worst had {worst} ms apart.",
+  ]
+}
+
+test "a skew may be too long for the clock" {
+  lines = "0 publish gps; 9223372036854 publish lidar; 9223372036854 start plan"
+  expect said(lagging("3600s", "0s"), lines)[0].ends_with("9223375636854.000 ms apart.")
+}

@@ -762,3 +762,63 @@ test "the longest possible age doesn't overflow with the longest lag" with scena
     expect run_command("report bot -", input: stalled).stdout.contains("9223375636854.776 ms when")
   })
 }
+
+test "a skew is between when its readings were taken" with scenarios {
+  description = """
+    sensor camera lag 40ms
+    sensor imu lag 0ms
+    motor wheels
+    handler map skew 30ms
+      reads camera newest
+      reads imu newest
+    handler drive
+      reads imu newest
+      writes wheels
+    """
+
+  lines = """
+    1.000 publish imu
+    1.001 start drive; 1.002 publish wheels; 1.002 end drive
+    1.040 publish camera
+    1.041 start map; 1.045 end map
+    1.100 publish imu
+    1.101 start drive; 1.102 publish wheels; 1.102 end drive
+    1.105 publish camera
+    1.106 start map; 1.110 end map
+    1.200 publish imu
+    1.201 start drive; 1.202 publish wheels; 1.202 end drive
+    1.270 publish camera
+    1.271 start map; 1.275 end map
+    """
+
+  expected = """
+    Findings
+      skew        map: 1 of 3 runs combined readings over 30.000 ms apart. The worst
+                  had camera #2 and imu #2, 35.000 ms apart.
+      unused      camera: no reading reached a motor.
+    
+    Reaction time, from a sample to the first command that reflects it (ms)
+      route          answered  unanswered    min  median    p95    max
+      imu -> wheels         3           0  2.000   2.000  2.000  2.000
+    
+    Age of the oldest reading behind each command (ms)
+      route          commands  stale    min  median    p95    max  worst
+      imu -> wheels         3      -  2.000   2.000  2.000  2.000     #1
+    
+    Where that age accumulated: imu -> wheels (mean ms)
+      input         unread  reused  running  total
+      imu -> drive   1.000   0.000    1.000  2.000
+    
+    Skew between the sensors that a run combined (ms)
+      handler  runs  over    min  median     p95     max
+      map         3     1  0.000  30.000  35.000  35.000
+    
+    What became of each message (reused and empty count runs)
+      input          delivered  used  overwritten  dropped  waiting  reused  empty
+      camera -> map          3     3            0        0        0       0      0
+      imu -> map             3     3            0        0        0       0      0
+      imu -> drive           3     3            0        0        0       0      0
+    """
+
+  expect_output("report bot.robot bot.trace", description, lines, expected)
+}

@@ -56,7 +56,7 @@ data Line { at: Int, handler: Text?, text: Text }
 // A run that had both sensors' readings, and the newest from each.
 data Fusion { handler: Text, earliest: Reading, latest: Reading }
 
-fn Fusion.skew(self) -> Int { @latest.published - @earliest.published }
+fn Fusion.skew(self) -> Int { @latest.taken - @earliest.taken }
 
 data World {
   lags: Map<Text, Int> = Map(),
@@ -169,9 +169,11 @@ fn World.start(edit self, handler: Str) {
     }
   }
 
-  readings = job.got.flat_map(packet => packet.cargo.readings).sorted_by(each => each.order)
-  if readings.last() is some(latest)
-      and readings.last_where(each => each.sensor != latest.sensor) is some(earliest) {
+  readings = job.got.flat_map(packet => packet.cargo.readings)
+  newest = sensors.filter_map(
+    sensor => readings.filter(each => each.sensor == sensor).max_by(each => each.number)
+  )
+  if newest.sorted_by(each => (each.taken, each.order)) is [earliest, latest] {
     @fusions.push(Fusion { handler, earliest, latest })
   }
 

@@ -124,13 +124,13 @@ pub fn all(robot: Robot, history: History) -> List<Skew> {
     invariant are_rows(robot, history, extents, skews, Int(handler))
 
     limit = handler.skew_limit else continue
-    if of_handler(history, extents, handler, limit) is some(skew) { skews.push(skew) }
+    if of_handler(robot, history, extents, handler, limit) is some(skew) { skews.push(skew) }
   }
 
   skews
 }
 
-// A run's extent has the earliest and the latest of each sensor's newest reading behind it. It's
+// A run's extent has the first and the last taken of each sensor's newest reading behind it. It's
 // none if the run has no reading, or its handler has no limit.
 fn extents_of_runs(robot: Robot, history: History) -> List<Span?> {
   claim are_extents(robot, history, robot.sensors, result)
@@ -154,20 +154,34 @@ fn extents_of_runs(robot: Robot, history: History) -> List<Span?> {
       if run.handler.skew_limit is none { continue }
       span = lineage.combined(spans, run.reads)
       proof finds_newest(history, sensor, spans, run, span)
-      extents[id] = widened(extents[id], span?.newest)
+      extents[id] = widened(robot, history, extents[id], span?.newest)
     }
   }
 
   extents
 }
 
-fn widened(extent: Span?, reading: MessageId?) -> Span? {
+fn widened(robot: Robot, history: History, extent: Span?, reading: MessageId?) -> Span? {
   id = reading else return extent
   ends = extent else return Span { oldest: id, newest: id }
-  Span { oldest: min(ends.oldest, id), newest: max(ends.newest, id) }
+  Span {
+    oldest: if is_earlier(robot, history, id, ends.oldest) { id } else { ends.oldest },
+    newest: if is_earlier(robot, history, ends.newest, id) { id } else { ends.newest },
+  }
 }
 
-fn of_handler(history: History, extents: [Span?], handler: HandlerId, limit: Nanos) -> Skew? {
+// Readings that were taken at the same time go by the trace's order.
+fn is_earlier(robot: Robot, history: History, reading: MessageId, other: MessageId) -> Bool {
+  (history.taken(robot, reading), reading) < (history.taken(robot, other), other)
+}
+
+fn of_handler(
+  robot: Robot,
+  history: History,
+  extents: [Span?],
+  handler: HandlerId,
+  limit: Nanos,
+) -> Skew? {
   claim (result is none) == measured_in(history, extents, handler, history.runs.size).is_empty()
   claim if result is some(skew) {
     skew.handler == handler and skew.limit == limit and has_true_figures(history, extents, skew)
@@ -183,12 +197,10 @@ fn of_handler(history: History, extents: [Span?], handler: HandlerId, limit: Nan
     }
   }
 
-  lengths = measured.map(
-    ends => times.elapsed(
-      history.messages[ends.oldest].published,
-      history.messages[ends.newest].published,
-    )
-  )
+  lengths = measured.map(ends => {
+    times.elapsed(history.taken(robot, ends.oldest), history.taken(robot, ends.newest))
+  })
+
   prove lengths == measured.map(ends => length_of(history, ends))
   spread = try times.spread(lengths)
   Skew {
