@@ -164,15 +164,12 @@ fn extents_of_runs(robot: Robot, history: History) -> List<Span?> {
 fn widened(robot: Robot, history: History, extent: Span?, reading: MessageId?) -> Span? {
   id = reading else return extent
   ends = extent else return Span { oldest: id, newest: id }
-  Span {
-    oldest: if is_earlier(robot, history, id, ends.oldest) { id } else { ends.oldest },
-    newest: if is_earlier(robot, history, ends.newest, id) { id } else { ends.newest },
-  }
-}
 
-// Readings that were taken at the same time go by the trace's order.
-fn is_earlier(robot: Robot, history: History, reading: MessageId, other: MessageId) -> Bool {
-  (history.taken(robot, reading), reading) < (history.taken(robot, other), other)
+  // Readings that were taken at the same time go by the trace's order.
+  place = (history.taken(robot, id), id)
+  if place > (history.taken(robot, ends.newest), ends.newest) { return Span { ..ends, newest: id } }
+  if place < (history.taken(robot, ends.oldest), ends.oldest) { return Span { ..ends, oldest: id } }
+  ends
 }
 
 fn of_handler(

@@ -38,8 +38,9 @@ pub fn millis(length: i128) -> Text {
 
 // Shows a length in milliseconds for programs, with nothing rounded.
 pub fn exact_millis(length: i128) -> Text {
-  nanos = Elapsed(length)
-  "{nanos / 1_000_000}.{(nanos % 1_000_000).zero_pad(6)}"
+  var digits = Elapsed(length).zero_pad(7)
+  digits.insert(digits.size - 6, ".")
+  digits
 }
 
 pub fn elapsed(from: Int, to: Int) -> Elapsed { Elapsed(i128(to) - from) }
