@@ -2,7 +2,7 @@
 part proofs/history
 
 import ./inbox { Delivery, Inbox, MessageId, RunId }
-import ./robot { HandlerId, Input, InputId, Robot, TopicId }
+import ./robot { HandlerId, Input, InputId, Robot, TopicId, lag_of }
 import ./rules { followers, has_read, ids_on, is_first_reader, is_true_fate, was_read }
 import ./times { Elapsed, Time }
 
@@ -60,6 +60,11 @@ pub type History {
         and @runs[run].started <= message.published
         and every got in @runs[run].reads { got.message < id }
     }
+  }
+
+  // A sample is on its sensor's topic.
+  claim every message in @messages {
+    if message.source is :sensor(sensor) { message.topic == sensor }
   }
 
   // Each input has a record of every message on its topic, and of no others.
@@ -144,6 +149,7 @@ pub fn History.publish(edit self, message: Message) {
   require message.published >= @now
   proved require message.published >= @now
   require if message.source is :run(run) { run < @runs.size }
+  require if message.source is :sensor(sensor) { message.topic == sensor }
   claim keeps_records(old @inboxes, @inboxes)
   claim @messages == old @messages + [message]
   claim @runs == old @runs and @inputs == old @inputs and @now == message.published
@@ -302,8 +308,15 @@ pub fn History.large_run(self, message: MessageId) -> RunId? {
   if @runs[run].reads.size > few_reads { run } else { none }
 }
 
+pub spec fn taken_at(robot: Robot, history: History, sample: Int) -> Int {
+  message = history.messages.get(sample) else return 0
+  message.published - lag_of(robot, message.topic)
+}
+
 // Returns when a sample was taken, which may be before zero.
 pub fn History.taken(self, robot: Robot, sample: MessageId) -> Int {
+  claim result == taken_at(robot, self, sample)
+
   message = @messages[sample]
   message.published - robot.topics[message.topic].lag()
 }

@@ -1,13 +1,14 @@
 // Follows messages back to the sensor readings behind them.
-import ./history { History, Read, Source }
+import ./history { History, Read, Source, transit }
 import ./inbox { MessageId, RunId }
-import ./robot { Robot }
+import ./robot { Robot, TopicId, lag_of }
 
 // The first and the last of some readings, such as those from one source that are behind a message.
 pub data Span { oldest: MessageId, newest: MessageId }
 
 // Whether a chain of runs, each consuming what the one before published, joins two messages.
 pub spec fn leads_to(history: History, first: MessageId, last: MessageId) -> Bool {
+  claim if result { first <= last }
   decreases last
 
   last < history.messages.size
@@ -55,11 +56,10 @@ pub spec fn is_traceable(history: History, spans: [Span?]) -> Bool {
   }
 }
 
-// The age of the oldest reading in a message's span, or 0 if it has none.
-pub spec fn oldest_age(history: History, spans: [Span?], message: Int) -> Int {
+// How long before a message the oldest reading in its span was published, or 0 if it has none.
+pub spec fn oldest_transit(history: History, spans: [Span?], message: Int) -> Int {
   some(some(span)) = spans.get(message) else return 0
-  (history.messages.get(message)?.published else 0)
-    - (history.messages.get(span.oldest)?.published else 0)
+  transit(history, span.oldest, message)
 }
 
 // Returns a span for each message, or none if nothing from this source is behind it.
@@ -123,9 +123,9 @@ pub fn combined(spans: [Span?], causes: [Read]) -> Span? {
 }
 
 // Reusing an old value never makes it younger: however often it was reused on the way to a command,
-// and whatever it was combined with, the command is given at least that reading's true age.
+// and whatever it was combined with, the command is given a reading that's at least as old. Both
+// are from one sensor, so they have the same lag.
 pub proof fn never_younger(
-  robot: Robot,
   history: History,
   source: Source,
   reading: MessageId,
@@ -133,8 +133,21 @@ pub proof fn never_younger(
 ) {
   require source is not :run(_), is_behind(history, source, reading, command)
   claim spans_from(history, source)[command] is some(span)
-    and history.age(robot, span.oldest, command)
-      >= history.messages[command].published - history.messages[reading].published
+    and transit(history, span.oldest, command) >= transit(history, reading, command)
+}
+
+// A reading's age is the time since it was published, plus its own sensor's lag. So no stage adds
+// the lag again, and no other sensor's lag has any part in it.
+pub proof fn lag_is_added_once(
+  robot: Robot,
+  history: History,
+  sensor: TopicId,
+  reading: MessageId,
+  command: MessageId,
+) {
+  require Int(sensor) < robot.topics.size, is_behind(history, :sensor(sensor), reading, command)
+  claim history.age(robot, reading, command)
+    == lag_of(robot, sensor) + transit(history, reading, command)
 }
 
 // Says, for each message, whether anything from a matching source is behind it.

@@ -42,6 +42,10 @@ pub fn Topic.lag(self) -> Lag {
   if @role is :sensor(_, lag) { lag } else { 0 }
 }
 
+pub spec fn lag_of(robot: Robot, topic: TopicId) -> Int {
+  if robot.topics.get(Int(topic))?.role is some(:sensor(_, lag)) { lag } else { 0 }
+}
+
 pub fn Topic.is_stale(self, age: Elapsed) -> Bool { @stale_after() is some(limit) and age > limit }
 
 pub fn parse(description: [u8]) -> Robot {

@@ -1,10 +1,10 @@
 // Measures how each sensor's readings reach each motor.
 part proofs/routes
 
-import ./history { History }
+import ./history { History, taken_at }
 import ./inbox { MessageId }
 import ./lineage { Span }
-import ./robot { Robot, TopicId }
+import ./robot { Robot, TopicId, lag_of }
 import ./rules { ids_on }
 import ./times { Elapsed, Spread }
 import ./waits { Stage }
@@ -33,10 +33,21 @@ spec fn commands_of(history: History, spans: [Span?], motor: TopicId) -> [Int] {
   with_readings(spans, ids_on(history.messages, motor))
 }
 
+// The age of a sensor's oldest reading behind a command.
+spec fn oldest_age(
+  robot: Robot,
+  history: History,
+  spans: [Span?],
+  sensor: TopicId,
+  command: Int,
+) -> Int {
+  lag_of(robot, sensor) + lineage.oldest_transit(history, spans, command)
+}
+
 spec fn has_true_ages(robot: Robot, history: History, spans: [Span?], route: Route) -> Bool {
   opaque
   commands = commands_of(history, spans, route.motor)
-  ages = commands.map(command => lineage.oldest_age(history, spans, command))
+  ages = commands.map(command => oldest_age(robot, history, spans, route.sensor, command))
   route.command_count == commands.size
     and times.is_spread_of(ages, route.ages)
     and ages.find(route.ages.max) is some(worst)
@@ -49,11 +60,11 @@ spec fn has_true_ages(robot: Robot, history: History, spans: [Span?], route: Rou
       }
 }
 
-spec fn has_true_reactions(history: History, spans: [Span?], route: Route) -> Bool {
+spec fn has_true_reactions(robot: Robot, history: History, spans: [Span?], route: Route) -> Bool {
   opaque
   samples = ids_on(history.messages, route.sensor)
   any reactions: List<Elapsed> {
-    are_reactions(history, spans, samples, ids_on(history.messages, route.motor), reactions)
+    are_reactions(robot, history, spans, samples, ids_on(history.messages, route.motor), reactions)
       and times.is_spread_of(reactions, route.reactions)
       and route.answered_count == reactions.size
       and route.unanswered_count == samples.size - reactions.size
@@ -61,13 +72,12 @@ spec fn has_true_reactions(history: History, spans: [Span?], route: Route) -> Bo
 }
 
 // A route is stalled if its first unanswered sample has waited over twice its greatest reaction.
-spec fn has_true_stall(history: History, route: Route) -> Bool {
+spec fn has_true_stall(robot: Robot, history: History, route: Route) -> Bool {
   if ids_on(history.messages, route.sensor).get(route.answered_count) is some(first)
-      and history.messages.get(first) is some(sample)
-      and history.now - sample.published > 2 * route.reactions.max {
+      and history.now - taken_at(robot, history, first) > 2 * route.reactions.max {
     route.stall is some(stall)
       and stall.sample == first
-      and stall.waited == history.now - sample.published
+      and stall.waited == history.now - taken_at(robot, history, first)
   } else {
     route.stall is none
   }
@@ -76,10 +86,10 @@ spec fn has_true_stall(history: History, route: Route) -> Bool {
 spec fn has_true_figures(robot: Robot, history: History, spans: [Span?], route: Route) -> Bool {
   commands = commands_of(history, spans, route.motor)
   has_true_ages(robot, history, spans, route)
-    and has_true_reactions(history, spans, route)
-    and has_true_stall(history, route)
+    and has_true_reactions(robot, history, spans, route)
+    and has_true_stall(robot, history, route)
     and waits.are_means_of(history, spans, commands, route.stages)
-    and waits.add_up_to_mean_age(history, spans, commands, route.stages)
+    and waits.add_up_to_mean_transit(history, spans, commands, route.stages)
 }
 
 spec fn is_true_route(robot: Robot, history: History, route: Route) -> Bool {
@@ -93,6 +103,7 @@ spec fn is_true_route(robot: Robot, history: History, route: Route) -> Bool {
 // Whenever a sensor's reading led to a motor's command, there's a route between the two, and its
 // greatest age is at least that reading's.
 spec fn hides_no_reading(
+  robot: Robot,
   history: History,
   sensor: TopicId,
   motor: TopicId,
@@ -104,7 +115,7 @@ spec fn hides_no_reading(
         any route in routes {
           route.sensor == sensor
             and route.motor == motor
-            and route.ages.max >= sent.published - sampled.published
+            and route.ages.max >= sent.published - sampled.published + lag_of(robot, sensor)
         }
       }
     }
@@ -115,7 +126,7 @@ spec fn hides_no_reading(
 pub fn all(robot: Robot, history: History) -> List<Route> {
   claim every route in result { is_true_route(robot, history, route) }
   claim every sensor in robot.sensors {
-    every motor in robot.motors { hides_no_reading(history, sensor, motor, result) }
+    every motor in robot.motors { hides_no_reading(robot, history, sensor, motor, result) }
   }
 
   commands = robot.motors.map(motor => history.published_on(motor))
@@ -127,14 +138,14 @@ pub fn all(robot: Robot, history: History) -> List<Route> {
     for at, motor in robot.motors {
       invariant before.is_prefix_of(routes)
       invariant every earlier in robot.motors[..at] {
-        hides_no_reading(history, sensor, earlier, routes)
+        hides_no_reading(robot, history, sensor, earlier, routes)
       }
 
       if between(robot, history, spans, sensor, samples, motor, commands[at]) is some(route) {
         proof covers_readings(robot, history, spans, route)
         routes.push(route)
       } else {
-        proof has_no_readings(history, spans, sensor, motor)
+        proof has_no_readings(robot, history, spans, sensor, motor)
       }
     }
   }
@@ -183,7 +194,7 @@ fn between(
   }
 
   proof ages_are_true(robot, history, spans, aged, stalest, route)
-  proof reactions_are_true(history, spans, samples, commands, reactions, route)
+  proof reactions_are_true(robot, history, spans, samples, commands, reactions, route)
   route
 }
 
@@ -209,7 +220,13 @@ pub fn command_ages(
   proved require lineage.is_traceable(history, spans)
     and commands.all(command => command < spans.size)
   claim result.map(each => Int(each.command)) == with_readings(spans, commands)
-  claim every each in result { each.age == lineage.oldest_age(history, spans, each.command) }
+  claim every sensor: TopicId {
+    if lineage.are_spans_of(history, :sensor(sensor), spans) {
+      every each in result {
+        each.age == oldest_age(robot, history, spans, sensor, each.command)
+      }
+    }
+  }
 
   commands.filter_map(command => Aged {
     command,
@@ -223,6 +240,7 @@ spec fn answers(spans: [Span?], command: Int, sample: Int) -> Bool {
 
 // The samples that were answered come first, and each has the time until its answer.
 spec fn are_reactions(
+  robot: Robot,
   history: History,
   spans: [Span?],
   samples: [Int],
@@ -231,9 +249,9 @@ spec fn are_reactions(
 ) -> Bool {
   reactions.size <= samples.size and every at, sample in samples {
     if commands.first_where(command => answers(spans, command, sample)) is some(answer) {
-      history.messages.get(sample) is some(cause)
+      0 <= sample < history.messages.size
         and history.messages.get(answer) is some(effect)
-        and reactions.get(at) == effect.published - cause.published
+        and reactions.get(at) == effect.published - taken_at(robot, history, sample)
     } else {
       at >= reactions.size
     }
@@ -250,11 +268,11 @@ fn reaction_times(
   commands: [MessageId],
 ) -> List<Elapsed> {
   proved require samples.is_sorted()
-  claim are_reactions(history, spans, samples, commands, result)
+  claim are_reactions(robot, history, spans, samples, commands, result)
 
   var reactions = List<Elapsed>()
   for at, command in commands {
-    invariant are_reactions(history, spans, samples, commands[..at], reactions)
+    invariant are_reactions(robot, history, spans, samples, commands[..at], reactions)
 
     spec before = reactions
     span = spans[command] else continue
@@ -265,7 +283,7 @@ fn reaction_times(
           and samples[new] < history.messages.size
           and command < history.messages.size
           and reactions[new]
-            == history.messages[command].published - history.messages[samples[new]].published
+            == history.messages[command].published - taken_at(robot, history, samples[new])
       }
 
       reactions.push(history.age(robot, sample, command))

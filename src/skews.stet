@@ -1,7 +1,7 @@
 // Measures how far apart in time the readings were that a handler's runs combined.
 part proofs/skews
 
-import ./history { History, Run }
+import ./history { History, Run, taken_at }
 import ./inbox { MessageId }
 import ./lineage { Span }
 import ./robot { HandlerId, Robot, TopicId }
@@ -29,9 +29,21 @@ spec fn is_newest(history: History, sensor: TopicId, reading: MessageId, run: Ru
   }
 }
 
+// Readings go by when they were taken, and then by the trace's order.
+spec fn is_no_later(robot: Robot, history: History, reading: MessageId, other: MessageId) -> Bool {
+  gap = taken_at(robot, history, other) - taken_at(robot, history, reading)
+  gap > 0 or (gap == 0 and reading <= other)
+}
+
 // Both ends really reached the run, and each is the newest from its sensor that did. No sensor's
 // newest is outside them.
-spec fn is_extent(history: History, sensors: [TopicId], run: Run, extent: Span?) -> Bool {
+spec fn is_extent(
+  robot: Robot,
+  history: History,
+  sensors: [TopicId],
+  run: Run,
+  extent: Span?,
+) -> Bool {
   opaque
   (if extent is some(ends) {
     (any sensor in sensors { is_newest(history, sensor, ends.oldest, run) })
@@ -40,7 +52,9 @@ spec fn is_extent(history: History, sensors: [TopicId], run: Run, extent: Span?)
     and every sensor in sensors {
       every reading: MessageId {
         if is_newest(history, sensor, reading, run) {
-          extent is some(ends) and ends.oldest <= reading <= ends.newest
+          extent is some(ends)
+            and is_no_later(robot, history, ends.oldest, reading)
+            and is_no_later(robot, history, reading, ends.newest)
         }
       }
     }
@@ -52,7 +66,9 @@ spec fn limit_of(robot: Robot, handler: HandlerId) -> Nanos? {
 
 spec fn are_extents(robot: Robot, history: History, sensors: [TopicId], extents: [Span?]) -> Bool {
   extents.size == history.runs.size and every id, run in history.runs {
-    if limit_of(robot, run.handler) is not none { is_extent(history, sensors, run, extents[id]) }
+    if limit_of(robot, run.handler) is not none {
+      is_extent(robot, history, sensors, run, extents[id])
+    }
   }
 }
 
@@ -69,15 +85,14 @@ spec fn measured_in(history: History, extents: [Span?], handler: HandlerId, end:
   }
 }
 
-spec fn length_of(history: History, ends: Span) -> Int {
-  (history.messages.get(ends.newest)?.published else 0)
-    - (history.messages.get(ends.oldest)?.published else 0)
+spec fn length_of(robot: Robot, history: History, ends: Span) -> Int {
+  taken_at(robot, history, ends.newest) - taken_at(robot, history, ends.oldest)
 }
 
-spec fn has_true_figures(history: History, extents: [Span?], skew: Skew) -> Bool {
+spec fn has_true_figures(robot: Robot, history: History, extents: [Span?], skew: Skew) -> Bool {
   opaque
   measured = measured_in(history, extents, skew.handler, history.runs.size)
-  lengths = measured.map(ends => length_of(history, ends))
+  lengths = measured.map(ends => length_of(robot, history, ends))
   skew.run_count == measured.size
     and skew.over_count == lengths.count(length => length > skew.limit)
     and times.is_spread_of(lengths, skew.lengths)
@@ -94,7 +109,7 @@ spec fn are_rows(
   end: Int,
 ) -> Bool {
   (every skew in skews {
-    limit_of(robot, skew.handler) == skew.limit and has_true_figures(history, extents, skew)
+    limit_of(robot, skew.handler) == skew.limit and has_true_figures(robot, history, extents, skew)
   })
     and every handler: HandlerId {
       if Int(handler) < end
@@ -144,9 +159,9 @@ fn extents_of_runs(robot: Robot, history: History) -> List<Span?> {
       invariant every other, each in history.runs {
         if limit_of(robot, each.handler) is not none {
           if other < id {
-            is_extent(history, robot.sensors[..at + 1], each, extents[other])
+            is_extent(robot, history, robot.sensors[..at + 1], each, extents[other])
           } else {
-            is_extent(history, robot.sensors[..at], each, extents[other])
+            is_extent(robot, history, robot.sensors[..at], each, extents[other])
           }
         }
       }
@@ -181,7 +196,9 @@ fn of_handler(
 ) -> Skew? {
   claim (result is none) == measured_in(history, extents, handler, history.runs.size).is_empty()
   claim if result is some(skew) {
-    skew.handler == handler and skew.limit == limit and has_true_figures(history, extents, skew)
+    skew.handler == handler
+      and skew.limit == limit
+      and has_true_figures(robot, history, extents, skew)
   }
 
   var measured = List<Span>()
@@ -198,7 +215,7 @@ fn of_handler(
     times.elapsed(history.taken(robot, ends.oldest), history.taken(robot, ends.newest))
   })
 
-  prove lengths == measured.map(ends => length_of(history, ends))
+  prove lengths == measured.map(ends => length_of(robot, history, ends))
   spread = try times.spread(lengths)
   Skew {
     handler,

@@ -1,4 +1,5 @@
-// Splits a reading's age into the time that it spent at each input on its way to a command.
+// Splits a reading's age, less its lag, into the time that it spent at each input on its way to a
+// command.
 part proofs/waits
 
 import ./history { History, Read, transit }
@@ -145,7 +146,7 @@ pub fn path(history: History, spans: [Span?], command: MessageId) -> List<Hop> {
     is_hop_to(history, hop, result.get(at + 1)?.message else command)
   }
 
-  // The delays add up to the reading's age, and none is negative.
+  // The delays add up to the reading's age less its lag, and none is negative.
   claim spans[command] is some(span)
     and result.sum(hop => hop.delay.unread + hop.delay.reused + hop.delay.running)
       == transit(history, span.oldest, command)
@@ -225,17 +226,18 @@ pub spec fn are_means_of(
     }
 }
 
-// The figures add up to the mean age, but for less than a nanosecond that each loses in rounding.
-pub spec fn add_up_to_mean_age(
+// The figures add up to the mean age less the lag, but for under a nanosecond that each loses in
+// rounding.
+pub spec fn add_up_to_mean_transit(
   history: History,
   spans: [Span?],
   commands: [Int],
   stages: [Stage],
 ) -> Bool {
   opaque
-  total_age = commands.sum(command => lineage.oldest_age(history, spans, command))
+  total = commands.sum(command => lineage.oldest_transit(history, spans, command))
   shown = stages.sum(stage => whole_of(stage.mean))
-  0 <= total_age - shown * commands.size <= 3 * stages.size * (commands.size - 1)
+  0 <= total - shown * commands.size <= 3 * stages.size * (commands.size - 1)
 }
 
 type Sum { unread: i128 = 0, reused: i128 = 0, running: i128 = 0 }
@@ -261,7 +263,7 @@ pub fn stages(history: History, spans: [Span?], commands: [MessageId]) -> List<S
   proved require every command in commands { spans.get(command) is some(some(_)) }
 
   claim are_means_of(history, spans, commands, result)
-  claim add_up_to_mean_age(history, spans, commands, result)
+  claim add_up_to_mean_transit(history, spans, commands, result)
 
   var paths_through = List.filled(spans.size, 0), sums = Map<InputId, Sum>()
   prove is_accounted_for(history, spans, commands[..0], sums, paths_through, spans.size) by {

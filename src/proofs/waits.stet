@@ -80,12 +80,14 @@ proof fn along_last_hop(history: History, spans: [Span?], measure: Measure, mess
     }
 }
 
-proof fn whole_is_age(history: History, spans: [Span?], message: MessageId) {
+proof fn whole_is_transit(history: History, spans: [Span?], message: MessageId) {
   require lineage.is_traceable(history, spans), spans.get(message) is some(some(_))
-  claim along(history, spans, :whole, message) == lineage.oldest_age(history, spans, message)
+  claim along(history, spans, :whole, message) == lineage.oldest_transit(history, spans, message)
   decreases message
 
-  if last_hop(history, spans, message) is some(hop) { whole_is_age(history, spans, hop.message) }
+  if last_hop(history, spans, message) is some(hop) {
+    whole_is_transit(history, spans, hop.message)
+  }
 }
 
 // The sums, and what's still to be added to them, make up the delays on these commands' paths.
@@ -186,7 +188,8 @@ proof fn adds_up(
   require lineage.is_traceable(history, spans)
   require every command in commands { spans.get(command) is some(some(_)) }
   require is_accounted_for(history, spans, commands, sums, counts, 0)
-  claim summed(:whole, sums) == commands.sum(command => lineage.oldest_age(history, spans, command))
+  claim summed(:whole, sums)
+    == commands.sum(command => lineage.oldest_transit(history, spans, command))
   claim every input: InputId {
     every part: Part {
       summed(:only(input, part), sums) == time_at(history, spans, commands, input, part)
@@ -194,9 +197,9 @@ proof fn adds_up(
   }
 
   prove every command in commands {
-    along(history, spans, :whole, command) == lineage.oldest_age(history, spans, command)
+    along(history, spans, :whole, command) == lineage.oldest_transit(history, spans, command)
   } by {
-    whole_is_age(history, spans, command)
+    whole_is_transit(history, spans, command)
   }
 
   prove every input: InputId {
