@@ -157,6 +157,8 @@ pub fn History.publish(edit self, message: Message) {
   spec before = @inboxes
   for at, input in @inputs {
     invariant every other in at..before.size { @inboxes[other] == before[other] }
+
+    // The lemmas below start from this.
     invariant every done in 0..at {
       is_offered(before[done], @inboxes[done], @inputs[done].topic == message.topic, @messages.size)
     }

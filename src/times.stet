@@ -87,7 +87,6 @@ fn percentile(sorted: [Elapsed], percent: Int) -> Elapsed {
       <= sorted.count(each => each <= sorted[rank - 1])
   } by {
     prove sorted[rank - 1..].count(each => each < sorted[rank - 1]) == 0
-    prove sorted == sorted[..rank] + sorted[rank..]
     prove sorted[..rank].count(each => each <= sorted[rank - 1]) == rank
   }
 
