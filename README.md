@@ -34,17 +34,19 @@ Where that age accumulated: camera -> wheels (mean ms)
   total             51.000  26.136   12.000  89.136
 ```
 
-- A reading's **age** runs from its sample to a command that it led to.
-- A sample's **reaction time** runs to the first command that it, or a later sample from the same
-  sensor, led to. So a lost sample shows up as a slow reaction.
-- A route is **stalled** if its first unanswered sample had waited, by the trace's latest event, more
-  than twice the route's greatest reaction time. That needs no `stale` limit.
+- A sample is **taken** when it's published, or earlier by its sensor's `lag`.
+- A reading's **age** runs from when it was taken to a command that it led to.
+- A sample's **reaction time** runs from then to the first command that it, or a later sample from the
+  same sensor, led to. So a lost sample shows up as a slow reaction.
+- A route is **stalled** if its first unanswered sample had waited, from when it was taken to the
+  trace's latest event, more than twice the route's greatest reaction time. That needs no `stale` limit.
 - At each input, a message is **unread** until a run first gets it, **reused** from then until the
   start of the run that carried it on, and **running** until that run publishes.
 - A **phase** finding ends with its cost at each of the timer's other inputs whose mean wait would
   rise by a tenth of the period or more: "It would add about 60.000 ms at lidar -> plan."
-- A run's **skew** is the time from the earliest to the latest of each sensor's newest known reading
-  behind it. It's measured if the run had two sensors or more, and its handler has a `skew` limit.
+- A run's **skew** is the time from the first taken to the last taken of each sensor's newest known
+  reading behind it. It's measured if the run had two sensors or more, and its handler has a `skew`
+  limit.
 - A handler is **idle** if it never starts, publishes or ends in the trace.
 
 To see one command's readings, and the path of each sensor's oldest:
@@ -87,6 +89,28 @@ handler fuse timer skew 30ms  # With `skew`, runs whose readings are further apa
 `hold` may end a `queue` or an `all` line. Its age counts from when the message was published, and
 without one there's no limit.
 
+A sensor that publishes each sample some time after taking it has a `lag`, from zero to 3600s:
+
+```
+sensor camera stale 120ms lag 40ms  # `stale` may be left out, but can't come after `lag`.
+```
+
+With that line, 13 of the rover's 22 commands used a stale frame, and the lag has a row of its own:
+
+```
+Where that age accumulated: camera -> wheels (mean ms)
+  input             unread  reused  running    total
+  camera lag             -       -        -   40.000
+  camera -> detect   3.455   0.000    7.000   10.455
+  objects -> plan   45.545  13.636    4.000   63.182
+  path -> drive      2.000  12.500    1.000   15.500
+  total             51.000  26.136   12.000  129.136
+```
+
+In `readings`, `sampled_s` is when a sample was taken, which may be before zero, as in `-0.030`. Timer
+advice, `hold`, `deliveries`, the time at an input, `explain`'s `published (s)` and the order of a
+command's readings all go by when it was published.
+
 ## The trace
 
 ```
@@ -106,6 +130,8 @@ return is refused, even within a comment.
 
 - **A message arrives when it's published.** If transport is slow, a handler that starts just after a
   publish is credited with a message that it may not have had yet.
+- **A lag is the same for all of a sensor's samples.** If the real delay varies, each age is off by as
+  much as its sample's delay differs from the lag.
 - **A run takes one of a queue's messages or all of them, and a full queue drops its oldest.** A
   handler that takes a few at a time can't be described.
 - **Inputs are taken to be empty when the trace begins.** So an early command may have reused a
@@ -167,6 +193,8 @@ and end with the figures that are handed to the code that prints them. They take
 - The readings that are found behind a command are exactly the samples joined to it by a chain of
   consumed messages, each listed once. `explain` and `readings` call it incomplete if, and only if,
   such a chain joins it to a run from before the trace.
+- A reading's age is the time since it was published plus its own sensor's lag, however many stages it
+  passed through. No other sensor's lag has a part in it.
 - A command's age for a sensor is that of the oldest of those readings, however they were reused, held
   or combined. A route's number of commands, stale count, worst command, and least, median, p95 and
   greatest age are those of these ages.
@@ -179,14 +207,16 @@ and end with the figures that are handed to the code that prints them. They take
 **Where the time went**
 
 - The path that `explain` follows is a real chain of runs from the oldest reading to the command. Its
-  delays are as defined above, add up to the reading's age, and are never negative.
+  delays are as defined above, add up to the reading's age less its lag, and are never negative.
 - Each of a route's mean waits is the mean over those paths, rounded down to a nanosecond. Apart from
-  that rounding, they add up to the mean age.
+  that rounding, they add up to the mean age less the lag.
+- The lag's row in either table, and its place in the total, are only tested.
 
 **Skew**
 
 - A run's skew is between two readings that really reached it, each the newest from its sensor that
-  did. No other sensor's newest comes before the first or after the second.
+  did. No other sensor's newest was taken before the first or after the second, and equal times go by
+  the trace's order.
 - Just the handlers with a limit and a measured run get figures. Their number of runs, count over the
   limit, worst run's readings, and least, median, p95 and greatest skew are those of these skews.
 
@@ -204,10 +234,11 @@ The rest is only tested:
 - The printed tables of `report` and `explain`, both kinds of CSV, the counts of reused, empty and
   backlogged runs, and the stalled, stale, skew, dropped, backlog, blind and incomplete findings are
   compared with a simulated robot whose messages carry their true readings. It has every kind of
-  input, ties, shuffled lines and runs from before the trace, and can log an impossible event.
+  input, lags, ties, shuffled lines and runs from before the trace, and can log an impossible event.
 - The advice on timers is tested by taking it: a simulated robot is run again with its timer moved,
   and has to save just what the report promised. Its other inputs have to wait longer by just what
-  the report named, or by less than a tenth of the period if it named nothing.
+  the report named, or by less than a tenth of the period if it named nothing. A lag has to leave the
+  advice as it was.
 - Reading the files has tests of its own, including the refusal of a line that's malformed, names
   something unknown or has the wrong writer. So have the other findings, the order of the mean waits'
   rows, the layout, and each command's speed on long traces with feedback loops, or with batches of
