@@ -150,9 +150,9 @@ return is refused, even within a comment.
 
 ## What's proved, and what's tested
 
-Apart from the first below, the proofs begin with the description and the events as they were read,
-and end with the figures that are handed to the code that prints them. They take the assumptions in
-[NOTES.md](NOTES.md) as given.
+The rules below are proved, taking the assumptions in [NOTES.md](NOTES.md) as given. Apart from the
+first rule, reading the two files is only tested. So is turning the figures into findings, tables and
+CSV.
 
 **A line of either file**
 
@@ -168,41 +168,42 @@ and end with the figures that are handed to the code that prints them. They take
 - The events are refused if, and only if, a handler starts while it's running, or publishes or ends
   after its run has ended. The refusal has the line of the earliest such event, the exit code is 1,
   and none of the four commands goes on to its report.
-- A handler is found to be idle if, and only if, none of the events is its own. Turning that into a
-  finding is only tested.
+- A handler is found to be idle if, and only if, none of the events is its own.
 
 **What a run consumes**
 
 - No run consumes a message that was published after it started.
 - A run gets the latest message on each of its `newest` inputs, the oldest that's waiting at each
   `queue`, and every one that's waiting at each `all`. Where none is waiting and there's a `hold`, it
-  gets the latest again, unless that's past the age. It gets nothing else.
+  gets the latest again, unless that's older than the `hold` allows. It gets nothing else.
 - An `all` input leaves nothing waiting when a run starts.
 - An input never goes back to an older message, and only `newest` or `hold` gives the same one to two
-  runs. It's only new to the first of them.
+  runs. That message is new to the first run, and reused by the rest.
 
 **What becomes of a message**
 
-- It's used at an input if a run read it there. Otherwise it's overwritten once another has reached a
-  `newest` input, dropped once as many as its depth have come after it, and waiting until then.
-- An input's four counts are of just those messages, and add up to the number that were published on
-  its topic. Once a message has stopped waiting, its fate never changes.
+- It's used at an input if a run read it there. Otherwise it's waiting, until it's overwritten by the
+  next message at a `newest` input, or dropped because later ones have filled the input's depth.
+- An input's counts of those four fates are right, and add up to the number of messages that were
+  published on its topic. Once a message has stopped waiting, its fate never changes.
 
 **Readings and their ages**
 
 - The readings that are found behind a command are exactly the samples joined to it by a chain of
-  consumed messages, each listed once. `explain` and `readings` call it incomplete if, and only if,
-  such a chain joins it to a run from before the trace.
+  consumed messages, each listed once.
+- For `explain` and `readings`, a command is incomplete if, and only if, such a chain joins it to a run
+  from before the trace. A complete one may still have reused a message from before the trace.
 - A reading's age is the time since it was published plus its own sensor's lag, however many stages it
   passed through. No other sensor's lag has a part in it.
-- A command's age for a sensor is that of the oldest of those readings, however they were reused, held
-  or combined. A route's number of commands, stale count, worst command, and least, median, p95 and
-  greatest age are those of these ages.
+- A command's age for a sensor is that of the sensor's oldest reading behind it, however the readings
+  were reused, held or combined.
+- A route, from one sensor to one motor, has the right number of commands, stale count, worst command,
+  and least, median, p95 and greatest age.
 - If a reading led to a command, there's a route from its sensor to that motor, and the route's
   greatest age is at least that reading's.
 - A route's reaction times, and its counts of answered and unanswered samples, are as defined above.
-- A route is found to be stalled if, and only if, it is as defined above, and with that very sample
-  and wait. Turning that into a finding is only tested.
+- A route is found to be stalled if, and only if, it meets the definition above. Its first unanswered
+  sample, and how long that waited, are right too.
 
 **Where the time went**
 
@@ -217,19 +218,23 @@ and end with the figures that are handed to the code that prints them. They take
 - A run's skew is between two readings that really reached it, each the newest from its sensor that
   did. No other sensor's newest was taken before the first or after the second, and equal times go by
   the trace's order.
-- Just the handlers with a limit and a measured run get figures. Their number of runs, count over the
-  limit, worst run's readings, and least, median, p95 and greatest skew are those of these skews.
+- A handler gets skew figures if, and only if, it has a `skew` limit and a run with readings from two
+  sensors or more. They have the right number of runs, count over the limit, worst run's readings, and
+  least, median, p95 and greatest skew.
 
 **Timers**
 
-- A shift that's advised is a whole number of microseconds, above zero and below the period, and the
-  saving that's named is at least a quarter of the period. That it really saves so much, and what it
-  costs at the timer's other inputs, are only tested.
+- A shift that's advised is a whole number of microseconds, above zero and below the timer's period.
+- Each piece of advice is checked before it's given, and is left out if the saving that it names is
+  under a quarter of the period.
+- These are only tested: working out the period, noticing an unlucky phase at all, that the shift
+  really saves so much, and what it costs at the timer's other inputs.
 
-Following a path is proved never to panic. Elsewhere the proofs are about runs that don't, and it's
-checked at run time that an index is in range, that a number fits, and that a route has a reaction.
+Following a path in `explain` is proved never to crash. The other proofs hold as long as the program
+doesn't crash, which it does if an index is out of range, a number doesn't fit, or a route has no
+reaction. Nothing is proved about speed.
 
-The rest is only tested:
+**What's only tested**
 
 - The printed tables of `report` and `explain`, both kinds of CSV, the counts of reused, empty and
   backlogged runs, and the stalled, stale, skew, dropped, backlog, blind and incomplete findings are
