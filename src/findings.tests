@@ -330,3 +330,12 @@ test "a skew may be too long for the clock" {
   lines = "0 publish gps; 9223372036854 publish lidar; 9223372036854 start plan"
   expect said(lagging("3600s", "0s"), lines)[0].ends_with("9223375636854.000 ms apart.")
 }
+
+test "a sensor that dies behind a hold starves the runs that come after its age" {
+  description = reflex("all") + "; reads gps queue hold 500ms; sensor gps"
+  lines = List.filled_by(600, n => "{n * 100} publish eye;" + run(n * 100 + 50, "walk", "leg"))
+  expect said(description, "0 publish gps; 500 publish gps; 1000 publish gps;" + lines.join(""))
+    == [
+      "starved gps -> walk: 585 of 600 runs got nothing, as the held message was over 500.000 ms old.",
+    ]
+}

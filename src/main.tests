@@ -407,6 +407,8 @@ test "a held message counts as reused until it's too old" with scenarios {
 
   expected = """
     Findings
+      starved     gps -> fuse: 1 of 7 runs got nothing, as the held message was over
+                  50.000 ms old.
       backlog     gps -> fuse: 1 of 3 used messages had to wait while a run took an
                   older one.
       blind       wheels: 2 of 7 commands used no reading at all.
@@ -818,6 +820,73 @@ test "a skew is between when its readings were taken" with scenarios {
       camera -> map          3     3            0        0        0       0      0
       imu -> map             3     3            0        0        0       0      0
       imu -> drive           3     3            0        0        0       0      0
+    """
+
+  expect_output("report bot.robot bot.trace", description, lines, expected)
+}
+
+test "runs that were refused a held message for its age are reported, even if messages resume"
+    with scenarios {
+  description = """
+    sensor imu
+    sensor gps stale 1s lag 100ms
+    motor wheels
+    handler fuse skew 1s
+      reads imu all
+      reads gps queue hold 500ms
+      writes wheels
+    """
+
+  lines = """
+    0.045 publish imu
+    0.050 start fuse; 0.051 publish wheels; 0.051 end fuse
+    0.100 publish gps; 0.145 publish imu
+    0.150 start fuse; 0.151 publish wheels; 0.151 end fuse
+    0.595 publish imu
+    0.600 start fuse; 0.601 publish wheels; 0.601 end fuse
+    0.605 publish imu
+    0.610 start fuse; 0.611 publish wheels; 0.611 end fuse
+    0.995 publish imu
+    1.000 start fuse; 1.001 publish wheels; 1.001 end fuse
+    1.300 publish gps; 1.345 publish imu
+    1.350 start fuse; 1.351 publish wheels; 1.351 end fuse
+    1.895 publish imu
+    1.900 start fuse; 1.901 publish wheels; 1.901 end fuse
+    """
+
+  expected = """
+    Findings
+      starved     gps -> fuse: 3 of 7 runs got nothing, as the held message was over
+                  500.000 ms old.
+
+    Reaction time, from a sample to the first command that reflects it (ms)
+      route          answered  unanswered      min   median      p95      max
+      imu -> wheels         7           0    6.000    6.000    6.000    6.000
+      gps -> wheels         2           0  151.000  151.000  151.000  151.000
+
+    Age of the oldest reading behind each command (ms)
+      route          commands  stale      min   median      p95      max  worst
+      imu -> wheels         7      -    6.000    6.000    6.000    6.000     #1
+      gps -> wheels         3      0  151.000  151.000  601.000  601.000     #3
+
+    Where that age accumulated: imu -> wheels (mean ms)
+      input        unread  reused  running  total
+      imu -> fuse   5.000   0.000    1.000  6.000
+
+    Where that age accumulated: gps -> wheels (mean ms)
+      input        unread   reused  running    total
+      gps lag           -        -        -  100.000
+      gps -> fuse  50.000  150.000    1.000  201.000
+      total        50.000  150.000    1.000  301.000
+
+    Skew between the sensors that a run combined (ms)
+      handler  runs  over      min   median      p95      max
+      fuse        3     0  145.000  145.000  595.000  595.000
+
+    What became of each message (reused and empty count runs)
+      input        delivered  used  overwritten  dropped  waiting  reused  empty
+      imu -> fuse          7     7            0        0        0       0      0
+      gps -> fuse          2     2            0        0        0       1      4
     """
 
   expect_output("report bot.robot bot.trace", description, lines, expected)
