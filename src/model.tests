@@ -44,6 +44,7 @@ data Slot {
   fates: List<Text> = [],
   reused: Int = 0,
   empty: Int = 0,
+  refused: Int = 0,  // The runs that found the held packet too old.
   backlogged: Int = 0,
 }
 
@@ -144,6 +145,7 @@ fn World.start(edit self, handler: Str) {
         job.got.push(copy packet)
       } else {
         slot.empty += 1
+        if slot.held is not none { slot.refused += 1 }
       }
 
       continue
@@ -543,6 +545,31 @@ test "the report prints each input's counts, losses and backlog" (seed: u64, ste
   expect body(printed, "What became of each message") == counts
   expect findings(printed, "dropped") == losses
   expect findings(printed, "backlog") == backlogs
+}
+
+test "just the inputs that were starved are reported, straight after the skews" (
+  seed: u64,
+  steps: u8,
+) {
+  world = lived(seed, steps)
+  (robot, history) = played(world.description, world.trace())
+  printed = report.summary(robot, history)
+  var starved = List<Text>()
+  for slot in world.slots {
+    name = "{slot.topic} -> {slot.handler}"
+    starts = world.lines.count(line => line.text == "start {slot.handler}")
+    runs = starts.with_noun("run", "runs")
+    if slot.refused > 0 and slot.hold_limit is some(limit) {
+      starved.push(
+        "{name}: {slot.refused} of {runs} got nothing, as the held message was over {limit}.000 ms old."
+      )
+    }
+  }
+
+  expect findings(printed, "starved") == starved
+  ahead = ["stalled", "stale", "skew"].sum(kind => findings(printed, kind).size)
+  expect all_findings(printed)[ahead..ahead + starved.size]
+    .all(line => line.starts_with("starved "))
 }
 
 test "the report counts the commands that are blind or incomplete" (seed: u64, steps: u8) {
