@@ -22,7 +22,9 @@ None.
     did.
 13. A lag adds just its own length to the age of each of that sensor's readings, however many stages
     they pass through, and nothing to another sensor's.
-14. A description with no lag gets the same answers as it did before `lag` was added, as quickly.
+14. A description with no lag gets the same answers as it did before `lag` was added, as quickly,
+    except where the rules below this one say otherwise. Those hold with or without a lag.
+15. An input is called starved exactly when a run was refused its held message for its age.
 
 ## Other rules
 - A message arrives when it's published.
@@ -66,6 +68,7 @@ None.
 - A skew is over if it's above its handler's limit before rounding. `skew` findings come straight
   after the `stale` ones, in the description's order. Each names the first run with the greatest skew,
   by its earliest reading and then its latest. Equal times go by the trace's order.
+- `starved` findings come straight after the `skew` ones, in the description's order of inputs.
 - A command with no reading from a sensor is left out of that route's ages.
 - A finding's counts have commas between the thousands. Message numbers, lengths, tables and CSV don't.
 - Percentiles go by nearest rank. Lengths are rounded to a microsecond, except in CSV.

@@ -47,6 +47,10 @@ Where that age accumulated: camera -> wheels (mean ms)
 - A run's **skew** is the time from the first taken to the last taken of each sensor's newest known
   reading behind it. It's measured if the run had two sensors or more, and its handler has a `skew`
   limit.
+- An input is **starved** if a run found nothing waiting there, and was refused the held message for
+  being older than its `hold` allows, even if messages came again later. The finding counts those runs
+  out of the handler's recorded starts: "gps -> fuse: 585 of 600 runs got nothing, as the held message
+  was over 500.000 ms old." No other empty run is starved, such as one before the input's first message.
 - A handler is **idle** if it never starts, publishes or ends in the trace.
 
 To see one command's readings, and the path of each sensor's oldest:

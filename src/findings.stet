@@ -4,6 +4,7 @@ import ./lineage
 import ./robot { InputId, Robot }
 import ./routes { Route }
 import ./skews { Skew }
+import ./starvation
 import ./timers
 import ./times { millis }
 import ./usage { Usage }
@@ -12,6 +13,7 @@ pub type Kind =
   | stalled
   | stale
   | skew
+  | starved
   | dropped
   | backlog
   | phase
@@ -27,6 +29,10 @@ pub fn all(robot: Robot, history: History, joined: [Route], measured: [Skew]) ->
   var found = joined.filter_map(route => stalled(robot, history, route))
   found.append(joined.filter_map(route => stale(robot, history, route)))
   found.append(measured.filter_map(skew => skewed(robot, history, skew)))
+  for input: InputId, _ in robot.inputs {
+    if starved(robot, history, input) is some(finding) { found.push(finding) }
+  }
+
   for input: InputId, _ in robot.inputs { found.append(at_input(robot, history, input)) }
 
   for handler in history.idle {
@@ -69,6 +75,17 @@ fn skewed(robot: Robot, history: History, skew: Skew) -> Finding? {
     + "over {millis(skew.limit)} ms apart. The worst had {earliest.topic.name} #{earliest.number} "
     + "and {latest.topic.name} #{latest.number}, {millis(skew.lengths.max)} ms apart."
   Finding { kind: :skew, text }
+}
+
+fn starved(robot: Robot, history: History, input: InputId) -> Finding? {
+  lack = try starvation.of(history, input)
+  reason = match lack.cause {
+    :too_old(limit) => "the held message was over {millis(limit)} ms old"
+  }
+
+  text = "{robot.input_name(input)}: {share(lack.starved_count, lack.run_count, "run")} "
+    + "got nothing, as {reason}."
+  Finding { kind: :starved, text }
 }
 
 fn at_input(robot: Robot, history: History, input: InputId) -> List<Finding> {
