@@ -212,6 +212,9 @@ test "each cost of a tenth of the period is named, in the description's order" {
       + " It would add about 10.000 ms at sonar -> plan."
       + " It would add about 60.000 ms at lidar -> plan.",
   ]
+
+  expect said(description, lines)[0]
+    == "starved gps -> plan: 12 of 12 runs got nothing, as its topic had no messages."
 }
 
 test "one message is enough for a cost, unless no run would get it after the shift" {
@@ -338,4 +341,31 @@ test "a sensor that dies behind a hold starves the runs that come after its age"
     == [
       "starved gps -> walk: 585 of 600 runs got nothing, as the held message was over 500.000 ms old.",
     ]
+}
+
+test "any kind of input is starved by a topic with no messages, even a sensor or a motor" {
+  topic = each("ear", "map", "arm")
+  policy = each("newest", "queue", "all 2", "queue hold", "all hold 1ms")
+  description = reflex("newest")
+    + "; reads {topic} {policy};"
+    + "sensor ear; motor arm; handler chart; writes map; writes arm"
+
+  // The run that began before the trace isn't counted.
+  lines = "0 end walk; 0 publish eye;" + List.filled_by(1001, n => run(n, "walk", "leg")).join("")
+  expect said(description, lines) == [
+    "starved {topic} -> walk: 1,001 of 1,001 runs got nothing, as its topic had no messages.",
+    "idle chart: it never ran.",
+    "unused ear: no reading reached a motor.",
+    "silent arm: it got no commands.",
+  ]
+}
+
+test "an input isn't starved if its topic's only message comes after the last run" {
+  description = reflex("newest") + "; reads leg {each("newest", "queue", "all hold 0ms")}"
+  expect said(description, "0 publish eye;" + run(1, "walk", "leg")).is_empty()
+}
+
+test "a handler whose only run began before the trace isn't starved" {
+  description = reflex("newest") + "; handler chart; reads map newest; writes map"
+  expect said(description, "0 end chart; 0 publish eye;" + run(1, "walk", "leg")).is_empty()
 }
