@@ -550,15 +550,28 @@ test "the report prints each input's counts, losses and backlog" (seed: u64, ste
 test "just the inputs that were starved are reported, straight after the skews" (
   seed: u64,
   steps: u8,
+  is_brief: Bool,
 ) {
-  world = lived(seed, steps)
+  var world = lived(seed, steps), starved = List<Text>()
+
+  // In a brief session, many topics have no messages, and some handlers never start.
+  if is_brief {
+    var rng = random.new(seed)
+    world = World {}
+    world.wire(edit rng)
+    for _ in 0..=steps % 16 { world.step(edit rng) }
+  }
+
   (robot, history) = played(world.description, world.trace())
   printed = report.summary(robot, history)
-  var starved = List<Text>()
   for slot in world.slots {
     name = "{slot.topic} -> {slot.handler}"
     starts = world.lines.count(line => line.text == "start {slot.handler}")
     runs = starts.with_noun("run", "runs")
+    if starts > 0 and world.sent.all(packet => packet.topic != slot.topic) {
+      starved.push("{name}: {starts} of {runs} got nothing, as its topic had no messages.")
+    }
+
     if slot.refused > 0 and slot.hold_limit is some(limit) {
       starved.push(
         "{name}: {slot.refused} of {runs} got nothing, as the held message was over {limit}.000 ms old."
