@@ -24,7 +24,8 @@ None.
     they pass through, and nothing to another sensor's.
 14. A description with no lag gets the same answers as it did before `lag` was added, as quickly,
     except where the rules below this one say otherwise. Those hold with or without a lag.
-15. An input is called starved exactly when a run was refused its held message for its age.
+15. An input is called starved exactly when its handler started and its topic had no messages, or a
+    run was refused its held message for its age.
 
 ## Other rules
 - A message arrives when it's published.

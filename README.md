@@ -50,7 +50,9 @@ Where that age accumulated: camera -> wheels (mean ms)
 - An input is **starved** if a run found nothing waiting there, and was refused the held message for
   being older than its `hold` allows, even if messages came again later. The finding counts those runs
   out of the handler's recorded starts: "gps -> fuse: 585 of 600 runs got nothing, as the held message
-  was over 500.000 ms old." No other empty run is starved, such as one before the input's first message.
+  was over 500.000 ms old." An input of any kind is starved too if its handler started, and its topic
+  has no message anywhere in the trace. No other empty run is starved, such as one that came before
+  the input's first message.
 - A handler is **idle** if it never starts, publishes or ends in the trace.
 
 To see one command's readings, and the path of each sensor's oldest:

@@ -80,6 +80,7 @@ fn skewed(robot: Robot, history: History, skew: Skew) -> Finding? {
 fn starved(robot: Robot, history: History, input: InputId) -> Finding? {
   lack = try starvation.of(history, input)
   reason = match lack.cause {
+    :no_messages => "its topic had no messages"
     :too_old(limit) => "the held message was over {millis(limit)} ms old"
   }
 

@@ -58,8 +58,11 @@ test "gaps in the chain are pointed out" {
   unused: Text = "unused eye: no reading reached a motor."
   expect said(reflex("newest"), "0 publish eye")
     == ["idle walk: it never ran.", unused, "silent leg: it got no commands."]
-  expect said(reflex("newest"), run(0, "walk", "leg"))
-    == [unused, "blind leg: 1 of 1 command used no reading at all."]
+  expect said(reflex("newest"), run(0, "walk", "leg")) == [
+    "starved eye -> walk: 1 of 1 run got nothing, as its topic had no messages.",
+    unused,
+    "blind leg: 1 of 1 command used no reading at all.",
+  ]
 }
 
 test "a fresh reading doesn't hide a value of unknown age" {
