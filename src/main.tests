@@ -1108,3 +1108,39 @@ test "starved inputs come straight after the skews, in the description's order" 
 
   expect_output("report bot.robot bot.trace", description, lines, expected)
 }
+
+test "a loop that's fed by a run from before the trace has incomplete commands" with scenarios {
+  description = """
+    sensor goal
+    motor wheels
+    handler clock
+      writes tick
+    handler plan
+      reads goal newest
+      reads tick newest
+      reads path newest
+      writes path
+      writes wheels
+    """
+
+  lines = """
+    0.000 publish goal; 0.010 publish tick
+    0.010 start plan; 0.010 publish path; 0.010 publish wheels; 0.010 end plan
+    0.020 publish tick
+    0.020 start plan; 0.020 publish path; 0.020 publish wheels; 0.020 end plan
+    0.030 publish tick
+    0.030 start plan; 0.030 publish path; 0.030 publish wheels; 0.030 end plan
+    0.040 publish tick
+    0.040 start plan; 0.040 publish path; 0.040 publish wheels; 0.040 end plan
+    """
+
+  expected = """
+    motor,command,sent_s,sensor,sample,sampled_s,age_ms,stale,complete
+    wheels,1,0.010,goal,1,0.000,10.000000,false,false
+    wheels,2,0.020,goal,1,0.000,20.000000,false,false
+    wheels,3,0.030,goal,1,0.000,30.000000,false,false
+    wheels,4,0.040,goal,1,0.000,40.000000,false,false
+    """
+
+  expect_output("readings bot.robot bot.trace", description, lines, expected)
+}
