@@ -26,6 +26,7 @@ None.
     except where the rules below this one say otherwise. Those hold with or without a lag.
 15. An input is called starved exactly when its handler started and its topic had no messages, or a
     run was refused its held message for its age.
+16. Where each command has few readings, the time that `readings` takes grows in step with the trace.
 
 ## Other rules
 - A message arrives when it's published.

@@ -173,21 +173,20 @@ pub data Behind {
   is_complete: Bool,          // False if a run from before the trace may have added others.
 }
 
-// An origin is a message that no recorded run published: a sample, or an unknown run's output.
-spec fn is_origin_of(history: History, origin: MessageId, message: MessageId) -> Bool {
-  origin < history.messages.size
-    and history.messages[origin].source is not :run(_)
-    and leads_to(history, origin, message)
+spec fn is_reading_of(history: History, reading: MessageId, message: MessageId) -> Bool {
+  reading < history.messages.size
+    and history.messages[reading].source is :sensor(_)
+    and leads_to(history, reading, message)
 }
 
-// All the origins behind some runs, so that a search needn't go back any further than those.
+// All the readings behind some runs, so that a search needn't go back any further than those.
 type Shortcuts = Map<RunId, List<MessageId>>
 
 spec fn are_true(history: History, shortcuts: Shortcuts) -> Bool {
-  every run, origins in shortcuts {
+  every run, readings in shortcuts {
     run < history.runs.size and every id: MessageId {
-      origins.has(id)
-        == any got in history.runs[run].reads { is_origin_of(history, id, got.message) }
+      readings.has(id)
+        == any got in history.runs[run].reads { is_reading_of(history, id, got.message) }
     }
   }
 }
@@ -196,13 +195,16 @@ spec fn are_true(history: History, shortcuts: Shortcuts) -> Bool {
 // whole trace so far, however few readings that holds, so a search leaves shortcuts for the next.
 pub type Tracer {
   pub readonly history: read History,
+  has_unknown: List<Bool>,  // For each message, whether a run from before the trace led to it.
   shortcuts: Shortcuts = Map(),
-  weight: Int = 0,               // How many shortcuts there are, plus the origins in them.
+  weight: Int = 0,               // How many shortcuts there are, plus the readings in them.
   wanted: List<MessageId> = [],  // These get shortcuts before the next search.
 }
   claim are_true(@history, @shortcuts)
 
-pub fn Tracer.new(history: History) -> Tracer { Tracer { history } }
+pub fn Tracer.new(history: History) -> Tracer {
+  Tracer { history, has_unknown: descendants(history, source => source is :before_trace) }
+}
 
 pub fn Tracer.readings_behind(edit self, command: MessageId) -> Behind {
   require command < @history.messages.size
@@ -230,13 +232,10 @@ pub fn Tracer.readings_behind(edit self, command: MessageId) -> Behind {
   }
 
   found = ancestors(@history, @shortcuts, command)
-  origins = origins_among(@history, found)
-  @wanted = worth_shortcuts(found, origins)
+  readings = readings_among(@history, found)
+  @wanted = worth_shortcuts(found, readings)
 
-  Behind {
-    readings: origins.filter(id => @history.messages[id].source is :sensor(_)).sorted(),
-    is_complete: origins.all(id => @history.messages[id].source is not :before_trace),
-  }
+  Behind { readings: readings.sorted(), is_complete: not @has_unknown[command] }
 }
 
 // A search has to take this many steps for each unit of weight that it adds.
@@ -244,8 +243,8 @@ const steps_per_weight = 8
 
 // Later searches will come by way of the nearest messages. The longer this one was for what it
 // found, the more of them get a shortcut.
-fn worth_shortcuts(found: [MessageId], origins: [MessageId]) -> List<MessageId> {
-  copy found[..found.size / (steps_per_weight * (origins.size + 1))]
+fn worth_shortcuts(found: [MessageId], readings: [MessageId]) -> List<MessageId> {
+  copy found[..found.size / (steps_per_weight * (readings.size + 1))]
 }
 
 // Starts afresh once the shortcuts outweigh the trace, which takes many times its length in steps.
@@ -256,20 +255,20 @@ fn Tracer.add_shortcut(edit self, message: MessageId) -> List<MessageId> {
   :run(run) = @history.messages[message].source else return []
   if @shortcuts.has(run) { return [] }
   found = ancestors(@history, @shortcuts, message)
-  origins = origins_among(@history, found)
-  nearest = worth_shortcuts(found, origins)
+  readings = readings_among(@history, found)
+  nearest = worth_shortcuts(found, readings)
   if @weight > @history.messages.size {
     @shortcuts.clear()
     @weight = 0
   }
 
-  @weight += 1 + origins.size
-  @shortcuts[run] = origins
+  @weight += 1 + readings.size
+  @shortcuts[run] = readings
   nearest
 }
 
-fn origins_among(history: History, messages: [MessageId]) -> List<MessageId> {
-  messages.filter(id => history.messages[id].source is not :run(_))
+fn readings_among(history: History, messages: [MessageId]) -> List<MessageId> {
+  messages.filter(id => history.messages[id].source is :sensor(_))
 }
 
 // Returns a message and those that led to it, nearest first, apart from any that a shortcut skips.
@@ -278,7 +277,7 @@ fn ancestors(history: History, shortcuts: Shortcuts, message: MessageId) -> List
   proved require are_true(history, shortcuts)
   claim every other in result { leads_to(history, other, message) }
   claim every other: MessageId {
-    if is_origin_of(history, other, message) { result.has(other) }
+    if is_reading_of(history, other, message) { result.has(other) }
   }
 
   claim every other in result { result.count_of(other) == 1 }
@@ -310,7 +309,7 @@ fn ancestors(history: History, shortcuts: Shortcuts, message: MessageId) -> List
   }
 
   prove every other: MessageId {
-    if is_origin_of(history, other, message) { found.has(other) }
+    if is_reading_of(history, other, message) { found.has(other) }
   } by {
     nothing_is_missed(history, found, other, message)
   }
@@ -318,7 +317,7 @@ fn ancestors(history: History, shortcuts: Shortcuts, message: MessageId) -> List
   found
 }
 
-// Returns a run's origins if it has a shortcut, and otherwise what it consumed.
+// Returns a run's readings if it has a shortcut, and otherwise what it consumed.
 fn step_back(history: History, shortcuts: Shortcuts, run: RunId) -> List<MessageId> {
   require run < history.runs.size
   proved require are_true(history, shortcuts)
@@ -339,12 +338,12 @@ spec fn is_run_followed_up(history: History, found: [MessageId], run: RunId) -> 
   }
 }
 
-// Whether each origin behind a message is found, or is behind an earlier message that's found.
+// Whether each reading behind a message is found, or is behind an earlier message that's found.
 spec fn is_followed_up(history: History, found: [MessageId], message: MessageId) -> Bool {
-  every origin: MessageId {
-    if origin != message and is_origin_of(history, origin, message) {
-      found.has(origin)
-        or any earlier in found { earlier < message and leads_to(history, origin, earlier) }
+  every reading: MessageId {
+    if reading != message and is_reading_of(history, reading, message) {
+      found.has(reading)
+        or any earlier in found { earlier < message and leads_to(history, reading, earlier) }
     }
   }
 }
@@ -368,7 +367,7 @@ proof fn nothing_is_missed(
   last: MessageId,
 ) {
   require every message in found { is_followed_up(history, found, message) }
-  claim if found.has(last) and is_origin_of(history, first, last) { found.has(first) }
+  claim if found.has(last) and is_reading_of(history, first, last) { found.has(first) }
   decreases last
 
   if found.first_where(earlier => earlier < last and leads_to(history, first, earlier))
