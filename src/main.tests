@@ -1144,3 +1144,55 @@ test "a loop that's fed by a run from before the trace has incomplete commands" 
 
   expect_output("readings bot.robot bot.trace", description, lines, expected)
 }
+
+test "a planner that looks over its past commands lists each goal once" with scenarios {
+  description = """
+    sensor goal
+    motor wheels
+    handler plan
+      reads goal newest
+      reads wheels all
+      writes path
+    handler smooth
+      reads path newest
+      reads speed newest
+      writes speed
+    handler drive
+      reads speed newest
+      writes wheels
+    """
+
+  lines = """
+    0.000 publish goal
+    0.000 start plan; 0.000 publish path; 0.000 end plan
+    0.000 start smooth; 0.000 publish speed; 0.000 end smooth
+    0.000 start drive; 0.000 publish wheels; 0.000 end drive
+    0.010 start smooth; 0.010 publish speed; 0.010 end smooth
+    0.010 start drive; 0.010 publish wheels; 0.010 end drive
+    0.020 start plan; 0.020 publish path; 0.020 end plan
+    0.020 start smooth; 0.020 publish speed; 0.020 end smooth
+    0.020 start drive; 0.020 publish wheels; 0.020 end drive
+    0.030 start smooth; 0.030 publish speed; 0.030 end smooth
+    0.030 start drive; 0.030 publish wheels; 0.030 end drive
+    0.040 publish goal
+    0.040 start plan; 0.040 publish path; 0.040 end plan
+    0.040 start smooth; 0.040 publish speed; 0.040 end smooth
+    0.040 start drive; 0.040 publish wheels; 0.040 end drive
+    0.050 start smooth; 0.050 publish speed; 0.050 end smooth
+    0.050 start drive; 0.050 publish wheels; 0.050 end drive
+    """
+
+  expected = """
+    motor,command,sent_s,sensor,sample,sampled_s,age_ms,stale,complete
+    wheels,1,0.000,goal,1,0.000,0.000000,false,true
+    wheels,2,0.010,goal,1,0.000,10.000000,false,true
+    wheels,3,0.020,goal,1,0.000,20.000000,false,true
+    wheels,4,0.030,goal,1,0.000,30.000000,false,true
+    wheels,5,0.040,goal,1,0.000,40.000000,false,true
+    wheels,5,0.040,goal,2,0.040,0.000000,false,true
+    wheels,6,0.050,goal,1,0.000,50.000000,false,true
+    wheels,6,0.050,goal,2,0.040,10.000000,false,true
+    """
+
+  expect_output("readings bot.robot bot.trace", description, lines, expected)
+}

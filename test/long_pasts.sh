@@ -34,3 +34,41 @@ awk 'BEGIN {
 }' > trace
 
 expect_rows 90000 wheels,90000,900.000,goal,1,0.000,900000.000000,false,false
+
+# A planner looks over all the commands since its last run.
+cat > robot << END
+sensor goal
+motor wheels
+handler plan
+  reads goal newest
+  reads wheels all
+  writes path
+handler smooth
+  reads path newest
+  reads speed newest
+  writes speed
+handler drive
+  reads speed newest
+  writes wheels
+END
+
+# Takes the trace's length, and how often `plan` runs, in seconds.
+planning() {
+  awk -v seconds="$1" -v period="$2" 'BEGIN {
+    for (n = 0; n < seconds * 100; n++) {
+      at = n "e-2"
+      if (n % 30000 == 0) print at, "publish goal"
+      if (n % (period * 100) == 0) print at, "start plan\n" at, "publish path\n" at, "end plan"
+      print at, "start smooth\n" at, "publish speed\n" at, "end smooth"
+      print at, "start drive\n" at, "publish wheels\n" at, "end drive"
+    }
+  }' > trace
+}
+
+planning 1800 60
+expect_rows 630000 wheels,180000,1799.990,goal,6,1500.000,299990.000000,false,true
+
+for period in 60 300; do
+  planning 3600 $period
+  expect_rows 2340000 wheels,360000,3599.990,goal,12,3300.000,299990.000000,false,true
+done
