@@ -196,14 +196,24 @@ spec fn are_true(history: History, shortcuts: Shortcuts) -> Bool {
 pub type Tracer {
   pub readonly history: read History,
   has_unknown: List<Bool>,  // For each message, whether a run from before the trace led to it.
+  seen: List<Bool>,         // A search marks messages here, and clears its marks when it ends.
   shortcuts: Shortcuts = Map(),
   weight: Int = 0,               // How many shortcuts there are, plus the readings in them.
   wanted: List<MessageId> = [],  // These get shortcuts before the next search.
 }
   claim are_true(@history, @shortcuts)
+  claim is_clear(@history, @seen)
+
+spec fn is_clear(history: History, seen: [Bool]) -> Bool {
+  seen.size == history.messages.size and every is_seen in seen { not is_seen }
+}
 
 pub fn Tracer.new(history: History) -> Tracer {
-  Tracer { history, has_unknown: descendants(history, source => source is :before_trace) }
+  Tracer {
+    history,
+    has_unknown: descendants(history, source => source is :before_trace),
+    seen: List.filled(history.messages.size, false),
+  }
 }
 
 pub fn Tracer.readings_behind(edit self, command: MessageId) -> Behind {
@@ -231,7 +241,7 @@ pub fn Tracer.readings_behind(edit self, command: MessageId) -> Behind {
     for earlier in @add_shortcut(message).sorted() { _ = @add_shortcut(earlier) }
   }
 
-  found = ancestors(@history, @shortcuts, command)
+  found = ancestors(@history, @shortcuts, edit @seen, command)
   readings = readings_among(@history, found)
   @wanted = worth_shortcuts(found, readings)
 
@@ -254,7 +264,7 @@ fn Tracer.add_shortcut(edit self, message: MessageId) -> List<MessageId> {
 
   :run(run) = @history.messages[message].source else return []
   if @shortcuts.has(run) { return [] }
-  found = ancestors(@history, @shortcuts, message)
+  found = ancestors(@history, @shortcuts, edit @seen, message)
   readings = readings_among(@history, found)
   nearest = worth_shortcuts(found, readings)
   if @weight > @history.messages.size {
@@ -272,9 +282,16 @@ fn readings_among(history: History, messages: [MessageId]) -> List<MessageId> {
 }
 
 // Returns a message and those that led to it, nearest first, apart from any that a shortcut skips.
-fn ancestors(history: History, shortcuts: Shortcuts, message: MessageId) -> List<MessageId> {
+fn ancestors(
+  history: History,
+  shortcuts: Shortcuts,
+  edit seen: List<Bool>,
+  message: MessageId,
+) -> List<MessageId> {
   require message < history.messages.size
   proved require are_true(history, shortcuts)
+  proved require is_clear(history, seen)
+  claim is_clear(history, seen)
   claim every other in result { leads_to(history, other, message) }
   claim every other: MessageId {
     if is_reading_of(history, other, message) { result.has(other) }
@@ -282,10 +299,11 @@ fn ancestors(history: History, shortcuts: Shortcuts, message: MessageId) -> List
 
   claim every other in result { result.count_of(other) == 1 }
 
-  var found: List<MessageId> = [message], seen = Set.of([message]), done = 0
-  var large_runs = Set<RunId>()
+  var found: List<MessageId> = [message], done = 0, large_runs = Set<RunId>()
+  seen[message] = true
   while done < found.size {
-    invariant every other: MessageId { seen.has(other) == found.has(other) }
+    invariant seen.size == history.messages.size
+    invariant every other, is_seen in seen { is_seen == found.has(other) }
     invariant every other in found { found.count_of(other) == 1 }
     invariant every other in found { leads_to(history, other, message) }
     invariant every other in found[..done] { is_followed_up(history, found, other) }
@@ -297,7 +315,10 @@ fn ancestors(history: History, shortcuts: Shortcuts, message: MessageId) -> List
       steps = step_back(history, shortcuts, run)
       for earlier in steps {
         proof leads_on(history, earlier, effect, message)
-        if seen.add(earlier) { found.push(earlier) }
+        if not seen[earlier] {
+          seen[earlier] = true
+          found.push(earlier)
+        }
       }
 
       prove every earlier in steps { found.has(earlier) }
@@ -314,6 +335,7 @@ fn ancestors(history: History, shortcuts: Shortcuts, message: MessageId) -> List
     nothing_is_missed(history, found, other, message)
   }
 
+  for other in found { seen[other] = false }
   found
 }
 
