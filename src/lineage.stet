@@ -1,4 +1,5 @@
 // Follows messages back to the sensor readings behind them.
+import ./cuts
 import ./history { History, Read, Source, transit }
 import ./inbox { MessageId, RunId }
 import ./robot { Robot, TopicId, lag_of }
@@ -192,14 +193,13 @@ spec fn are_true(history: History, shortcuts: Shortcuts) -> Bool {
 }
 
 // Finds the readings behind one command after another. In a feedback loop each descends from the
-// whole trace so far, however few readings that holds, so a search leaves shortcuts for the next.
+// whole trace so far, however few readings that holds, so long searches leave shortcuts.
 pub type Tracer {
   pub readonly history: read History,
   has_unknown: List<Bool>,  // For each message, whether a run from before the trace led to it.
   seen: List<Bool>,         // A search marks messages here, and clears its marks when it ends.
   shortcuts: Shortcuts = Map(),
-  weight: Int = 0,               // How many shortcuts there are, plus the readings in them.
-  wanted: List<MessageId> = [],  // These get shortcuts before the next search.
+  planner: cuts.Planner = cuts.Planner.new(),
 }
   claim are_true(@history, @shortcuts)
   claim is_clear(@history, @seen)
@@ -235,71 +235,51 @@ pub fn Tracer.readings_behind(edit self, command: MessageId) -> Behind {
   claim result.readings.is_sorted()
     and every id in result.readings { result.readings.count_of(id) == 1 }
 
-  // The oldest go first, since the rest may use their shortcuts.
-  for message in @wanted.sorted() {
-    // A large batch can take up all of `wanted`, and leave out the past that its messages share.
-    for earlier in @add_shortcut(message).sorted() { _ = @add_shortcut(earlier) }
-  }
+  search = ancestors(@history, @shortcuts, edit @seen, command)
+  readings = readings_among(@history, search.found).sorted()
+  @planner.record(search.found, search.steps, readings.size)
 
-  found = ancestors(@history, @shortcuts, edit @seen, command)
-  readings = readings_among(@history, found)
-  @wanted = worth_shortcuts(found, readings)
+  // The oldest go first, so each of these searches stops at the shortcuts before it.
+  wanted = @planner.take_wanted(@history, run => @shortcuts.has(run))
+  for message in wanted { @add_shortcut(message) }
 
-  Behind { readings: readings.sorted(), is_complete: not @has_unknown[command] }
+  Behind { readings, is_complete: not @has_unknown[command] }
 }
 
-// A search has to take this many steps for each unit of weight that it adds.
-const steps_per_weight = 8
-
-// Later searches will come by way of the nearest messages. The longer this one was for what it
-// found, the more of them get a shortcut.
-fn worth_shortcuts(found: [MessageId], readings: [MessageId]) -> List<MessageId> {
-  copy found[..found.size / (steps_per_weight * (readings.size + 1))]
-}
-
-// Starts afresh once the shortcuts outweigh the trace, which takes many times its length in steps.
-// Returns the messages that its own search shows to be worth one.
-fn Tracer.add_shortcut(edit self, message: MessageId) -> List<MessageId> {
+fn Tracer.add_shortcut(edit self, message: MessageId) {
   require message < @history.messages.size
 
-  :run(run) = @history.messages[message].source else return []
-  if @shortcuts.has(run) { return [] }
-  found = ancestors(@history, @shortcuts, edit @seen, message)
-  readings = readings_among(@history, found)
-  nearest = worth_shortcuts(found, readings)
-  if @weight > @history.messages.size {
-    @shortcuts.clear()
-    @weight = 0
-  }
-
-  @weight += 1 + readings.size
-  @shortcuts[run] = readings
-  nearest
+  :run(run) = @history.messages[message].source else return
+  search = ancestors(@history, @shortcuts, edit @seen, message)
+  @shortcuts[run] = readings_among(@history, search.found)
 }
 
 fn readings_among(history: History, messages: [MessageId]) -> List<MessageId> {
   messages.filter(id => history.messages[id].source is :sensor(_))
 }
 
-// Returns a message and those that led to it, nearest first, apart from any that a shortcut skips.
+// `steps` counts each time that a message was reached, even if it had been found already.
+type Search { found: List<MessageId>, steps: Int }
+
+// Finds a message and those that led to it, apart from any that a shortcut skips.
 fn ancestors(
   history: History,
   shortcuts: Shortcuts,
   edit seen: List<Bool>,
   message: MessageId,
-) -> List<MessageId> {
+) -> Search {
   require message < history.messages.size
   proved require are_true(history, shortcuts)
   proved require is_clear(history, seen)
   claim is_clear(history, seen)
-  claim every other in result { leads_to(history, other, message) }
+  claim every other in result.found { leads_to(history, other, message) }
   claim every other: MessageId {
-    if is_reading_of(history, other, message) { result.has(other) }
+    if is_reading_of(history, other, message) { result.found.has(other) }
   }
 
-  claim every other in result { result.count_of(other) == 1 }
+  claim every other in result.found { result.found.count_of(other) == 1 }
 
-  var found: List<MessageId> = [message], done = 0, large_runs = Set<RunId>()
+  var found: List<MessageId> = [message], done = 0, steps = 0, large_runs = Set<RunId>()
   seen[message] = true
   while done < found.size {
     invariant seen.size == history.messages.size
@@ -312,8 +292,9 @@ fn ancestors(
     effect = found[done]
     if history.messages[effect].source is :run(run)
         and (history.large_run(effect) is none or large_runs.add(run)) {
-      steps = step_back(history, shortcuts, run)
-      for earlier in steps {
+      causes = step_back(history, shortcuts, run)
+      steps += causes.size
+      for earlier in causes {
         proof leads_on(history, earlier, effect, message)
         if not seen[earlier] {
           seen[earlier] = true
@@ -321,7 +302,7 @@ fn ancestors(
         }
       }
 
-      prove every earlier in steps { found.has(earlier) }
+      prove every earlier in causes { found.has(earlier) }
       prove is_run_followed_up(history, found, run)
     }
 
@@ -336,7 +317,7 @@ fn ancestors(
   }
 
   for other in found { seen[other] = false }
-  found
+  Search { found, steps }
 }
 
 // Returns a run's readings if it has a shortcut, and otherwise what it consumed.

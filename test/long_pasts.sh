@@ -1,6 +1,6 @@
 #!/bin/sh
-# Runs `readings` on robots whose commands descend from the whole trace, but have few readings. Each
-# takes a second or two at most. One that goes back over the trace for every command takes minutes.
+# Runs `readings` on robots whose commands descend from the whole trace. Each takes a second or two
+# at most. One that goes back over the trace for each of many commands takes minutes.
 set -eu
 
 # Takes the number of rows, and the last of them.
@@ -72,3 +72,41 @@ for period in 60 300; do
   planning 3600 $period
   expect_rows 2340000 wheels,360000,3599.990,goal,12,3300.000,299990.000000,false,true
 done
+
+# Two motors have a loop each, and one gets far more commands than the other.
+cat > robot << END
+sensor goal
+motor wheels
+motor arm
+handler drive
+  reads goal newest
+  reads wheels newest
+  writes wheels
+handler aim
+  reads goal newest
+  reads pose newest
+  writes pose
+handler reach
+  reads pose newest
+  writes arm
+END
+
+awk 'BEGIN {
+  print "0 publish goal"
+  for (n = 1; n <= 500000; n++) {
+    print "1 start drive\n1 publish wheels\n1 end drive\n1 start aim\n1 publish pose\n1 end aim"
+    if (n % 20 == 0) print "1 start reach\n1 publish arm\n1 end reach"
+  }
+}' > trace
+
+expect_rows 525000 arm,25000,1.000,goal,1,0.000,1000.000000,false,true
+
+# Here a loop gathers many readings, so it would take minutes to list those behind each of its runs.
+awk 'BEGIN {
+  for (n = 1; n <= 300000; n++) {
+    print "1 publish goal\n1 start aim\n1 publish pose\n1 end aim"
+    if (n % 100000 == 0) print "1 start reach\n1 publish arm\n1 end reach"
+  }
+}' > trace
+
+expect_rows 600000 arm,3,1.000,goal,300000,1.000,0.000000,false,true
