@@ -1196,3 +1196,66 @@ test "a planner that looks over its past commands lists each goal once" with sce
 
   expect_output("readings bot.robot bot.trace", description, lines, expected)
 }
+
+test "a wait outside a loop is listed below the loop's wait that feeds it" with scenarios {
+  description = """
+    sensor imu
+    motor wheels
+    handler filter
+      reads imu queue
+      reads bias newest
+      writes pose
+    handler calibrate
+      reads pose newest
+      writes bias
+    handler park
+      reads pose newest
+      writes wheels
+    handler drive
+      reads pose newest
+      writes wheels
+    """
+
+  lines = """
+    0.000 publish imu
+    0.010 start filter; 0.011 publish pose; 0.011 end filter
+    0.020 start calibrate; 0.021 publish bias; 0.021 end calibrate
+    0.030 start filter; 0.031 publish pose; 0.031 end filter
+    0.040 start park; 0.041 publish wheels park; 0.041 end park
+    0.050 start calibrate; 0.051 publish bias; 0.051 end calibrate
+    0.060 start filter; 0.061 publish pose; 0.061 end filter
+    0.070 start drive; 0.071 publish wheels drive; 0.071 end drive
+    """
+
+  expected = """
+    Findings
+      none
+
+    Reaction time, from a sample to the first command that reflects it (ms)
+      route          answered  unanswered     min  median     p95     max
+      imu -> wheels         1           0  41.000  41.000  41.000  41.000
+
+    Age of the oldest reading behind each command (ms)
+      route          commands  stale     min  median     p95     max  worst
+      imu -> wheels         2      -  41.000  41.000  71.000  71.000     #2
+
+    Where that age accumulated: imu -> wheels (mean ms)
+      input              unread  reused  running   total
+      imu -> filter      10.000   0.000    1.000  11.000
+      pose -> calibrate  18.500   0.000    1.500  20.000
+      bias -> filter     13.500   0.000    1.500  15.000
+      pose -> park        4.500   0.000    0.500   5.000
+      pose -> drive       4.500   0.000    0.500   5.000
+      total              51.000   0.000    5.000  56.000
+
+    What became of each message (reused and empty count runs)
+      input              delivered  used  overwritten  dropped  waiting  reused  empty
+      imu -> filter              1     1            0        0        0       0      2
+      bias -> filter             2     2            0        0        0       0      1
+      pose -> calibrate          3     2            0        0        1       0      0
+      pose -> park               3     1            1        0        1       0      0
+      pose -> drive              3     1            2        0        0       0      0
+    """
+
+  expect_output("report bot.robot bot.trace", description, lines, expected)
+}
