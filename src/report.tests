@@ -48,3 +48,50 @@ test "each wait is listed below those that lead to it" (seed: u64, has_loops: Bo
     expect has_loops or rows[at..].all(((_, writes)) => writes != reads)
   }
 }
+
+// Each wait is the topic that it reads, and those that its handler writes.
+type Wait = (Int, List<Int>)
+
+fn is_in_loop(waits: [Wait], wait: Wait) -> Bool {
+  var reached = Set.of(wait.1)
+  for _ in waits {
+    for (reads, writes) in waits {
+      if reached.has(reads) { reached.extend(writes) }
+    }
+  }
+
+  reached.has(wait.0)
+}
+
+// Topic 0 is the sensor, and topics 5 and 6 are motors. Any other may have several writers.
+test "only a wait that's in a loop may be listed above one that feeds it" (seed: u64) {
+  var rng = random.new(seed), description = "sensor t0; motor t5; motor t6;", lines = ""
+  outputs = List.filled_by(6, n => Set.of([n + 1, 1 + rng.below(6)]).keys())
+  for n, topics in outputs {
+    description.add("handler h{n};")
+    for topic in topics { description.add("writes t{topic};") }
+    for topic in Set.of([rng.below(n + 1), rng.below(7)]) {
+      description.add("reads t{topic} {["newest", "queue"][rng.below(2)]};")
+    }
+  }
+
+  for at in 0..120 {
+    n = rng.below(6)
+    if at % 40 == 0 { lines.add("{at} publish t0;") }
+    lines.add(run(at, "h{n}", "t{outputs[n][rng.below(outputs[n].size)]} h{n}"))
+  }
+
+  (described, past) = played(description, lines)
+  for route in routes.all(described, past) {
+    waits: List<Wait> = waits_section(described, route).lines()[2..].filter_map(row => {
+      [topic, "->", handler, ..] = row.words().list() else return none
+      (try topic[1..].to_int(), copy outputs[try handler[1..].to_int()])
+    })
+
+    expect waits.size == route.stages.size
+    for at, wait in waits {
+      expect wait.0 == 0 or waits[..at].any(((_, writes)) => writes.has(wait.0))
+      expect is_in_loop(waits, wait) or waits[at..].all(((_, writes)) => not writes.has(wait.0))
+    }
+  }
+}
