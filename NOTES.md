@@ -27,6 +27,7 @@ None.
 15. An input is called starved exactly when its handler started and its topic had no messages, or a
     run was refused its held message for its age.
 16. Where each command has few readings, the time that `readings` takes grows in step with the trace.
+17. A wait that's outside a loop is listed below every wait in its table that feeds it.
 
 ## Other rules
 - A message arrives when it's published.
@@ -78,8 +79,9 @@ None.
 - A stage's mean is taken over all the route's commands, even those whose path missed that stage, so
   that the stages add up to the mean age. Each mean is rounded down to a nanosecond. Totals are taken
   before the rounding to a microsecond, so the figures shown may not add up in their last digit.
-- A route's waits are listed from the sensor's end, each below those that feed it, or in a loop, below
-  at least one.
+- A route's waits are listed from the sensor's end, and one in a loop is below at least one that feeds
+  it. A wait feeds another if its handler writes the other's topic. It's in a loop if it feeds itself,
+  directly or by way of other waits in its table.
 - A timer's period is the median time between its starts. Its phase is unlucky for an input if one is
   found that would cut the mean wait by a quarter of the period, over at least 8 messages, and the
   input isn't mostly backlogged. At most two phases are tried, so a better one may be missed.
