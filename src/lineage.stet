@@ -152,9 +152,29 @@ pub proof fn lag_is_added_once(
 }
 
 // Says, for each message, whether anything from a matching source is behind it.
-pub fn descendants(history: History, matches: fn(Source) -> Bool) -> List<Bool> {
+pub fn descendants(history: History, matches: pure fn(Source) -> Bool) -> List<Bool> {
+  claim result.size == history.messages.size
+  claim every id, is_marked in result {
+    is_marked == any first, message in history.messages {
+      matches(message.source) and leads_to(history, first, id)
+    }
+  }
+
   var marks = List<Bool>(), by_run = Map<RunId, Bool>()
   for id, message in history.messages {
+    invariant marks.size == id
+    invariant every done, is_marked in marks {
+      is_marked == any first, earlier in history.messages {
+        matches(earlier.source) and leads_to(history, first, done)
+      }
+    }
+
+    invariant every run, inherits in by_run {
+      run < history.runs.size
+        and (every got in history.runs[run].reads { got.message < id })
+        and inherits == any got in history.runs[run].reads { marks[got.message] }
+    }
+
     inherits = if history.large_run(id) is some(run) {
       by_run.get_or_insert_by(run, () => has_marked(marks, history.causes(id)))
     } else {
@@ -203,6 +223,10 @@ pub type Tracer {
 }
   claim are_true(@history, @shortcuts)
   claim is_clear(@history, @seen)
+  claim @has_unknown.size == @history.messages.size
+  claim every message, is_marked in @has_unknown {
+    is_marked == any id: MessageId { is_behind(@history, :before_trace, id, message) }
+  }
 
 spec fn is_clear(history: History, seen: [Bool]) -> Bool {
   seen.size == history.messages.size and every is_seen in seen { not is_seen }
@@ -316,7 +340,15 @@ fn ancestors(
     nothing_is_missed(history, found, other, message)
   }
 
-  for other in found { seen[other] = false }
+  for at, cleared in found {
+    invariant seen.size == history.messages.size
+    invariant every other, is_seen in seen {
+      if is_seen { found[at..].has(other) }
+    }
+
+    seen[cleared] = false
+  }
+
   Search { found, steps }
 }
 
