@@ -193,6 +193,12 @@ CSV.
 - An input's counts of those four fates are right, and add up to the number of messages that were
   published on its topic. Once a message has stopped waiting, its fate never changes.
 
+**Starved inputs**
+
+- An input is found to be starved if, and only if, its handler started and its topic had no messages,
+  or a run found nothing waiting and was refused the held message for its age. The cause, the `hold`'s
+  age, the number of such runs and the number of the handler's starts are right too.
+
 **Readings and their ages**
 
 - The readings that are found behind a command are exactly the samples joined to it by a chain of
