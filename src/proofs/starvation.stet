@@ -35,6 +35,8 @@ proof fn empty_is_refused(history: History, at: Size, id: Size) {
         == rules.is_due(arrived, before, run.started, at, input, message)
     }
 
+    // If a message was waiting, the run got the oldest. If not, only its age could keep back the
+    // latest.
     if range_list(0, arrived.size).find_where(
       message => arrived[message].topic == input.topic
         and rules.is_waiting(arrived, before, at, input.policy, message)
