@@ -249,9 +249,10 @@ reaction. Nothing is proved about speed.
 **What's only tested**
 
 - The printed tables of `report` and `explain`, both kinds of CSV, the counts of reused, empty and
-  backlogged runs, and the stalled, stale, skew, dropped, backlog, blind and incomplete findings are
-  compared with a simulated robot whose messages carry their true readings. It has every kind of
-  input, lags, ties, shuffled lines and runs from before the trace, and can log an impossible event.
+  backlogged runs, and the stalled, stale, skew, starved, dropped, backlog, blind and incomplete
+  findings are compared with a simulated robot whose messages carry their true readings. It has every
+  kind of input, lags, ties, shuffled lines and runs from before the trace, and can log an impossible
+  event.
 - The advice on timers is tested by taking it: a simulated robot is run again with its timer moved,
   and has to save just what the report promised. Its other inputs have to wait longer by just what
   the report named, or by less than a tenth of the period if it named nothing. A lag has to leave the
@@ -260,3 +261,5 @@ reaction. Nothing is proved about speed.
   something unknown or has the wrong writer. So have the other findings, the order of the mean waits'
   rows, the layout, and each command's speed on long traces with feedback loops, or with batches of
   100,000 messages.
+- That `readings` takes a time in step with the trace, where each command has few readings, is tested
+  on drawn robots with loops, batches, handlers that seldom run and runs from before the trace.
