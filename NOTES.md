@@ -4,30 +4,26 @@
 None.
 
 ## Rules that must always hold
-1. A handler never consumes a message that arrived after it started.
-2. Each delivered sample is counted once: as used, overwritten, dropped or still waiting.
-3. Reusing an old value never makes it younger, even when it's combined with a fresh one.
+1. A handler never consumes a message that arrived after it started, and an `all` input leaves nothing
+   waiting that arrived before.
+2. Each delivered sample is counted once, however often it's reused or held: as used, overwritten,
+   dropped or still waiting.
+3. Reusing or holding an old value never makes it younger, even when it's combined with a fresh one.
 4. A command is only blamed on readings that really led to it.
-5. The waiting and running along a reading's path add up to its age. Its wait to be published, which
-   is its sensor's lag, is part of that.
-6. A trace that can't have happened is refused, with its line, and gets no report.
-7. A route is called stalled exactly when its first unanswered sample had waited, from when it was
+5. A reading's age is the waiting and running along its path, plus its own sensor's lag. The lag is
+   added once, however many stages there are, and adds nothing to another sensor's readings.
+6. A run's skew is between two readings that really reached it, each the newest from its sensor that
+   did.
+7. A trace that can't have happened is refused, with its line, and gets no report.
+8. No event or declaration is silently lost behind a carriage return.
+9. A route is called stalled exactly when its first unanswered sample had waited, from when it was
    taken to the trace's latest event of any kind, more than twice the route's greatest reaction time.
-8. Taking a timer's advice adds the wait that the finding names, and less than a tenth of the period
-   at each of that timer's inputs that it measures and doesn't name.
-9. No event or declaration is silently lost behind a carriage return.
-10. An `all` input leaves nothing waiting when a run starts, and gives it nothing that arrived later.
-11. Holding a message never makes its readings younger, and never counts it twice.
-12. A run's skew is between two readings that really reached it, each the newest from its sensor that
-    did.
-13. A lag adds just its own length to the age of each of that sensor's readings, however many stages
-    they pass through, and nothing to another sensor's.
-14. A description with no lag gets the same answers as it did before `lag` was added, as quickly,
-    except where the rules below this one say otherwise. Those hold with or without a lag.
-15. An input is called starved exactly when its handler started and its topic had no messages, or a
+10. An input is called starved exactly when its handler started and its topic had no messages, or a
     run was refused its held message for its age.
-16. Where each command has few readings, the time that `readings` takes grows in step with the trace.
-17. A wait that's outside a loop is listed below every wait in its table that feeds it.
+11. Taking a timer's advice adds the wait that the finding names, and less than a tenth of the period
+    at each of that timer's inputs that it measures and doesn't name.
+12. A wait that's outside a loop is listed below every wait in its table that feeds it.
+13. Where each command has few readings, the time that `readings` takes grows in step with the trace.
 
 ## Other rules
 - A message arrives when it's published.
