@@ -1259,3 +1259,227 @@ test "a wait outside a loop is listed below the loop's wait that feeds it" with 
 
   expect_output("report bot.robot bot.trace", description, lines, expected)
 }
+
+test "a report names the commands that are incomplete, and the motors that are silent"
+    with scenarios {
+  description = """
+    sensor camera
+    motor wheels
+    motor horn
+    handler locate
+      writes map
+    handler drive
+      reads camera newest
+      reads map queue
+      writes wheels
+      writes horn
+    """
+
+  lines = """
+    0.000 publish map; 0.001 end locate
+    0.002 publish camera
+    0.005 start drive; 0.007 publish wheels; 0.007 end drive
+    0.015 start drive; 0.017 publish wheels
+    """
+
+  expected = """
+    Findings
+      incomplete  wheels: 1 of 2 commands may have used older readings than are
+                  shown, by way of a run that began before the trace.
+      silent      horn: it got no commands.
+
+    Reaction time, from a sample to the first command that reflects it (ms)
+      route             answered  unanswered    min  median    p95    max
+      camera -> wheels         1           0  5.000   5.000  5.000  5.000
+
+    Age of the oldest reading behind each command (ms)
+      route             commands  stale    min  median     p95     max  worst
+      camera -> wheels         2      -  5.000   5.000  15.000  15.000     #2
+
+    Where that age accumulated: camera -> wheels (mean ms)
+      input            unread  reused  running   total
+      camera -> drive   3.000   5.000    2.000  10.000
+
+    What became of each message (reused and empty count runs)
+      input            delivered  used  overwritten  dropped  waiting  reused  empty
+      camera -> drive          1     1            0        0        0       1      0
+      map -> drive             1     1            0        0        0       0      1
+    """
+
+  expect_output("report bot.robot bot.trace", description, lines, expected)
+}
+
+test "a reading's lag is added once, though it goes round a loop" with scenarios {
+  description = """
+    sensor imu stale 50ms lag 30ms
+    motor wheels
+    handler filter
+      reads imu queue
+      reads pose newest
+      writes pose
+    handler drive
+      reads pose newest
+      writes wheels
+    """
+
+  lines = """
+    1.000 publish imu
+    1.002 start filter; 1.003 publish pose; 1.003 end filter
+    1.010 publish imu
+    1.012 start filter; 1.013 publish pose; 1.013 end filter
+    1.015 start drive; 1.016 publish wheels; 1.016 end drive
+    1.025 start drive; 1.026 publish wheels; 1.026 end drive
+    """
+
+  expected = """
+    wheels #2 was published at 1.026 s.
+
+    The readings behind it
+      reading  published (s)  age (ms)
+      imu #1           1.000    56.000  stale
+      imu #2           1.010    46.000
+
+    Where its oldest imu reading aged (ms)
+      input              unread  reused  running   total
+      imu lag                 -       -        -  30.000
+      imu #1 -> filter    2.000   0.000    1.000   3.000
+      pose #1 -> filter   9.000   0.000    1.000  10.000
+      pose #2 -> drive    2.000  10.000    1.000  13.000
+      total              13.000  10.000    3.000  56.000
+    """
+
+  expect_output("explain bot.robot bot.trace wheels 2", description, lines, expected)
+}
+
+// The first command comes from a run that began before the trace.
+const joined_late = """
+  0.000 publish camera; 0.004 publish wheels; 0.004 end drive
+  0.010 start drive; 0.014 publish wheels; 0.014 end drive
+  """
+
+test "explain says when a command's readings are unknown" with scenarios {
+  expected = """
+    wheels #1 was published at 0.004 s.
+
+    It rests on a run that began before the trace, whose readings are unknown.
+
+    No reading in the trace led to it.
+    """
+
+  expect_output("explain bot.robot bot.trace wheels 1", lone_camera(""), joined_late, expected)
+}
+
+test "explain counts a command from before the trace, and refuses one past the last"
+    with scenarios {
+  with_rover(() => {
+    write_file("bot", lone_camera(""))
+    expect run_command("explain bot - wheels 3", input: joined_late.replace(";", "\n"))
+      == refusal(2, "there's no wheels #3: it got 2 commands, counted from 1")
+  })
+}
+
+test "each input has its own fates, and a name with a comma is quoted" with scenarios {
+  description = """
+    sensor cam,left
+    motor wheels
+    handler drive
+      reads cam,left newest
+      writes wheels
+    handler log
+      reads cam,left queue 2
+    """
+
+  lines = """
+    0.025 start drive; 0.026 publish wheels; 0.026 end drive
+    0.030 start log; 0.031 end log
+    0.000 publish cam,left; 0.010 publish cam,left; 0.020 publish cam,left
+    0.030 publish cam,left
+    """
+
+  expected = """
+    topic,message,published_s,handler,fate,unread_ms
+    "cam,left",1,0.000,drive,overwritten,
+    "cam,left",2,0.010,drive,overwritten,
+    "cam,left",3,0.020,drive,used,5.000000
+    "cam,left",4,0.030,drive,waiting,
+    "cam,left",1,0.000,log,dropped,
+    "cam,left",2,0.010,log,used,20.000000
+    "cam,left",3,0.020,log,waiting,
+    "cam,left",4,0.030,log,waiting,
+    """
+
+  expect_output("deliveries bot.robot bot.trace", description, lines, expected)
+}
+
+test "each message that a large batch's run publishes has the whole batch behind it"
+    with scenarios {
+  description = """
+    sensor imu stale 23ms
+    motor wheels
+    handler split
+      reads imu all
+      writes motion
+    handler drive
+      reads motion queue
+      writes wheels
+    """
+
+  lines = """
+    0.000 publish imu; 0.001 publish imu; 0.002 publish imu; 0.003 publish imu
+    0.004 publish imu; 0.005 publish imu; 0.006 publish imu; 0.007 publish imu
+    0.008 publish imu; 0.009 publish imu; 0.010 publish imu; 0.011 publish imu
+    0.012 publish imu; 0.013 publish imu; 0.014 publish imu; 0.015 publish imu
+    0.016 publish imu; 0.017 publish imu; 0.018 publish imu; 0.019 publish imu
+    0.020 start split; 0.021 publish motion; 0.022 publish motion; 0.022 end split
+    0.022 start drive; 0.023 publish wheels; 0.023 end drive
+    0.030 start drive; 0.031 publish wheels; 0.031 end drive
+    """
+
+  expected = """
+    Findings
+      stale       imu -> wheels: 1 of 2 commands used a reading over 23.000 ms old.
+                  The worst is wheels #2, at 31.000 ms.
+      backlog     motion -> drive: 1 of 2 used messages had to wait while a run took
+                  an older one.
+
+    Reaction time, from a sample to the first command that reflects it (ms)
+      route          answered  unanswered    min  median     p95     max
+      imu -> wheels        20           0  4.000  13.000  22.000  23.000
+
+    Age of the oldest reading behind each command (ms)
+      route          commands  stale     min  median     p95     max  worst
+      imu -> wheels         2      1  23.000  23.000  31.000  31.000     #2
+
+    Where that age accumulated: imu -> wheels (mean ms)
+      input            unread  reused  running   total
+      imu -> split     20.000   0.000    1.500  21.500
+      motion -> drive   4.500   0.000    1.000   5.500
+      total            24.500   0.000    2.500  27.000
+
+    What became of each message (reused and empty count runs)
+      input            delivered  used  overwritten  dropped  waiting  reused  empty
+      imu -> split            20    20            0        0        0       0      0
+      motion -> drive          2     2            0        0        0       0      0
+    """
+
+  expect_output("report bot.robot bot.trace", description, lines, expected)
+}
+
+test "of two impossible events, the earlier in time is refused" with scenarios {
+  lines = "0.030 end drive; 0.031 end drive; 0.000 publish camera;"
+    + "0.010 start drive; 0.020 start drive"
+  with_rover(() => {
+    write_file("bot.robot", lone_camera(""))
+    write_file("bot.trace", lines.replace(";", "\n"))
+    expect run_command("deliveries bot.robot bot.trace")
+      == refusal(1, "bot.trace:5: drive starts, but its last run hasn't ended")
+  })
+}
+
+test "a misspelled topic is refused at the line that reads it" with scenarios {
+  with_rover(() => {
+    write_file("bot.robot", lone_camera("").replace("reads camera", "reads camra"))
+    expect run_command("report bot.robot -", input: "0.000 publish camera\n")
+      == refusal(1, "bot.robot:4: camra isn't a sensor, and no handler writes it")
+  })
+}
