@@ -5,6 +5,7 @@ import ./layout
 import ./lineage
 import ./robot { Robot, TopicId }
 import ./times
+import ./tracer { Tracer }
 import ./waits
 
 pub data NoSuchCommand { message: Text }
@@ -26,7 +27,7 @@ pub fn find_command(robot: Robot, history: History, motor_name: Str, number: Int
 pub fn story(robot: Robot, history: History, command: MessageId) -> Text {
   sent = times.seconds(history.messages[command].published)
   var sections: List<Text> = ["{label(robot, history, command)} was published at {sent} s.\n"]
-  var tracer = lineage.Tracer.new(history)
+  var tracer = Tracer.new(history)
   behind = tracer.readings_behind(command)
   if not behind.is_complete {
     sections.push("It rests on a run that began before the trace, whose readings are unknown.\n")

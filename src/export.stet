@@ -2,15 +2,15 @@
 import csv
 import ./history { History, Message }
 import ./inbox { Fate }
-import ./lineage
 import ./robot { Robot }
 import ./times
+import ./tracer { Tracer }
 
 // Writes a row for each command and each reading behind it. A command that has no reading gets one
 // row, with the reading's cells empty.
 pub fn readings<E>(robot: Robot, history: History, write: fn([u8]) fails E) {
   write("motor,command,sent_s,sensor,sample,sampled_s,age_ms,stale,complete\n")
-  var tracer = lineage.Tracer.new(history)
+  var tracer = Tracer.new(history)
   for command, message in history.messages {
     if message.topic.role is not :motor { continue }
     behind = tracer.readings_behind(command)

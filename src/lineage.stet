@@ -1,5 +1,5 @@
-// Follows messages back to the sensor readings behind them.
-import ./cuts
+// Works out what's behind every message of the trace, in one pass from the first to the last. To
+// list all the readings behind one message, see tracer.stet.
 import ./history { History, Read, Source, transit }
 import ./inbox { MessageId, RunId }
 import ./robot { Robot, TopicId, lag_of }
@@ -188,225 +188,3 @@ pub fn descendants(history: History, matches: pure fn(Source) -> Bool) -> List<B
 }
 
 fn has_marked(marks: [Bool], causes: [Read]) -> Bool { causes.any(cause => marks[cause.message]) }
-
-pub data Behind {
-  readings: List<MessageId>,  // The oldest is first.
-  is_complete: Bool,          // False if a run from before the trace may have added others.
-}
-
-spec fn is_reading_of(history: History, reading: MessageId, message: MessageId) -> Bool {
-  reading < history.messages.size
-    and history.messages[reading].source is :sensor(_)
-    and leads_to(history, reading, message)
-}
-
-// All the readings behind some runs, so that a search needn't go back any further than those.
-type Shortcuts = Map<RunId, List<MessageId>>
-
-spec fn are_true(history: History, shortcuts: Shortcuts) -> Bool {
-  every run, readings in shortcuts {
-    run < history.runs.size and every id: MessageId {
-      readings.has(id)
-        == any got in history.runs[run].reads { is_reading_of(history, id, got.message) }
-    }
-  }
-}
-
-// Finds the readings behind one command after another. In a feedback loop each descends from the
-// whole trace so far, however few readings that holds, so long searches leave shortcuts.
-pub type Tracer {
-  pub readonly history: read History,
-  has_unknown: List<Bool>,  // For each message, whether a run from before the trace led to it.
-  seen: List<Bool>,         // A search marks messages here, and clears its marks when it ends.
-  shortcuts: Shortcuts = Map(),
-  planner: cuts.Planner = cuts.Planner.new(),
-}
-  claim are_true(@history, @shortcuts)
-  claim is_clear(@history, @seen)
-  claim @has_unknown.size == @history.messages.size
-  claim every message, is_marked in @has_unknown {
-    is_marked == any id: MessageId { is_behind(@history, :before_trace, id, message) }
-  }
-
-spec fn is_clear(history: History, seen: [Bool]) -> Bool {
-  seen.size == history.messages.size and every is_seen in seen { not is_seen }
-}
-
-pub fn Tracer.new(history: History) -> Tracer {
-  Tracer {
-    history,
-    has_unknown: descendants(history, source => source is :before_trace),
-    seen: List.filled(history.messages.size, false),
-  }
-}
-
-pub fn Tracer.readings_behind(edit self, command: MessageId) -> Behind {
-  require command < @history.messages.size
-
-  // These are all the samples that led to the command, and no others.
-  claim every id: MessageId {
-    result.readings.has(id)
-      == (id < @history.messages.size
-        and @history.messages[id].source is :sensor(_)
-        and leads_to(@history, id, command))
-  }
-
-  // It's incomplete just if a run with no recorded start led to it.
-  claim result.is_complete
-    == every id: MessageId { not is_behind(@history, :before_trace, id, command) }
-
-  // The oldest is first, and none is listed twice.
-  claim result.readings.is_sorted()
-    and every id in result.readings { result.readings.count_of(id) == 1 }
-
-  search = ancestors(@history, @shortcuts, edit @seen, command)
-  readings = readings_among(@history, search.found).sorted()
-  @planner.record(search.found, search.steps, readings.size)
-
-  // The oldest go first, so each of these searches stops at the shortcuts before it.
-  wanted = @planner.take_wanted(@history, run => @shortcuts.has(run))
-  for message in wanted { @add_shortcut(message) }
-
-  Behind { readings, is_complete: not @has_unknown[command] }
-}
-
-fn Tracer.add_shortcut(edit self, message: MessageId) {
-  require message < @history.messages.size
-
-  :run(run) = @history.messages[message].source else return
-  search = ancestors(@history, @shortcuts, edit @seen, message)
-  @shortcuts[run] = readings_among(@history, search.found)
-}
-
-fn readings_among(history: History, messages: [MessageId]) -> List<MessageId> {
-  messages.filter(id => history.messages[id].source is :sensor(_))
-}
-
-// `steps` counts each time that a message was reached, even if it had been found already.
-type Search { found: List<MessageId>, steps: Int }
-
-// Finds a message and those that led to it, apart from any that a shortcut skips.
-fn ancestors(
-  history: History,
-  shortcuts: Shortcuts,
-  edit seen: List<Bool>,
-  message: MessageId,
-) -> Search {
-  require message < history.messages.size
-  proved require are_true(history, shortcuts)
-  proved require is_clear(history, seen)
-  claim is_clear(history, seen)
-  claim every other in result.found { leads_to(history, other, message) }
-  claim every other: MessageId {
-    if is_reading_of(history, other, message) { result.found.has(other) }
-  }
-
-  claim every other in result.found { result.found.count_of(other) == 1 }
-
-  var found: List<MessageId> = [message], done = 0, steps = 0, large_runs = Set<RunId>()
-  seen[message] = true
-  while done < found.size {
-    invariant seen.size == history.messages.size
-    invariant every other, is_seen in seen { is_seen == found.has(other) }
-    invariant every other in found { found.count_of(other) == 1 }
-    invariant every other in found { leads_to(history, other, message) }
-    invariant every other in found[..done] { is_followed_up(history, found, other) }
-    invariant every run in large_runs { is_run_followed_up(history, found, run) }
-
-    effect = found[done]
-    if history.messages[effect].source is :run(run)
-        and (history.large_run(effect) is none or large_runs.add(run)) {
-      causes = step_back(history, shortcuts, run)
-      steps += causes.size
-      for earlier in causes {
-        proof leads_on(history, earlier, effect, message)
-        if not seen[earlier] {
-          seen[earlier] = true
-          found.push(earlier)
-        }
-      }
-
-      prove every earlier in causes { found.has(earlier) }
-      prove is_run_followed_up(history, found, run)
-    }
-
-    prove is_followed_up(history, found, effect)
-    done += 1
-  }
-
-  prove every other: MessageId {
-    if is_reading_of(history, other, message) { found.has(other) }
-  } by {
-    nothing_is_missed(history, found, other, message)
-  }
-
-  for at, cleared in found {
-    invariant seen.size == history.messages.size
-    invariant every other, is_seen in seen {
-      if is_seen { found[at..].has(other) }
-    }
-
-    seen[cleared] = false
-  }
-
-  Search { found, steps }
-}
-
-// Returns a run's readings if it has a shortcut, and otherwise what it consumed.
-fn step_back(history: History, shortcuts: Shortcuts, run: RunId) -> List<MessageId> {
-  require run < history.runs.size
-  proved require are_true(history, shortcuts)
-  claim every id, message in history.messages {
-    if message.source == :run(run) {
-      every earlier in result { leads_to(history, earlier, id) }
-    }
-  }
-
-  claim is_run_followed_up(history, result, run)
-
-  shortcuts.get(run) else history.runs[run].reads.map(cause => cause.message)
-}
-
-spec fn is_run_followed_up(history: History, found: [MessageId], run: RunId) -> Bool {
-  every id, message in history.messages {
-    if message.source == :run(run) { is_followed_up(history, found, id) }
-  }
-}
-
-// Whether each reading behind a message is found, or is behind an earlier message that's found.
-spec fn is_followed_up(history: History, found: [MessageId], message: MessageId) -> Bool {
-  every reading: MessageId {
-    if reading != message and is_reading_of(history, reading, message) {
-      found.has(reading)
-        or any earlier in found { earlier < message and leads_to(history, reading, earlier) }
-    }
-  }
-}
-
-proof fn leads_on(history: History, first: MessageId, middle: MessageId, last: MessageId) {
-  require leads_to(history, first, middle)
-  claim if leads_to(history, middle, last) { leads_to(history, first, last) }
-  decreases last
-
-  if last < history.messages.size
-      and history.causes(last).first_where(step => leads_to(history, middle, step.message))
-        is some(step) {
-    leads_on(history, first, middle, step.message)
-  }
-}
-
-proof fn nothing_is_missed(
-  history: History,
-  found: [MessageId],
-  first: MessageId,
-  last: MessageId,
-) {
-  require every message in found { is_followed_up(history, found, message) }
-  claim if found.has(last) and is_reading_of(history, first, last) { found.has(first) }
-  decreases last
-
-  if found.first_where(earlier => earlier < last and leads_to(history, first, earlier))
-      is some(step) {
-    nothing_is_missed(history, found, first, step)
-  }
-}
