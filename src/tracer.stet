@@ -1,10 +1,10 @@
 // Lists the readings behind a command, by searching back from it.
 part proofs/tracer
 
-import ./cuts
 import ./history { History }
 import ./inbox { MessageId, RunId }
 import ./lineage { descendants, is_behind, leads_to }
+import ./shortcuts { Chooser }
 
 pub data Behind {
   readings: List<MessageId>,  // The oldest is first.
@@ -36,7 +36,7 @@ pub type Tracer {
   has_unknown: List<Bool>,  // For each message, whether a run from before the trace led to it.
   seen: List<Bool>,         // A search marks messages here, and clears its marks when it ends.
   shortcuts: Shortcuts = Map(),
-  planner: cuts.Planner = cuts.Planner.new(),
+  chooser: Chooser = Chooser.new(),
 }
   claim are_true(@history, @shortcuts)
   claim is_clear(@history, @seen)
@@ -76,34 +76,33 @@ pub fn Tracer.readings_behind(edit self, command: MessageId) -> Behind {
   claim result.readings.is_sorted()
     and every id in result.readings { result.readings.count_of(id) == 1 }
 
-  search = ancestors(@history, @shortcuts, edit @seen, command)
-  readings = readings_among(@history, search.found).sorted()
-  @planner.record(search.found, search.steps, readings.size)
+  Search { readings, visited, steps } = find_readings(@history, @shortcuts, edit @seen, command)
+  @chooser.record(visited, steps, readings.size)
 
   // The oldest go first, so each of these searches stops at the shortcuts before it.
-  wanted = @planner.take_wanted(@history, run => @shortcuts.has(run))
+  wanted = @chooser.take_wanted(@history, run => @shortcuts.has(run))
   for message in wanted { @add_shortcut(message) }
 
-  Behind { readings, is_complete: not @has_unknown[command] }
+  Behind { readings: readings.sorted(), is_complete: not @has_unknown[command] }
 }
 
 fn Tracer.add_shortcut(edit self, message: MessageId) {
   require message < @history.messages.size
 
   :run(run) = @history.messages[message].source else return
-  search = ancestors(@history, @shortcuts, edit @seen, message)
-  @shortcuts[run] = readings_among(@history, search.found)
+  search = find_readings(@history, @shortcuts, edit @seen, message)
+  @shortcuts[run] = search.readings
 }
 
-fn readings_among(history: History, messages: [MessageId]) -> List<MessageId> {
-  messages.filter(id => history.messages[id].source is :sensor(_))
+// The last two fields say what the search cost, and are only for the Chooser.
+type Search {
+  readings: List<MessageId>,
+  visited: List<MessageId>,  // The messages that it went through, including the readings.
+  steps: Int,                // Each time that it reached a message counts, even if that was known.
 }
 
-// `steps` counts each time that a message was reached, even if it had been found already.
-type Search { found: List<MessageId>, steps: Int }
-
-// Finds a message and those that led to it, apart from any that a shortcut skips.
-fn ancestors(
+// Searches back from a message for all the readings behind it, and takes any shortcuts on the way.
+fn find_readings(
   history: History,
   shortcuts: Shortcuts,
   edit seen: List<Bool>,
@@ -113,12 +112,14 @@ fn ancestors(
   proved require are_true(history, shortcuts)
   proved require is_clear(history, seen)
   claim is_clear(history, seen)
-  claim every other in result.found { leads_to(history, other, message) }
-  claim every other: MessageId {
-    if is_reading_of(history, other, message) { result.found.has(other) }
+  claim every id: MessageId {
+    result.readings.has(id) == is_reading_of(history, id, message)
   }
 
-  claim every other in result.found { result.found.count_of(other) == 1 }
+  claim every id in result.readings { result.readings.count_of(id) == 1 }
+  claim every id in result.visited {
+    leads_to(history, id, message) and result.visited.count_of(id) == 1
+  }
 
   var found: List<MessageId> = [message], done = 0, steps = 0, large_runs = Set<RunId>()
   seen[message] = true
@@ -166,7 +167,8 @@ fn ancestors(
     seen[cleared] = false
   }
 
-  Search { found, steps }
+  readings = found.filter(id => history.messages[id].source is :sensor(_))
+  Search { readings, visited: found, steps }
 }
 
 // Returns a run's readings if it has a shortcut, and otherwise what it consumed.

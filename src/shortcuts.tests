@@ -6,12 +6,12 @@ fn chosen(description: Str, lines: Str, fair_steps: Int) -> List<Text> {
     .map(id => "{robot.topics[past.messages[id].topic].name} {past.messages[id].number}")
 }
 
-test "a loop is cut at even intervals" {
+test "a loop gets shortcuts at even intervals" {
   lines = "0 publish eye;" + List.filled_by(20, n => run(n, "walk", "leg")).join("")
   expect chosen(reflex("queue") + "; reads leg newest", lines, 6) == ["leg 6", "leg 12", "leg 18"]
 }
 
-test "loops that run side by side are each cut, and more often" {
+test "loops that run side by side each get shortcuts, and closer together" {
   description = reflex("queue")
     + "; reads leg newest;"
     + "handler chart; reads eye queue; reads map newest; writes map"
