@@ -300,16 +300,6 @@ pub fn History.causes(self, message: MessageId) -> [Read] {
   if @messages[message].source is :run(run) { @runs[run].reads } else { [] }
 }
 
-// Going over this many reads again costs about as much as remembering what they led to.
-const few_reads = 16
-
-// Returns the run that published a message, if it consumed many. It may publish as many, so callers
-// go over its reads once, and not once for each message.
-pub fn History.large_run(self, message: MessageId) -> RunId? {
-  :run(run) = @messages[message].source else return none
-  if @runs[run].reads.size > few_reads { run } else { none }
-}
-
 pub spec fn taken_at(robot: Robot, history: History, sample: Int) -> Int {
   message = history.messages.get(sample) else return 0
   message.published - lag_of(robot, message.topic)

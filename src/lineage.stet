@@ -1,8 +1,9 @@
 // Works out what's behind every message of the trace, in one pass from the first to the last. To
 // list all the readings behind one message, see tracer.stet.
 import ./history { History, Read, Source, transit }
-import ./inbox { MessageId, RunId }
+import ./inbox { MessageId }
 import ./robot { Robot, TopicId, lag_of }
+import ./run_memo { RunMemo }
 
 // The first and the last of some readings, such as those from one source that are behind a message.
 pub data Span { oldest: MessageId, newest: MessageId }
@@ -47,12 +48,16 @@ pub spec fn are_spans_of(history: History, source: Source, spans: [Span?]) -> Bo
 }
 
 // Each message's oldest reading is either the message itself, or the oldest of one of its causes.
+// None of its causes has an older one.
 pub spec fn is_traceable(history: History, spans: [Span?]) -> Bool {
   spans.size <= history.messages.size and every id, span in spans {
     if span is some(ends) {
       ends.oldest <= id
         and (ends.oldest == id
           or any cause in history.causes(id) { spans[cause.message]?.oldest == ends.oldest })
+        and every cause in history.causes(id) {
+          if spans[cause.message] is some(part) { ends.oldest <= part.oldest }
+        }
     }
   }
 }
@@ -70,21 +75,19 @@ pub fn spans_from(history: History, source: Source) -> List<Span?> {
   claim every id, span in result { is_span_of(history, source, id, span) }
   claim is_traceable(history, result)
 
-  var spans = List<Span?>(), by_run = Map<RunId, Span?>()
+  var spans = List<Span?>(), by_run = RunMemo<Span?>.new()
   for id, message in history.messages {
     invariant spans.size == id
     invariant is_traceable(history, spans)
     invariant every done, span in spans { is_span_of(history, source, done, span) }
-    invariant every run, span in by_run {
+    invariant every run, span in by_run.answers {
       run < history.runs.size and is_combined(spans, history.runs[run].reads, span)
     }
 
     span: Span? = if message.source == source {
       Span { oldest: id, newest: id }
-    } else if history.large_run(id) is some(run) {
-      by_run.get_or_insert_by(run, () => combined(spans, history.causes(id)))
     } else {
-      combined(spans, history.causes(id))
+      by_run.once(history, id, causes => combined(spans, causes))
     }
 
     spans.push(span)
@@ -160,7 +163,7 @@ pub fn descendants(history: History, matches: pure fn(Source) -> Bool) -> List<B
     }
   }
 
-  var marks = List<Bool>(), by_run = Map<RunId, Bool>()
+  var marks = List<Bool>(), by_run = RunMemo<Bool>.new()
   for id, message in history.messages {
     invariant marks.size == id
     invariant every done, is_marked in marks {
@@ -169,22 +172,15 @@ pub fn descendants(history: History, matches: pure fn(Source) -> Bool) -> List<B
       }
     }
 
-    invariant every run, inherits in by_run {
+    invariant every run, inherits in by_run.answers {
       run < history.runs.size
         and (every got in history.runs[run].reads { got.message < id })
         and inherits == any got in history.runs[run].reads { marks[got.message] }
     }
 
-    inherits = if history.large_run(id) is some(run) {
-      by_run.get_or_insert_by(run, () => has_marked(marks, history.causes(id)))
-    } else {
-      has_marked(marks, history.causes(id))
-    }
-
+    inherits = by_run.once(history, id, causes => causes.any(cause => marks[cause.message]))
     marks.push(matches(message.source) or inherits)
   }
 
   marks
 }
-
-fn has_marked(marks: [Bool], causes: [Read]) -> Bool { causes.any(cause => marks[cause.message]) }

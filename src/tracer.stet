@@ -4,6 +4,7 @@ part proofs/tracer
 import ./history { History }
 import ./inbox { MessageId, RunId }
 import ./lineage { descendants, is_behind, leads_to }
+import ./run_memo { RunMemo }
 import ./shortcuts { Chooser }
 
 pub data Behind {
@@ -121,7 +122,7 @@ fn find_readings(
     leads_to(history, id, message) and result.visited.count_of(id) == 1
   }
 
-  var found: List<MessageId> = [message], done = 0, steps = 0, large_runs = Set<RunId>()
+  var found: List<MessageId> = [message], done = 0, steps = 0, followed = RunMemo<()>.new()
   seen[message] = true
   while done < found.size {
     invariant seen.size == history.messages.size
@@ -129,23 +130,24 @@ fn find_readings(
     invariant every other in found { found.count_of(other) == 1 }
     invariant every other in found { leads_to(history, other, message) }
     invariant every other in found[..done] { is_followed_up(history, found, other) }
-    invariant every run in large_runs { is_run_followed_up(history, found, run) }
+    invariant every run, _ in followed.answers { is_run_followed_up(history, found, run) }
 
     effect = found[done]
-    if history.messages[effect].source is :run(run)
-        and (history.large_run(effect) is none or large_runs.add(run)) {
-      causes = step_back(history, shortcuts, run)
-      steps += causes.size
-      for earlier in causes {
-        proof leads_on(history, earlier, effect, message)
-        if not seen[earlier] {
-          seen[earlier] = true
-          found.push(earlier)
+    if history.messages[effect].source is :run(run) {
+      followed.once(history, effect, _ => {
+        causes = step_back(history, shortcuts, run)
+        steps += causes.size
+        for earlier in causes {
+          proof leads_on(history, earlier, effect, message)
+          if not seen[earlier] {
+            seen[earlier] = true
+            found.push(earlier)
+          }
         }
-      }
 
-      prove every earlier in causes { found.has(earlier) }
-      prove is_run_followed_up(history, found, run)
+        prove every earlier in causes { found.has(earlier) }
+        prove is_run_followed_up(history, found, run)
+      })
     }
 
     prove is_followed_up(history, found, effect)

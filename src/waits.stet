@@ -3,9 +3,10 @@
 part proofs/waits
 
 import ./history { History, Read, transit }
-import ./inbox { MessageId, RunId }
+import ./inbox { MessageId }
 import ./lineage { Span }
 import ./robot { InputId }
+import ./run_memo { RunMemo }
 import ./times { Nanos }
 
 pub data Delay {
@@ -65,31 +66,32 @@ fn last_hop(history: History, spans: [Span?], message: MessageId) -> Hop? {
   hop_by(history, try carrier(spans, history.causes(message), (try spans[message]).oldest), message)
 }
 
-// For a large run and a reading, the last of its reads to bring that reading.
-type Carriers = Map<(RunId, MessageId), Read?>
-
-spec fn are_true(history: History, spans: [Span?], known: Carriers) -> Bool {
-  every key, got in known {
-    key.0 < history.runs.size and got == carrier(spans, history.runs[key.0].reads, key.1)
+// Each answer is the read that brought the oldest reading of its run's messages.
+spec fn are_true(history: History, spans: [Span?], carriers: RunMemo<Read?>) -> Bool {
+  every id, span in spans {
+    if span is some(ends)
+        and history.messages.get(id)?.source is some(:run(run))
+        and carriers.answers.get(run) is some(got) {
+      got == carrier(spans, history.causes(id), ends.oldest)
+    }
   }
 }
 
-// Is `last_hop`, but goes over a large run's reads only once for all its messages.
+// Is `last_hop`, for a caller that asks about many messages.
 fn remembered_hop(
   history: History,
   spans: [Span?],
   message: MessageId,
-  edit known: Carriers,
+  edit carriers: RunMemo<Read?>,
 ) -> Hop? {
   require message < spans.size <= history.messages.size
-  proved require are_true(history, spans, known)
+  proved require lineage.is_traceable(history, spans), are_true(history, spans, carriers)
   claim result == last_hop(history, spans, message)
-  claim are_true(history, spans, known)
+  claim are_true(history, spans, carriers)
 
-  run = history.large_run(message) else return last_hop(history, spans, message)
   oldest = (try spans[message]).oldest
-  got = known.get_or_insert_by((run, oldest), () => carrier(spans, history.runs[run].reads, oldest))
-  hop_by(history, try got, message)
+  got = try carriers.once(history, message, causes => carrier(spans, causes, oldest))
+  hop_by(history, got, message)
 }
 
 // Returns the last to arrive of the messages that have this as their oldest reading.
@@ -283,7 +285,7 @@ pub fn stages(history: History, spans: [Span?], commands: [MessageId]) -> List<S
     paths_through[command] += 1
   }
 
-  var carriers: Carriers = Map()
+  var carriers = RunMemo<Read?>.new()
   for message in reverse 0..spans.size {
     invariant are_true(history, spans, carriers)
     invariant paths_through.size == spans.size and paths_through.all(count => count >= 0)
