@@ -70,7 +70,7 @@ fn stale(robot: Robot, history: History, route: Route) -> Finding? {
 
 fn skewed(robot: Robot, history: History, skew: Skew) -> Finding? {
   if skew.over_count == 0 { return none }
-  (earliest, latest) = (history.messages[skew.worst.oldest], history.messages[skew.worst.newest])
+  (earliest, latest) = (history.messages[skew.worst.earliest], history.messages[skew.worst.latest])
   text = "{skew.handler.name}: {share(skew.over_count, skew.run_count, "run")} combined readings "
     + "over {millis(skew.limit)} ms apart. The worst had {earliest.topic.name} #{earliest.number} "
     + "and {latest.topic.name} #{latest.number}, {millis(skew.lengths.max)} ms apart."

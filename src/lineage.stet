@@ -5,7 +5,7 @@ import ./inbox { MessageId }
 import ./robot { Robot, TopicId, lag_of }
 import ./run_memo { RunMemo }
 
-// The first and the last of some readings, such as those from one source that are behind a message.
+// The first and the last to be published of the readings from one source that are behind a message.
 pub data Span { oldest: MessageId, newest: MessageId }
 
 // Whether a chain of runs, each consuming what the one before published, joins two messages.

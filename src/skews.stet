@@ -7,13 +7,17 @@ import ./lineage { Span }
 import ./robot { HandlerId, Robot, TopicId }
 import ./times { Nanos, Spread }
 
+// Two readings from different sensors, or one twice. Unlike a Span's ends, these go by when they
+// were taken, and not by when they were published.
+pub data Extent { earliest: MessageId, latest: MessageId }
+
 pub data Skew {
   handler: HandlerId,
   limit: Nanos,
   run_count: Int,  // The runs that had readings from two sensors or more.
   over_count: Int,
   lengths: Spread,
-  worst: Span,  // The two readings of the first run that has the greatest skew.
+  worst: Extent,  // The two readings of the first run that has the greatest skew.
 }
 
 spec fn has_reached(history: History, sensor: TopicId, reading: MessageId, run: Run) -> Bool {
@@ -42,19 +46,19 @@ spec fn is_extent(
   history: History,
   sensors: [TopicId],
   run: Run,
-  extent: Span?,
+  extent: Extent?,
 ) -> Bool {
   opaque
   (if extent is some(ends) {
-    (any sensor in sensors { is_newest(history, sensor, ends.oldest, run) })
-      and any sensor in sensors { is_newest(history, sensor, ends.newest, run) }
+    (any sensor in sensors { is_newest(history, sensor, ends.earliest, run) })
+      and any sensor in sensors { is_newest(history, sensor, ends.latest, run) }
   })
     and every sensor in sensors {
       every reading: MessageId {
         if is_newest(history, sensor, reading, run) {
           extent is some(ends)
-            and is_no_later(robot, history, ends.oldest, reading)
-            and is_no_later(robot, history, reading, ends.newest)
+            and is_no_later(robot, history, ends.earliest, reading)
+            and is_no_later(robot, history, reading, ends.latest)
         }
       }
     }
@@ -64,7 +68,12 @@ spec fn limit_of(robot: Robot, handler: HandlerId) -> Nanos? {
   (try robot.handlers.get(Int(handler))).skew_limit
 }
 
-spec fn are_extents(robot: Robot, history: History, sensors: [TopicId], extents: [Span?]) -> Bool {
+spec fn are_extents(
+  robot: Robot,
+  history: History,
+  sensors: [TopicId],
+  extents: [Extent?],
+) -> Bool {
   extents.size == history.runs.size and every id, run in history.runs {
     if limit_of(robot, run.handler) is not none {
       is_extent(robot, history, sensors, run, extents[id])
@@ -73,23 +82,28 @@ spec fn are_extents(robot: Robot, history: History, sensors: [TopicId], extents:
 }
 
 // The extents of a handler's runs before `end` that had two sensors or more.
-spec fn measured_in(history: History, extents: [Span?], handler: HandlerId, end: Int) -> [Span] {
+spec fn measured_in(
+  history: History,
+  extents: [Extent?],
+  handler: HandlerId,
+  end: Int,
+) -> [Extent] {
   if end <= 0 { return [] }
   before = measured_in(history, extents, handler, end - 1)
   if history.runs.get(end - 1)?.handler == handler
       and extents.get(end - 1) is some(some(ends))
-      and ends.oldest != ends.newest {
+      and ends.earliest != ends.latest {
     before + [ends]
   } else {
     before
   }
 }
 
-spec fn length_of(robot: Robot, history: History, ends: Span) -> Int {
-  taken_at(robot, history, ends.newest) - taken_at(robot, history, ends.oldest)
+spec fn length_of(robot: Robot, history: History, ends: Extent) -> Int {
+  taken_at(robot, history, ends.latest) - taken_at(robot, history, ends.earliest)
 }
 
-spec fn has_true_figures(robot: Robot, history: History, extents: [Span?], skew: Skew) -> Bool {
+spec fn has_true_figures(robot: Robot, history: History, extents: [Extent?], skew: Skew) -> Bool {
   opaque
   measured = measured_in(history, extents, skew.handler, history.runs.size)
   lengths = measured.map(ends => length_of(robot, history, ends))
@@ -104,7 +118,7 @@ spec fn has_true_figures(robot: Robot, history: History, extents: [Span?], skew:
 spec fn are_rows(
   robot: Robot,
   history: History,
-  extents: [Span?],
+  extents: [Extent?],
   skews: [Skew],
   end: Int,
 ) -> Bool {
@@ -126,7 +140,7 @@ pub fn all(robot: Robot, history: History) -> List<Skew> {
   claim if robot.handlers.all(handler => handler.skew_limit is none) {
     result.is_empty()
   } else {
-    any extents: List<Span?> {
+    any extents: List<Extent?> {
       are_extents(robot, history, robot.sensors, extents)
         and are_rows(robot, history, extents, result, robot.handlers.size)
     }
@@ -147,10 +161,10 @@ pub fn all(robot: Robot, history: History) -> List<Skew> {
 
 // A run's extent has the first and the last taken of each sensor's newest reading behind it. It's
 // none if the run has no reading, or its handler has no limit.
-fn extents_of_runs(robot: Robot, history: History) -> List<Span?> {
+fn extents_of_runs(robot: Robot, history: History) -> List<Extent?> {
   claim are_extents(robot, history, robot.sensors, result)
 
-  var extents: List<Span?> = List.filled(history.runs.size, none)
+  var extents: List<Extent?> = List.filled(history.runs.size, none)
   for at, sensor in robot.sensors {
     invariant are_extents(robot, history, robot.sensors[..at], extents)
 
@@ -176,21 +190,27 @@ fn extents_of_runs(robot: Robot, history: History) -> List<Span?> {
   extents
 }
 
-fn widened(robot: Robot, history: History, extent: Span?, reading: MessageId?) -> Span? {
+fn widened(robot: Robot, history: History, extent: Extent?, reading: MessageId?) -> Extent? {
   id = reading else return extent
-  ends = extent else return Span { oldest: id, newest: id }
+  ends = extent else return Extent { earliest: id, latest: id }
 
   // Readings that were taken at the same time go by the trace's order.
   place = (history.taken(robot, id), id)
-  if place > (history.taken(robot, ends.newest), ends.newest) { return Span { ..ends, newest: id } }
-  if place < (history.taken(robot, ends.oldest), ends.oldest) { return Span { ..ends, oldest: id } }
+  if place > (history.taken(robot, ends.latest), ends.latest) {
+    return Extent { ..ends, latest: id }
+  }
+
+  if place < (history.taken(robot, ends.earliest), ends.earliest) {
+    return Extent { ..ends, earliest: id }
+  }
+
   ends
 }
 
 fn of_handler(
   robot: Robot,
   history: History,
-  extents: [Span?],
+  extents: [Extent?],
   handler: HandlerId,
   limit: Nanos,
 ) -> Skew? {
@@ -201,18 +221,18 @@ fn of_handler(
       and has_true_figures(robot, history, extents, skew)
   }
 
-  var measured = List<Span>()
+  var measured = List<Extent>()
   for id, run in history.runs {
     invariant measured == measured_in(history, extents, handler, id)
 
     // With only one sensor, both ends are the same reading.
-    if run.handler == handler and extents[id] is some(ends) and ends.oldest != ends.newest {
+    if run.handler == handler and extents[id] is some(ends) and ends.earliest != ends.latest {
       measured.push(ends)
     }
   }
 
   lengths = measured.map(ends => {
-    times.elapsed(history.taken(robot, ends.oldest), history.taken(robot, ends.newest))
+    times.elapsed(history.taken(robot, ends.earliest), history.taken(robot, ends.latest))
   })
 
   prove lengths == measured.map(ends => length_of(robot, history, ends))
