@@ -1,3 +1,4 @@
+import ./helpers { mistake_in }
 import ./robot as description
 
 fn read(line: Str) -> Event? {
@@ -7,10 +8,7 @@ fn read(line: Str) -> Event? {
   parse_line(robot, 9, line)
 }
 
-fn complaint(line: Str) -> Text {
-  _ = read(line) catch e { return "{e.line else 0}: {e.message}" }
-  "none"
-}
+fn complaint(line: Str) -> Text { mistake_in(() => read(line)) }
 
 test "each kind of line is read" {
   expect read("1.5 publish eye")

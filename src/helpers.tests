@@ -1,5 +1,6 @@
 import ./events { Event }
 import ./history { History }
+import ./lines { Mistake }
 import ./replay
 import ./robot { Robot }
 
@@ -16,6 +17,12 @@ pub fn played(description: Str, lines: Str) -> (Robot, History) {
   }
 
   (described, replay.replay(described, parsed))
+}
+
+// Returns the line and the message of the mistake that a call fails with, or "none".
+pub fn mistake_in<T>(attempt: fn() -> T fails Mistake) -> Text {
+  _ = attempt() catch e { return "{e.line else 0}: {e.message}" }
+  "none"
 }
 
 // A sensor, one handler with this policy, and a motor.

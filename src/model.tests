@@ -3,7 +3,7 @@
 import random
 import ./explain
 import ./export
-import ./helpers { ms, played }
+import ./helpers { mistake_in, ms, played }
 import ./report
 import ./routes
 
@@ -668,10 +668,6 @@ test "the earliest impossible event is refused, with its line" (seed: u64, steps
 
   if rng.below(2) == 0 { world.shuffle_lines(edit rng) }
   first = world.lines.find_where(line => line.text.ends_with("# lie 0")) else panic("it was logged")
-  expect refusal(world) == "{first + 1}: {complaints[0]}"
-}
-
-fn refusal(world: World) -> Text {
-  _ = played(world.description, world.trace()) catch e { return "{e.line else 0}: {e.message}" }
-  "none"
+  expect mistake_in(() => played(world.description, world.trace()))
+    == "{first + 1}: {complaints[0]}"
 }

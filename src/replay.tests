@@ -1,4 +1,4 @@
-import ./helpers { played, reflex }
+import ./helpers { mistake_in, played, reflex }
 
 // For each run, the numbers of the messages that it consumed.
 fn consumed(description: Str, lines: Str) -> List<List<Int>> {
@@ -6,10 +6,7 @@ fn consumed(description: Str, lines: Str) -> List<List<Int>> {
   past.runs.map(run => run.reads.map(got => past.messages[got.message].number))
 }
 
-fn complaint(lines: Str) -> Text {
-  _ = played(reflex("newest"), lines) catch e { return "{e.line else 0}: {e.message}" }
-  "none"
-}
+fn complaint(lines: Str) -> Text { mistake_in(() => played(reflex("newest"), lines)) }
 
 test "a message that arrives during a run is left for the next" {
   lines = "0 publish eye; 1 start walk; 2 publish eye; 3 publish leg; 3 end walk; 4 start walk"

@@ -1,3 +1,5 @@
+import ./helpers { mistake_in }
+
 const rover = """
   handler detect
     reads camera queue 2  # It's declared below.
@@ -12,6 +14,9 @@ const rover = """
   sensor bumper
   motor wheels
   """
+
+// Semicolons stand for line breaks.
+fn complaint(description: Str) -> Text { mistake_in(() => parse(description.replace(";", "\n"))) }
 
 test "a description is read, in any order" {
   robot = parse(each(rover, "\u{feff}" + rover.replace("\n", "\r\n")))
@@ -28,12 +33,6 @@ test "a reading is stale once it's past its sensor's limit, if there is one" {
   (camera, bumper) = (robot.topics[robot.sensors[0]], robot.topics[robot.sensors[1]])
   expect not camera.is_stale(80_000_000) and camera.is_stale(80_000_001)
   expect not bumper.is_stale(Elapsed.max_value())
-}
-
-// Semicolons stand for line breaks.
-fn complaint(description: Str) -> Text {
-  _ = parse(description.replace(";", "\n")) catch e { return "{e.line else 0}: {e.message}" }
-  "none"
 }
 
 test "a line that's wrong is named" {
