@@ -8,6 +8,11 @@ fn with_rover(scene: fn()) {
   scenarios.run(main, autostart: false, files: [("rover", rover), ("trace", rover_trace)], scene)
 }
 
+// The description is in the file `bot`.
+fn with_robot(description: Str, scene: fn()) {
+  scenarios.run(main, autostart: false, files: [("bot", description)], scene)
+}
+
 fn refusal(exit_code: u8, message: Str) -> CommandResult {
   CommandResult { exit_code, stderr: "howold: {message}\n" }
 }
@@ -23,12 +28,9 @@ test "the example's report, from a file or standard input" with scenarios {
 }
 
 test "a healthy robot's report says that there are no findings" with scenarios {
-  with_rover(() => {
-    write_file("reflex", "sensor eye\nmotor leg\nhandler walk\nreads eye queue\nwrites leg")
-    expect run_command(
-      "report reflex -",
-      input: "0 publish eye\n1 start walk\n2 publish leg",
-    ).stdout.starts_with("Findings\n  none\n\nReaction time")
+  with_robot("sensor eye\nmotor leg\nhandler walk\nreads eye queue\nwrites leg", () => {
+    expect run_command("report bot -", input: "0 publish eye\n1 start walk\n2 publish leg").stdout
+      .starts_with("Findings\n  none\n\nReaction time")
   })
 }
 
@@ -58,16 +60,14 @@ test "a robot that has stopped reacting is reported" with scenarios {
       camera -> wheels        10         100  5.000   5.000  5.000  5.000
     """
 
-  with_rover(() => {
-    write_file("driver", driver)
-    expect run_command("report driver -", input: input).stdout.starts_with(expected)
+  with_robot(driver, () => {
+    expect run_command("report bot -", input: input).stdout.starts_with(expected)
   })
 }
 
 test "a finding's counts have commas, and a table's have none" with scenarios {
   input = "0 publish s\n".repeat(1002) + "0.001 start h\n0.005 publish m\n0.005 end h\n"
-  with_rover(() => {
-    write_file("bot", "sensor s\nmotor m\nhandler h\n  reads s queue 1\n  writes m\n")
+  with_robot("sensor s\nmotor m\nhandler h\n  reads s queue 1\n  writes m\n", () => {
     printed = run_command("report bot -", input: input).stdout.lines()
     expect printed[1] == "  dropped     s -> h: 1,001 of 1,002 messages fell out of a full queue."
     expect printed.last()
@@ -101,8 +101,7 @@ const bare_return = "a carriage return has text after it, but only a line feed e
 
 test "every command refuses a file that goes on after a carriage return" with scenarios {
   arguments = each("report bot -", "explain bot - wheels 1", "readings bot -", "deliveries bot -")
-  with_rover(() => {
-    write_file("bot", driver)
+  with_robot(driver, () => {
     input = "0 publish camera # first\r0.001 start drive\r0.005 publish wheels\r0.005 end drive\r"
     expect run_command(arguments, input: input) == refusal(1, "-:1: {bare_return}")
 
@@ -144,8 +143,7 @@ test "a file is read whole, or refused where it goes on after a carriage return"
     changed.add(line + end.text)
   }
 
-  with_rover(() => {
-    write_file("bot", driver)
+  with_robot(driver, () => {
     write_file("trace", input)
     plain = run_command("report bot trace")
     write_file(name, changed)
@@ -160,11 +158,10 @@ test "Windows line ends change nothing" with scenarios {
     + answered(20, 21)
     + answered(40, 46)
     + "0.060 publish camera\n0.080 publish camera # last\n"
-  with_rover(() => {
-    write_file("unix", driver)
+  with_robot(driver, () => {
     write_file("windows", driver.replace("\n", "\r\n"))
     ran = run_command("report windows -", input: input.replace("\n", "\r\n"))
-    expect ran == run_command("report unix -", input: input)
+    expect ran == run_command("report bot -", input: input)
     expect ran.stdout.starts_with("Findings\n  none\n")
   })
 }
@@ -224,9 +221,8 @@ test "a damaged file gets an answer or a refusal, and never both" (
 
 // In the trace, semicolons stand for line breaks.
 fn expect_output(arguments: Str, description: Str, lines: Str, expected: Str) {
-  with_rover(() => {
-    write_file("bot.robot", description)
-    write_file("bot.trace", lines.replace(";", "\n"))
+  with_robot(description, () => {
+    write_file("trace", lines.replace(";", "\n"))
     expect run_command(arguments) == CommandResult { stdout: "{expected}\n" }
   })
 }
@@ -291,7 +287,7 @@ test "a handler that's dead from the start is reported" with scenarios {
       brake -> drive           0     0            0        0        0       0      1
     """
 
-  expect_output("report bot.robot bot.trace", description, lines, expected)
+  expect_output("report bot trace", description, lines, expected)
 }
 
 test "a handler that drains its queue uses every message in it" with scenarios {
@@ -335,7 +331,7 @@ test "a handler that drains its queue uses every message in it" with scenarios {
       imu -> fuse          7     5            0        1        1       0      1
     """
 
-  expect_output("report bot.robot bot.trace", description, lines, expected)
+  expect_output("report bot trace", description, lines, expected)
 }
 
 test "a path follows a batch's last carrier, and splits a held message's delays" with scenarios {
@@ -383,7 +379,7 @@ test "a path follows a batch's last carrier, and splits a held message's delays"
       gps #2 -> fuse  12.000  20.000    2.000  34.000
     """
 
-  expect_output("explain bot.robot bot.trace wheels 2", description, lines, expected)
+  expect_output("explain bot trace wheels 2", description, lines, expected)
 }
 
 test "a held message counts as reused until it's too old" with scenarios {
@@ -432,7 +428,7 @@ test "a held message counts as reused until it's too old" with scenarios {
       gps -> fuse          3     3            0        0        0       2      2
     """
 
-  expect_output("report bot.robot bot.trace", description, lines, expected)
+  expect_output("report bot trace", description, lines, expected)
 }
 
 test "only the last reading of a batch is held" with scenarios {
@@ -467,15 +463,13 @@ test "only the last reading of a batch is held" with scenarios {
     wheels,6,0.311,,,,,,true
     """
 
-  expect_output("readings bot.robot bot.trace", description, lines, expected)
+  expect_output("readings bot trace", description, lines, expected)
 }
 
 test "`newest` can't have a hold" with scenarios {
-  with_rover(() => {
-    write_file(
-      "bot",
-      "sensor gps\nmotor wheels\nhandler fuse skew 5ms\n  reads gps newest hold\n  writes wheels\n",
-    )
+  description =
+    "sensor gps\nmotor wheels\nhandler fuse skew 5ms\n  reads gps newest hold\n  writes wheels\n"
+  with_robot(description, () => {
     expect run_command("report bot -", input: "0.000 publish gps\n") == refusal(
       1,
       "bot:4: expected reads TOPIC newest, or reads TOPIC queue|all [DEPTH] [hold [AGE]]",
@@ -552,7 +546,7 @@ test "the skew between a run's sensors is reported" with scenarios {
       imu -> fuse               8     8            0        0        0       0      1
     """
 
-  expect_output("report bot.robot bot.trace", description, lines, expected)
+  expect_output("report bot trace", description, lines, expected)
 }
 
 test "timer advice counts each message of a batch, and no held one" with scenarios {
@@ -609,7 +603,7 @@ test "timer advice counts each message of a batch, and no held one" with scenari
       gps -> fuse          2     2            0        0        0       2      1
     """
 
-  expect_output("report bot.robot bot.trace", description, lines, expected)
+  expect_output("report bot trace", description, lines, expected)
 }
 
 test "a lag that's too long, or comes before `stale`, is refused with its line" with scenarios {
@@ -617,8 +611,7 @@ test "a lag that's too long, or comes before `stale`, is refused with its line" 
     ("lag 3600.000000001s", "expected a lag of at most 3600s, but got 3600.000000001s"),
     ("lag 40ms stale 120ms", "expected sensor TOPIC [stale AGE] [lag LENGTH]"),
   )
-  with_rover(() => {
-    write_file("bot", lone_camera(words))
+  with_robot(lone_camera(words), () => {
     expect run_command("report bot -", input: one_frame.replace(";", "\n"))
       == refusal(1, "bot:2: {message}")
   })
@@ -660,7 +653,7 @@ test "a lag makes its own sensor's readings older, and no other's" with scenario
     wheels,2,1.030,imu,1,1.010,20.000000,false,true
     """
 
-  expect_output("readings bot.robot bot.trace", description, lines, expected)
+  expect_output("readings bot trace", description, lines, expected)
 }
 
 test "a sample may be taken before zero, and is listed by when it was published" with scenarios {
@@ -689,7 +682,7 @@ test "a sample may be taken before zero, and is listed by when it was published"
     wheels,1,0.016,gps,1,-1.488,1504.000000,false,true
     """
 
-  expect_output("readings bot.robot bot.trace", description, lines, expected)
+  expect_output("readings bot trace", description, lines, expected)
 }
 
 test "a hold and a delivery go by when a sample was published" with scenarios {
@@ -716,7 +709,7 @@ test "a hold and a delivery go by when a sample was published" with scenarios {
     wheels,3,1.091,,,,,,true
     """
 
-  expect_output("readings bot.robot bot.trace", description, lines, expected)
+  expect_output("readings bot trace", description, lines, expected)
 
   delivered = """
     topic,message,published_s,handler,fate,unread_ms
@@ -724,7 +717,7 @@ test "a hold and a delivery go by when a sample was published" with scenarios {
     gps,2,1.300,drive,waiting,
     """
 
-  expect_output("deliveries bot.robot bot.trace", description, lines, delivered)
+  expect_output("deliveries bot trace", description, lines, delivered)
 }
 
 test "a lag may be an hour" with scenarios {
@@ -733,7 +726,7 @@ test "a lag may be an hour" with scenarios {
     wheels,1,1.002,camera,1,-3599.000,3600002.000000,false,true
     """
 
-  expect_output("readings bot.robot bot.trace", lone_camera("lag 3600s"), one_frame, expected)
+  expect_output("readings bot trace", lone_camera("lag 3600s"), one_frame, expected)
 }
 
 test "with a lag of 40 ms, 13 of the rover's commands used a stale frame" with scenarios {
@@ -754,8 +747,7 @@ test "a lag of zero is the same as none" with scenarios {
 test "the longest possible age doesn't overflow with the longest lag" with scenarios {
   end = "9223372036.854775807"
   input = "0 publish camera\n{end} start drive\n{end} publish wheels\n"
-  with_rover(() => {
-    write_file("bot", lone_camera("stale 1s lag 3600s"))
+  with_robot(lone_camera("stale 1s lag 3600s"), () => {
     for arguments in ["report bot -", "explain bot - wheels 1"] {
       expect run_command(arguments, input: input).stdout.contains("9223375636854.776")
     }
@@ -824,7 +816,7 @@ test "a skew is between when its readings were taken" with scenarios {
       imu -> drive           3     3            0        0        0       0      0
     """
 
-  expect_output("report bot.robot bot.trace", description, lines, expected)
+  expect_output("report bot trace", description, lines, expected)
 }
 
 test "runs that were refused a held message for its age are reported, even if messages resume"
@@ -891,7 +883,7 @@ test "runs that were refused a held message for its age are reported, even if me
       gps -> fuse          2     2            0        0        0       1      4
     """
 
-  expect_output("report bot.robot bot.trace", description, lines, expected)
+  expect_output("report bot trace", description, lines, expected)
 }
 
 test "a link that never worked is reported" with scenarios {
@@ -958,7 +950,7 @@ test "a link that never worked is reported" with scenarios {
       obstacles -> drive          0     0            0        0        0       0      3
     """
 
-  expect_output("report bot.robot bot.trace", description, lines, expected)
+  expect_output("report bot trace", description, lines, expected)
 }
 
 test "no other empty run is starved, and nor is a handler that never started" with scenarios {
@@ -1033,7 +1025,7 @@ test "no other empty run is starved, and nor is a handler that never started" wi
       fault -> alarm          0     0            0        0        0       0      0
     """
 
-  expect_output("report bot.robot bot.trace", description, lines, expected)
+  expect_output("report bot trace", description, lines, expected)
 }
 
 test "starved inputs come straight after the skews, in the description's order" with scenarios {
@@ -1106,7 +1098,7 @@ test "starved inputs come straight after the skews, in the description's order" 
       bump -> stop              0     0            0        0        0       0      1
     """
 
-  expect_output("report bot.robot bot.trace", description, lines, expected)
+  expect_output("report bot trace", description, lines, expected)
 }
 
 test "a loop that's fed by a run from before the trace has incomplete commands" with scenarios {
@@ -1142,7 +1134,7 @@ test "a loop that's fed by a run from before the trace has incomplete commands" 
     wheels,4,0.040,goal,1,0.000,40.000000,false,false
     """
 
-  expect_output("readings bot.robot bot.trace", description, lines, expected)
+  expect_output("readings bot trace", description, lines, expected)
 }
 
 test "a planner that looks over its past commands lists each goal once" with scenarios {
@@ -1194,7 +1186,7 @@ test "a planner that looks over its past commands lists each goal once" with sce
     wheels,6,0.050,goal,2,0.040,10.000000,false,true
     """
 
-  expect_output("readings bot.robot bot.trace", description, lines, expected)
+  expect_output("readings bot trace", description, lines, expected)
 }
 
 test "a wait outside a loop is listed below the loop's wait that feeds it" with scenarios {
@@ -1257,7 +1249,7 @@ test "a wait outside a loop is listed below the loop's wait that feeds it" with 
       pose -> drive              3     1            2        0        0       0      0
     """
 
-  expect_output("report bot.robot bot.trace", description, lines, expected)
+  expect_output("report bot trace", description, lines, expected)
 }
 
 test "a report names the commands that are incomplete, and the motors that are silent"
@@ -1306,7 +1298,7 @@ test "a report names the commands that are incomplete, and the motors that are s
       map -> drive             1     1            0        0        0       0      1
     """
 
-  expect_output("report bot.robot bot.trace", description, lines, expected)
+  expect_output("report bot trace", description, lines, expected)
 }
 
 test "a reading's lag is added once, though it goes round a loop" with scenarios {
@@ -1348,7 +1340,7 @@ test "a reading's lag is added once, though it goes round a loop" with scenarios
       total              13.000  10.000    3.000  56.000
     """
 
-  expect_output("explain bot.robot bot.trace wheels 2", description, lines, expected)
+  expect_output("explain bot trace wheels 2", description, lines, expected)
 }
 
 // The first command comes from a run that began before the trace.
@@ -1366,13 +1358,12 @@ test "explain says when a command's readings are unknown" with scenarios {
     No reading in the trace led to it.
     """
 
-  expect_output("explain bot.robot bot.trace wheels 1", lone_camera(""), joined_late, expected)
+  expect_output("explain bot trace wheels 1", lone_camera(""), joined_late, expected)
 }
 
 test "explain counts a command from before the trace, and refuses one past the last"
     with scenarios {
-  with_rover(() => {
-    write_file("bot", lone_camera(""))
+  with_robot(lone_camera(""), () => {
     expect run_command("explain bot - wheels 3", input: joined_late.replace(";", "\n"))
       == refusal(2, "there's no wheels #3: it got 2 commands, counted from 1")
   })
@@ -1408,7 +1399,7 @@ test "each input has its own fates, and a name with a comma is quoted" with scen
     "cam,left",4,0.030,log,waiting,
     """
 
-  expect_output("deliveries bot.robot bot.trace", description, lines, expected)
+  expect_output("deliveries bot trace", description, lines, expected)
 }
 
 test "each message that a large batch's run publishes has the whole batch behind it"
@@ -1462,24 +1453,22 @@ test "each message that a large batch's run publishes has the whole batch behind
       motion -> drive          2     2            0        0        0       0      0
     """
 
-  expect_output("report bot.robot bot.trace", description, lines, expected)
+  expect_output("report bot trace", description, lines, expected)
 }
 
 test "of two impossible events, the earlier in time is refused" with scenarios {
   lines = "0.030 end drive; 0.031 end drive; 0.000 publish camera;"
     + "0.010 start drive; 0.020 start drive"
-  with_rover(() => {
-    write_file("bot.robot", lone_camera(""))
-    write_file("bot.trace", lines.replace(";", "\n"))
-    expect run_command("deliveries bot.robot bot.trace")
-      == refusal(1, "bot.trace:5: drive starts, but its last run hasn't ended")
+  with_robot(lone_camera(""), () => {
+    write_file("trace", lines.replace(";", "\n"))
+    expect run_command("deliveries bot trace")
+      == refusal(1, "trace:5: drive starts, but its last run hasn't ended")
   })
 }
 
 test "a misspelled topic is refused at the line that reads it" with scenarios {
-  with_rover(() => {
-    write_file("bot.robot", lone_camera("").replace("reads camera", "reads camra"))
-    expect run_command("report bot.robot -", input: "0.000 publish camera\n")
-      == refusal(1, "bot.robot:4: camra isn't a sensor, and no handler writes it")
+  with_robot(lone_camera("").replace("reads camera", "reads camra"), () => {
+    expect run_command("report bot -", input: "0.000 publish camera\n")
+      == refusal(1, "bot:4: camra isn't a sensor, and no handler writes it")
   })
 }
