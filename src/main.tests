@@ -1,23 +1,58 @@
-// These tests run the real main on a simulated machine.
+// These tests run the real main on a simulated machine. This file has the helpers, and a first test
+// of each command. The rest are in scenarios/, by subject.
 import server/scenarios { CommandResult, run_command, write_file }
 
-const rover: Str = embed "../examples/rover.robot"
-const rover_trace: Str = embed "../examples/rover.trace"
+pub const rover: Str = embed "../examples/rover.robot"
 
-fn with_rover(scene: fn()) {
+pub const rover_trace: Str = embed "../examples/rover.trace"
+
+const rover_report: Str = embed "../examples/rover.report"
+
+// The description is in the file `rover`, and its trace in `trace`.
+pub fn with_rover(scene: fn()) {
   scenarios.run(main, autostart: false, files: [("rover", rover), ("trace", rover_trace)], scene)
 }
 
 // The description is in the file `bot`.
-fn with_robot(description: Str, scene: fn()) {
+pub fn with_robot(description: Str, scene: fn()) {
   scenarios.run(main, autostart: false, files: [("bot", description)], scene)
 }
 
-fn refusal(exit_code: u8, message: Str) -> CommandResult {
+// The files are `bot` and `trace`. In the trace, semicolons stand for line breaks.
+pub fn expect_output(arguments: Str, description: Str, lines: Str, expected: Str) {
+  with_robot(description, () => {
+    write_file("trace", lines.replace(";", "\n"))
+    expect run_command(arguments) == CommandResult { stdout: "{expected}\n" }
+  })
+}
+
+// How a command ends when it refuses its input.
+pub fn refusal(exit_code: u8, message: Str) -> CommandResult {
   CommandResult { exit_code, stderr: "howold: {message}\n" }
 }
 
-const rover_report: Str = embed "../examples/rover.report"
+pub const driver =
+  "sensor camera stale 100ms\nmotor wheels\nhandler drive\n  reads camera newest\n  writes wheels\n"
+
+// A sample, and a run that answers it. Times are in milliseconds.
+pub fn answered(sampled: Int, started: Int) -> Text {
+  "{sampled}e-3 publish camera\n{started}e-3 start drive\n"
+    + "{started + 4}e-3 publish wheels\n{started + 4}e-3 end drive\n"
+}
+
+// `words` ends the sensor's line, which is the second.
+pub fn lone_camera(words: Str) -> Text {
+  "motor wheels\nsensor camera {words}\nhandler drive\n  reads camera newest\n  writes wheels\n"
+}
+
+pub const one_frame =
+  "1.000 publish camera; 1.001 start drive; 1.002 publish wheels; 1.002 end drive"
+
+// The first command comes from a run that began before the trace.
+const joined_late = """
+  0.000 publish camera; 0.004 publish wheels; 0.004 end drive
+  0.010 start drive; 0.014 publish wheels; 0.014 end drive
+  """
 
 test "the example's report, from a file or standard input" with scenarios {
   with_rover(() => {
@@ -32,15 +67,6 @@ test "a healthy robot's report says that there are no findings" with scenarios {
     expect run_command("report bot -", input: "0 publish eye\n1 start walk\n2 publish leg").stdout
       .starts_with("Findings\n  none\n\nReaction time")
   })
-}
-
-const driver =
-  "sensor camera stale 100ms\nmotor wheels\nhandler drive\n  reads camera newest\n  writes wheels\n"
-
-// A sample, and a run that answers it. Times are in milliseconds.
-fn answered(sampled: Int, started: Int) -> Text {
-  "{sampled}e-3 publish camera\n{started}e-3 start drive\n"
-    + "{started + 4}e-3 publish wheels\n{started + 4}e-3 end drive\n"
 }
 
 test "a robot that has stopped reacting is reported" with scenarios {
@@ -72,97 +98,6 @@ test "a finding's counts have commas, and a table's have none" with scenarios {
     expect printed[1] == "  dropped     s -> h: 1,001 of 1,002 messages fell out of a full queue."
     expect printed.last()
       == "  s -> h       1002     1            0     1001        0       0      0"
-  })
-}
-
-test "a mistake is reported with its file and line, and there's no report" with scenarios {
-  with_rover(() => {
-    write_file("typo", "sensor eye\nmotor")
-    expect run_command("report typo trace") == refusal(1, "typo:2: expected motor TOPIC")
-    expect run_command("report rover -", input: "\n1 end plan\n2 end plan")
-      == refusal(1, "-:3: plan ends, but isn't running")
-    expect run_command("report rover -", input: "# nothing\n")
-      == refusal(1, "-: the trace has no events")
-    expect run_command("report rover lost") == refusal(2, "\"lost\": no such file or folder")
-  })
-}
-
-test "every command refuses a trace whose last event is impossible" with scenarios {
-  arguments =
-    each("report rover -", "explain rover - wheels 1", "readings rover -", "deliveries rover -")
-  input = "10 start plan\n" + rover_trace + "9 start plan\n"
-  with_rover(() => {
-    expect run_command(arguments, input: input)
-      == refusal(1, "-:1: plan starts, but its last run hasn't ended")
-  })
-}
-
-const bare_return = "a carriage return has text after it, but only a line feed ends a line"
-
-test "every command refuses a file that goes on after a carriage return" with scenarios {
-  arguments = each("report bot -", "explain bot - wheels 1", "readings bot -", "deliveries bot -")
-  with_robot(driver, () => {
-    input = "0 publish camera # first\r0.001 start drive\r0.005 publish wheels\r0.005 end drive\r"
-    expect run_command(arguments, input: input) == refusal(1, "-:1: {bare_return}")
-
-    write_file(
-      "bot",
-      driver.replace(
-        "sensor camera stale 100ms\nmotor wheels",
-        "motor wheels\r\nsensor camera # front\rsensor lidar",
-      ),
-    )
-    expect run_command(arguments, input: answered(0, 1)) == refusal(1, "bot:2: {bare_return}")
-  })
-}
-
-table LineEnd    | text: Str {
-  unix           | "\n"
-  windows        | "\r\n"
-  padded         | " # note\r \t\r\n"
-  bare           | "\r"
-  after_comment  | " # note\r"
-  before_comment | "\r# note\n"
-}
-
-// Gives the first lines of either file the drawn ends.
-test "a file is read whole, or refused where it goes on after a carriage return" (
-  in_trace: Bool,
-  ends: List<LineEnd>,
-) with scenarios {
-  input = answered(0, 1) + answered(20, 21)
-  (name, whole) = if in_trace { ("trace", input[..]) } else { ("bot", driver[..]) }
-  var changed = "", refused_at: Int? = none
-  for at, line in whole.lines() {
-    end = ends.get(at) else :unix
-    is_last = at == whole.lines().size - 1
-    if end is :before_comment or (end is :bare | :after_comment and not is_last) {
-      refused_at = refused_at else at + 1
-    }
-
-    changed.add(line + end.text)
-  }
-
-  with_robot(driver, () => {
-    write_file("trace", input)
-    plain = run_command("report bot trace")
-    write_file(name, changed)
-    expect run_command("report bot trace")
-      == if refused_at is some(line) { refusal(1, "{name}:{line}: {bare_return}") } else { plain }
-  })
-}
-
-test "Windows line ends change nothing" with scenarios {
-  input = "# from Windows\n"
-    + answered(0, 1)
-    + answered(20, 21)
-    + answered(40, 46)
-    + "0.060 publish camera\n0.080 publish camera # last\n"
-  with_robot(driver, () => {
-    write_file("windows", driver.replace("\n", "\r\n"))
-    ran = run_command("report windows -", input: input.replace("\n", "\r\n"))
-    expect ran == run_command("report bot -", input: input)
-    expect ran.stdout.starts_with("Findings\n  none\n")
   })
 }
 
@@ -198,32 +133,6 @@ test "the longest possible age doesn't overflow" with scenarios {
       expect run_command(arguments, input: input).stdout
         .contains("9223372036854.776   0.000    0.000")
     }
-  })
-}
-
-// Changes one byte of either file, or cuts the file off there.
-test "a damaged file gets an answer or a refusal, and never both" (
-  in_trace: Bool,
-  position: u16,
-  new_byte: u8?,
-) with scenarios {
-  (name, whole) = if in_trace { ("trace", rover_trace) } else { ("rover", rover) }
-  var damaged = copy whole.bytes
-  at = Int(position) % damaged.size
-  if new_byte is some(byte) { damaged[at] = byte } else { damaged.truncate(at) }
-  with_rover(() => {
-    write_file(name, damaged)
-    ran = run_command("report rover trace")
-    expect (ran.exit_code, ran.stdout.is_empty(), ran.stderr.is_empty()) is (0, false, true)
-      | (1, true, false)
-  })
-}
-
-// In the trace, semicolons stand for line breaks.
-fn expect_output(arguments: Str, description: Str, lines: Str, expected: Str) {
-  with_robot(description, () => {
-    write_file("trace", lines.replace(";", "\n"))
-    expect run_command(arguments) == CommandResult { stdout: "{expected}\n" }
   })
 }
 
@@ -466,17 +375,6 @@ test "only the last reading of a batch is held" with scenarios {
   expect_output("readings bot trace", description, lines, expected)
 }
 
-test "`newest` can't have a hold" with scenarios {
-  description =
-    "sensor gps\nmotor wheels\nhandler fuse skew 5ms\n  reads gps newest hold\n  writes wheels\n"
-  with_robot(description, () => {
-    expect run_command("report bot -", input: "0.000 publish gps\n") == refusal(
-      1,
-      "bot:4: expected reads TOPIC newest, or reads TOPIC queue|all [DEPTH] [hold [AGE]]",
-    )
-  })
-}
-
 test "the skew between a run's sensors is reported" with scenarios {
   description = """
     sensor camera
@@ -605,23 +503,6 @@ test "timer advice counts each message of a batch, and no held one" with scenari
 
   expect_output("report bot trace", description, lines, expected)
 }
-
-test "a lag that's too long, or comes before `stale`, is refused with its line" with scenarios {
-  (words, message) = each(
-    ("lag 3600.000000001s", "expected a lag of at most 3600s, but got 3600.000000001s"),
-    ("lag 40ms stale 120ms", "expected sensor TOPIC [stale AGE] [lag LENGTH]"),
-  )
-  with_robot(lone_camera(words), () => {
-    expect run_command("report bot -", input: one_frame.replace(";", "\n"))
-      == refusal(1, "bot:2: {message}")
-  })
-}
-
-fn lone_camera(words: Str) -> Text {
-  "motor wheels\nsensor camera {words}\nhandler drive\n  reads camera newest\n  writes wheels\n"
-}
-
-const one_frame = "1.000 publish camera; 1.001 start drive; 1.002 publish wheels; 1.002 end drive"
 
 test "a lag makes its own sensor's readings older, and no other's" with scenarios {
   description = """
@@ -1343,12 +1224,6 @@ test "a reading's lag is added once, though it goes round a loop" with scenarios
   expect_output("explain bot trace wheels 2", description, lines, expected)
 }
 
-// The first command comes from a run that began before the trace.
-const joined_late = """
-  0.000 publish camera; 0.004 publish wheels; 0.004 end drive
-  0.010 start drive; 0.014 publish wheels; 0.014 end drive
-  """
-
 test "explain says when a command's readings are unknown" with scenarios {
   expected = """
     wheels #1 was published at 0.004 s.
@@ -1454,21 +1329,4 @@ test "each message that a large batch's run publishes has the whole batch behind
     """
 
   expect_output("report bot trace", description, lines, expected)
-}
-
-test "of two impossible events, the earlier in time is refused" with scenarios {
-  lines = "0.030 end drive; 0.031 end drive; 0.000 publish camera;"
-    + "0.010 start drive; 0.020 start drive"
-  with_robot(lone_camera(""), () => {
-    write_file("trace", lines.replace(";", "\n"))
-    expect run_command("deliveries bot trace")
-      == refusal(1, "trace:5: drive starts, but its last run hasn't ended")
-  })
-}
-
-test "a misspelled topic is refused at the line that reads it" with scenarios {
-  with_robot(lone_camera("").replace("reads camera", "reads camra"), () => {
-    expect run_command("report bot -", input: "0.000 publish camera\n")
-      == refusal(1, "bot:4: camra isn't a sensor, and no handler writes it")
-  })
 }
