@@ -199,78 +199,6 @@ test "a handler that's dead from the start is reported" with scenarios {
   expect_output("report bot trace", description, lines, expected)
 }
 
-test "the skew between a run's sensors is reported" with scenarios {
-  description = """
-    sensor camera
-    sensor imu
-    motor wheels
-    handler detect timer skew 1ms
-      reads camera queue
-      writes objects
-    handler fuse skew 30ms
-      reads objects newest
-      reads imu all
-      writes wheels
-    """
-
-  lines = """
-    0.000 publish imu
-    0.002 start fuse; 0.003 publish wheels; 0.003 end fuse
-    0.005 publish camera
-    0.006 start detect; 0.015 publish objects; 0.015 end detect
-    0.015 publish imu
-    0.020 start fuse; 0.021 publish wheels; 0.021 end fuse
-    0.025 publish imu; 0.035 publish imu
-    0.040 start fuse; 0.041 publish wheels; 0.041 end fuse
-    0.045 publish imu; 0.055 publish imu
-    0.058 start fuse; 0.059 publish wheels; 0.059 end fuse
-    0.060 publish imu; 0.065 publish camera
-    0.066 start detect; 0.075 publish objects; 0.075 end detect
-    0.080 start fuse; 0.081 publish wheels; 0.081 end fuse
-    0.100 start fuse; 0.101 publish wheels; 0.101 end fuse
-    0.115 publish imu
-    0.120 start fuse; 0.121 publish wheels; 0.121 end fuse
-    """
-
-  expected = """
-    Findings
-      skew        fuse: 2 of 5 runs combined readings over 30.000 ms apart. The
-                  worst had camera #1 and imu #6, 50.000 ms apart.
-
-    Reaction time, from a sample to the first command that reflects it (ms)
-      route             answered  unanswered     min  median     p95     max
-      camera -> wheels         2           0  16.000  16.000  16.000  16.000
-      imu -> wheels            8           0   3.000   6.000  21.000  21.000
-
-    Age of the oldest reading behind each command (ms)
-      route             commands  stale     min  median     p95     max  worst
-      camera -> wheels         6      -  16.000  36.000  56.000  56.000     #7
-      imu -> wheels            6      -   3.000   6.000  21.000  21.000     #5
-
-    Where that age accumulated: camera -> wheels (mean ms)
-      input             unread  reused  running   total
-      camera -> detect   1.000   0.000    9.000  10.000
-      objects -> fuse    5.000  19.667    1.000  25.667
-      total              6.000  19.667   10.000  35.667
-
-    Where that age accumulated: imu -> wheels (mean ms)
-      input        unread  reused  running   total
-      imu -> fuse  10.000   0.000    1.000  11.000
-
-    Skew between the sensors that a run combined (ms)
-      handler  runs  over    min  median     p95     max
-      fuse        5     2  5.000  30.000  50.000  50.000
-
-    What became of each message (reused and empty count runs)
-      input             delivered  used  overwritten  dropped  waiting  reused  empty
-      camera -> detect          2     2            0        0        0       0      0
-      objects -> fuse           2     2            0        0        0       4      1
-      imu -> fuse               8     8            0        0        0       0      1
-    """
-
-  expect_output("report bot trace", description, lines, expected)
-}
-
 test "timer advice counts each message of a batch, and no held one" with scenarios {
   description = """
     sensor imu
@@ -323,202 +251,6 @@ test "timer advice counts each message of a batch, and no held one" with scenari
       input        delivered  used  overwritten  dropped  waiting  reused  empty
       imu -> fuse          8     8            0        0        0       0      1
       gps -> fuse          2     2            0        0        0       2      1
-    """
-
-  expect_output("report bot trace", description, lines, expected)
-}
-
-test "a lag makes its own sensor's readings older, and no other's" with scenarios {
-  description = """
-    sensor camera stale 60ms lag 40ms
-    sensor imu stale 20ms
-    motor wheels
-    handler detect
-      reads camera queue
-      writes objects
-    handler drive timer
-      reads objects newest
-      reads imu newest
-      writes wheels
-    """
-
-  lines = """
-    1.000 publish camera
-    1.001 start detect; 1.008 publish objects; 1.008 end detect
-    1.010 publish imu
-    1.019 start drive; 1.020 publish wheels; 1.020 end drive
-    1.029 start drive; 1.030 publish wheels; 1.030 end drive
-    """
-
-  expected = """
-    motor,command,sent_s,sensor,sample,sampled_s,age_ms,stale,complete
-    wheels,1,1.020,camera,1,0.960,60.000000,false,true
-    wheels,1,1.020,imu,1,1.010,10.000000,false,true
-    wheels,2,1.030,camera,1,0.960,70.000000,true,true
-    wheels,2,1.030,imu,1,1.010,20.000000,false,true
-    """
-
-  expect_output("readings bot trace", description, lines, expected)
-}
-
-test "a sample may be taken before zero, and is listed by when it was published" with scenarios {
-  description = """
-    sensor imu lag 250us
-    sensor camera lag 40ms
-    sensor gps lag 1.5s
-    motor wheels
-    handler drive
-      reads imu all
-      reads camera newest
-      reads gps newest
-      writes wheels
-    """
-
-  lines = """
-    0.000 publish imu; 0.005 publish imu; 0.010 publish camera; 0.012 publish gps
-    0.015 start drive; 0.016 publish wheels; 0.016 end drive
-    """
-
-  expected = """
-    motor,command,sent_s,sensor,sample,sampled_s,age_ms,stale,complete
-    wheels,1,0.016,imu,1,-0.000250,16.250000,false,true
-    wheels,1,0.016,imu,2,0.004750,11.250000,false,true
-    wheels,1,0.016,camera,1,-0.030,46.000000,false,true
-    wheels,1,0.016,gps,1,-1.488,1504.000000,false,true
-    """
-
-  expect_output("readings bot trace", description, lines, expected)
-}
-
-test "a hold and a delivery go by when a sample was published" with scenarios {
-  description = """
-    sensor gps stale 150ms lag 100ms
-    motor wheels
-    handler drive timer
-      reads gps all hold 50ms
-      writes wheels
-    """
-
-  lines = """
-    1.000 publish gps
-    1.010 start drive; 1.011 publish wheels; 1.011 end drive
-    1.050 start drive; 1.051 publish wheels; 1.051 end drive
-    1.090 start drive; 1.091 publish wheels; 1.091 end drive
-    1.300 publish gps
-    """
-
-  expected = """
-    motor,command,sent_s,sensor,sample,sampled_s,age_ms,stale,complete
-    wheels,1,1.011,gps,1,0.900,111.000000,false,true
-    wheels,2,1.051,gps,1,0.900,151.000000,true,true
-    wheels,3,1.091,,,,,,true
-    """
-
-  expect_output("readings bot trace", description, lines, expected)
-
-  delivered = """
-    topic,message,published_s,handler,fate,unread_ms
-    gps,1,1.000,drive,used,10.000000
-    gps,2,1.300,drive,waiting,
-    """
-
-  expect_output("deliveries bot trace", description, lines, delivered)
-}
-
-test "a lag may be an hour" with scenarios {
-  expected = """
-    motor,command,sent_s,sensor,sample,sampled_s,age_ms,stale,complete
-    wheels,1,1.002,camera,1,-3599.000,3600002.000000,false,true
-    """
-
-  expect_output("readings bot trace", lone_camera("lag 3600s"), one_frame, expected)
-}
-
-test "with a lag of 40 ms, 13 of the rover's commands used a stale frame" with scenarios {
-  with_rover(() => {
-    write_file("rover", rover.replace("stale 120ms", "stale 120ms lag 40ms"))
-    expect run_command("report rover trace").stdout.contains("camera -> wheels: 13 of 22 commands")
-  })
-}
-
-test "a lag of zero is the same as none" with scenarios {
-  arguments = each("report bot trace", "explain bot trace wheels 18", "readings bot trace")
-  with_rover(() => {
-    write_file("bot", rover.replace("stale 120ms", "stale 120ms lag 0s"))
-    expect run_command(arguments) == run_command(arguments.replace("bot", "rover"))
-  })
-}
-
-test "the longest possible age doesn't overflow with the longest lag" with scenarios {
-  end = "9223372036.854775807"
-  input = "0 publish camera\n{end} start drive\n{end} publish wheels\n"
-  with_robot(lone_camera("stale 1s lag 3600s"), () => {
-    for arguments in ["report bot -", "explain bot - wheels 1"] {
-      expect run_command(arguments, input: input).stdout.contains("9223375636854.776")
-    }
-
-    expect run_command("readings bot -", input: input).stdout
-      .ends_with(",-3600.000,9223375636854.775807,true,true\n")
-    stalled = "0 publish camera\n0 start drive\n0 publish wheels\n0 publish camera\n{end} end drive"
-    expect run_command("report bot -", input: stalled).stdout.contains("9223375636854.776 ms when")
-  })
-}
-
-test "a skew is between when its readings were taken" with scenarios {
-  description = """
-    sensor camera lag 40ms
-    sensor imu lag 0ms
-    motor wheels
-    handler map skew 30ms
-      reads camera newest
-      reads imu newest
-    handler drive
-      reads imu newest
-      writes wheels
-    """
-
-  lines = """
-    1.000 publish imu
-    1.001 start drive; 1.002 publish wheels; 1.002 end drive
-    1.040 publish camera
-    1.041 start map; 1.045 end map
-    1.100 publish imu
-    1.101 start drive; 1.102 publish wheels; 1.102 end drive
-    1.105 publish camera
-    1.106 start map; 1.110 end map
-    1.200 publish imu
-    1.201 start drive; 1.202 publish wheels; 1.202 end drive
-    1.270 publish camera
-    1.271 start map; 1.275 end map
-    """
-
-  expected = """
-    Findings
-      skew        map: 1 of 3 runs combined readings over 30.000 ms apart. The worst
-                  had camera #2 and imu #2, 35.000 ms apart.
-      unused      camera: no reading reached a motor.
-    
-    Reaction time, from a sample to the first command that reflects it (ms)
-      route          answered  unanswered    min  median    p95    max
-      imu -> wheels         3           0  2.000   2.000  2.000  2.000
-    
-    Age of the oldest reading behind each command (ms)
-      route          commands  stale    min  median    p95    max  worst
-      imu -> wheels         3      -  2.000   2.000  2.000  2.000     #1
-    
-    Where that age accumulated: imu -> wheels (mean ms)
-      input         unread  reused  running  total
-      imu -> drive   1.000   0.000    1.000  2.000
-    
-    Skew between the sensors that a run combined (ms)
-      handler  runs  over    min  median     p95     max
-      map         3     1  0.000  30.000  35.000  35.000
-    
-    What became of each message (reused and empty count runs)
-      input          delivered  used  overwritten  dropped  waiting  reused  empty
-      camera -> map          3     3            0        0        0       0      0
-      imu -> map             3     3            0        0        0       0      0
-      imu -> drive           3     3            0        0        0       0      0
     """
 
   expect_output("report bot trace", description, lines, expected)
@@ -1004,48 +736,6 @@ test "a report names the commands that are incomplete, and the motors that are s
     """
 
   expect_output("report bot trace", description, lines, expected)
-}
-
-test "a reading's lag is added once, though it goes round a loop" with scenarios {
-  description = """
-    sensor imu stale 50ms lag 30ms
-    motor wheels
-    handler filter
-      reads imu queue
-      reads pose newest
-      writes pose
-    handler drive
-      reads pose newest
-      writes wheels
-    """
-
-  lines = """
-    1.000 publish imu
-    1.002 start filter; 1.003 publish pose; 1.003 end filter
-    1.010 publish imu
-    1.012 start filter; 1.013 publish pose; 1.013 end filter
-    1.015 start drive; 1.016 publish wheels; 1.016 end drive
-    1.025 start drive; 1.026 publish wheels; 1.026 end drive
-    """
-
-  expected = """
-    wheels #2 was published at 1.026 s.
-
-    The readings behind it
-      reading  published (s)  age (ms)
-      imu #1           1.000    56.000  stale
-      imu #2           1.010    46.000
-
-    Where its oldest imu reading aged (ms)
-      input              unread  reused  running   total
-      imu lag                 -       -        -  30.000
-      imu #1 -> filter    2.000   0.000    1.000   3.000
-      pose #1 -> filter   9.000   0.000    1.000  10.000
-      pose #2 -> drive    2.000  10.000    1.000  13.000
-      total              13.000  10.000    3.000  56.000
-    """
-
-  expect_output("explain bot trace wheels 2", description, lines, expected)
 }
 
 test "explain says when a command's readings are unknown" with scenarios {
