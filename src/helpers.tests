@@ -30,6 +30,9 @@ pub fn reflex(policy: Str) -> Text {
   "sensor eye; motor leg; handler walk; reads eye {policy}; writes leg"
 }
 
+// The same robot, with its handler on a timer.
+pub fn timed(policy: Str) -> Text { reflex(policy).replace("handler walk", "handler walk timer") }
+
 // The lines of a run that takes a millisecond.
 pub fn run(at: Int, handler: Str, topic: Str) -> Text {
   "{at} start {handler}; {at + 1} publish {topic}; {at + 1} end {handler};"

@@ -1,4 +1,4 @@
-import ./helpers { ms, played, reflex, run }
+import ./helpers { ms, played, reflex, run, timed }
 import ./usage
 
 // Two seconds of a sensor that starts at 10 ms, and a 50 ms timer that starts at `phase`.
@@ -6,7 +6,7 @@ fn ticking(policy: Str, sensor_period: Int, phase: Int) -> (Robot, History) {
   var lines = ""
   for n in 0..2000 / sensor_period { lines.add("{10 + n * sensor_period} publish eye;") }
   for n in 0..40 { lines.add(run(phase + n * 50, "walk", "leg")) }
-  played(reflex(policy).replace("handler walk", "handler walk timer"), lines)
+  played(timed(policy), lines)
 }
 
 fn waits_in(session: (Robot, History)) -> List<Nanos> {
