@@ -1,3 +1,5 @@
+// The tests of each kind of finding are in the report's order. Those of `phase` are in
+// phases.tests.
 import ./helpers { played, reflex, run }
 
 // Each finding's kind and text.
@@ -7,53 +9,50 @@ pub fn said(description: Str, lines: Str) -> List<Text> {
     .map(found => "{found.kind.name} {found.text}")
 }
 
+// One sample that's answered in 2 ms, and one at 10 ms that never is.
+fn answered_once() -> Text { "0 publish eye;" + run(1, "walk", "leg") + "10 publish eye;" }
+
+fn fusing(limit: Str) -> Text {
+  "sensor camera; sensor lidar; motor wheels;"
+    + "handler plan skew {limit}; reads camera newest; reads lidar newest; writes wheels"
+}
+
+fn lagging(gps: Str, camera: Str) -> Text {
+  "sensor gps lag {gps};"
+    + fusing("0ms").replace("sensor camera", "sensor camera lag {camera}")
+    + "; reads gps all"
+}
+
+// Any kind
+
 test "a healthy robot has no findings, even if it skips samples" {
   expect said(reflex("newest"), "0 publish eye; 1 publish eye;" + run(2, "walk", "leg")).is_empty()
 }
 
-test "stale readings name the worst command" {
-  description = reflex("newest").replace("sensor eye", "sensor eye stale 5ms")
-  expect said(description, "0 publish eye;" + run(1, "walk", "leg") + run(8, "walk", "leg")) == [
-    "stale eye -> leg: 1 of 2 commands used a reading over 5.000 ms old. "
-      + "The worst is leg #2, at 9.000 ms.",
-  ]
-}
-
-test "a queue that falls behind drops some messages and delays others" {
-  lines = "0 publish eye;".repeat(3) + run(1, "walk", "leg") + run(3, "walk", "leg")
-  expect said(reflex("queue 2"), lines) == [
-    "dropped eye -> walk: 1 of 3 messages fell out of a full queue.",
-    "backlog eye -> walk: 1 of 2 used messages had to wait while a run took an older one.",
-  ]
-}
-
-test "a sensor that's never used is pointed out, even if another is" {
-  lines = "0 publish eye; 0 publish ear;" + run(1, "walk", "leg")
-  expect said("sensor ear;" + reflex("newest"), lines)
-    == ["unused ear: no reading reached a motor."]
-}
-
-test "gaps in the chain are pointed out" {
-  unused: Text = "unused eye: no reading reached a motor."
-  expect said(reflex("newest"), "0 publish eye")
-    == ["idle walk: it never ran.", unused, "silent leg: it got no commands."]
-  expect said(reflex("newest"), run(0, "walk", "leg")) == [
-    "starved eye -> walk: 1 of 1 run got nothing, as its topic had no messages.",
-    unused,
-    "blind leg: 1 of 1 command used no reading at all.",
-  ]
-}
-
-test "a fresh reading doesn't hide a value of unknown age" {
-  description = reflex("newest") + "; reads map newest; handler chart; reads eye queue; writes map"
-  expect said(description, "0 publish map; 5 publish eye;" + run(6, "walk", "leg")) == [
-    "incomplete leg: 1 of 1 command may have used older readings than are shown, "
+test "both of a finding's counts have commas, and numbers and lengths have none" {
+  description = reflex("queue 1200").replace("sensor eye", "sensor eye stale 1000ms")
+  lines = "0 publish leg;".repeat(1100)
+    + "0 end walk; 0 start walk;"
+    + "0 publish leg;".repeat(1300)
+    + "0 end walk;"
+    + "0 publish eye;".repeat(2600)
+    + List.filled_by(1200, n => run(n + 2000, "walk", "leg")).join("")
+    + "4000 publish eye;".repeat(1000)
+    + "14000 start walk"
+  expect said(description, lines) == [
+    "stalled eye -> leg: 1,000 of 3,600 samples got no answer. "
+      + "The first is eye #2601, which had waited 10000.000 ms when the trace ended.",
+    "stale eye -> leg: 1,200 of 1,200 commands used a reading over 1000.000 ms old. "
+      + "The worst is leg #3600, at 3200.000 ms.",
+    "dropped eye -> walk: 1,400 of 3,600 messages fell out of a full queue.",
+    "backlog eye -> walk: 1,199 of 1,201 used messages had to wait while a run took an older one.",
+    "blind leg: 1,300 of 3,600 commands used no reading at all.",
+    "incomplete leg: 1,100 of 3,600 commands may have used older readings than are shown, "
       + "by way of a run that began before the trace.",
   ]
 }
 
-// One sample that's answered in 2 ms, and one at 10 ms that never is.
-fn answered_once() -> Text { "0 publish eye;" + run(1, "walk", "leg") + "10 publish eye;" }
+// Stalled and stale routes
 
 test "a route is stalled once a sample has waited over twice its slowest reaction" {
   expect said(reflex("newest"), answered_once() + "14 start walk").is_empty()
@@ -110,50 +109,15 @@ test "stalled routes come before other findings, in the order of the routes" {
   ]
 }
 
-test "both of a finding's counts have commas, and numbers and lengths have none" {
-  description = reflex("queue 1200").replace("sensor eye", "sensor eye stale 1000ms")
-  lines = "0 publish leg;".repeat(1100)
-    + "0 end walk; 0 start walk;"
-    + "0 publish leg;".repeat(1300)
-    + "0 end walk;"
-    + "0 publish eye;".repeat(2600)
-    + List.filled_by(1200, n => run(n + 2000, "walk", "leg")).join("")
-    + "4000 publish eye;".repeat(1000)
-    + "14000 start walk"
-  expect said(description, lines) == [
-    "stalled eye -> leg: 1,000 of 3,600 samples got no answer. "
-      + "The first is eye #2601, which had waited 10000.000 ms when the trace ended.",
-    "stale eye -> leg: 1,200 of 1,200 commands used a reading over 1000.000 ms old. "
-      + "The worst is leg #3600, at 3200.000 ms.",
-    "dropped eye -> walk: 1,400 of 3,600 messages fell out of a full queue.",
-    "backlog eye -> walk: 1,199 of 1,201 used messages had to wait while a run took an older one.",
-    "blind leg: 1,300 of 3,600 commands used no reading at all.",
-    "incomplete leg: 1,100 of 3,600 commands may have used older readings than are shown, "
-      + "by way of a run that began before the trace.",
+test "stale readings name the worst command" {
+  description = reflex("newest").replace("sensor eye", "sensor eye stale 5ms")
+  expect said(description, "0 publish eye;" + run(1, "walk", "leg") + run(8, "walk", "leg")) == [
+    "stale eye -> leg: 1 of 2 commands used a reading over 5.000 ms old. "
+      + "The worst is leg #2, at 9.000 ms.",
   ]
 }
 
-test "idle handlers come in the description's order, between the inputs and the unused sensors" {
-  description = "sensor ear; handler wave;" + reflex("queue 1") + "; handler chart; writes map"
-  expect said(description, "0 publish eye; 0 publish eye;" + run(1, "walk", "leg")) == [
-    "dropped eye -> walk: 1 of 2 messages fell out of a full queue.",
-    "idle wave: it never ran.",
-    "idle chart: it never ran.",
-    "unused ear: no reading reached a motor.",
-  ]
-}
-
-test "any one event of its own keeps a handler from being idle" {
-  description = reflex("newest") + "; handler chart; writes map; handler sketch; writes map"
-  event = each("0 start chart;", "0 publish map chart;", "0 end chart;")
-  expect said(description, event + "0 publish eye;" + run(1, "walk", "leg"))
-    == ["idle sketch: it never ran."]
-}
-
-fn fusing(limit: Str) -> Text {
-  "sensor camera; sensor lidar; motor wheels;"
-    + "handler plan skew {limit}; reads camera newest; reads lidar newest; writes wheels"
-}
+// Skews
 
 test "a skew is compared with its limit before it's rounded" {
   (at, count) = each(("5", 0), ("5.000001", 1))
@@ -176,12 +140,6 @@ test "the worst skew is the first, and readings with equal times go by the trace
   ]
 }
 
-fn lagging(gps: Str, camera: Str) -> Text {
-  "sensor gps lag {gps};"
-    + fusing("0ms").replace("sensor camera", "sensor camera lag {camera}")
-    + "; reads gps all"
-}
-
 test "a skew's ends are the readings taken first and last, and ties go by the trace's order" {
   (gps, camera, worst) = each(
     ("0ms", "30ms", "camera #1 and lidar #1, 20.000"),
@@ -199,6 +157,8 @@ test "a skew may be too long for the clock" {
   lines = "0 publish gps; 9223372036854 publish lidar; 9223372036854 start plan"
   expect said(lagging("3600s", "0s"), lines)[0].ends_with("9223375636854.000 ms apart.")
 }
+
+// Starved inputs
 
 test "a sensor that dies behind a hold starves the runs that come after its age" {
   description = reflex("all") + "; reads gps queue hold 500ms; sensor gps"
@@ -234,4 +194,58 @@ test "an input isn't starved if its topic's only message comes after the last ru
 test "a handler whose only run began before the trace isn't starved" {
   description = reflex("newest") + "; handler chart; reads map newest; writes map"
   expect said(description, "0 end chart; 0 publish eye;" + run(1, "walk", "leg")).is_empty()
+}
+
+// Dropped messages and backlogs
+
+test "a queue that falls behind drops some messages and delays others" {
+  lines = "0 publish eye;".repeat(3) + run(1, "walk", "leg") + run(3, "walk", "leg")
+  expect said(reflex("queue 2"), lines) == [
+    "dropped eye -> walk: 1 of 3 messages fell out of a full queue.",
+    "backlog eye -> walk: 1 of 2 used messages had to wait while a run took an older one.",
+  ]
+}
+
+// Idle handlers, unused sensors, and silent, blind or incomplete motors
+
+test "idle handlers come in the description's order, between the inputs and the unused sensors" {
+  description = "sensor ear; handler wave;" + reflex("queue 1") + "; handler chart; writes map"
+  expect said(description, "0 publish eye; 0 publish eye;" + run(1, "walk", "leg")) == [
+    "dropped eye -> walk: 1 of 2 messages fell out of a full queue.",
+    "idle wave: it never ran.",
+    "idle chart: it never ran.",
+    "unused ear: no reading reached a motor.",
+  ]
+}
+
+test "any one event of its own keeps a handler from being idle" {
+  description = reflex("newest") + "; handler chart; writes map; handler sketch; writes map"
+  event = each("0 start chart;", "0 publish map chart;", "0 end chart;")
+  expect said(description, event + "0 publish eye;" + run(1, "walk", "leg"))
+    == ["idle sketch: it never ran."]
+}
+
+test "a sensor that's never used is pointed out, even if another is" {
+  lines = "0 publish eye; 0 publish ear;" + run(1, "walk", "leg")
+  expect said("sensor ear;" + reflex("newest"), lines)
+    == ["unused ear: no reading reached a motor."]
+}
+
+test "gaps in the chain are pointed out" {
+  unused: Text = "unused eye: no reading reached a motor."
+  expect said(reflex("newest"), "0 publish eye")
+    == ["idle walk: it never ran.", unused, "silent leg: it got no commands."]
+  expect said(reflex("newest"), run(0, "walk", "leg")) == [
+    "starved eye -> walk: 1 of 1 run got nothing, as its topic had no messages.",
+    unused,
+    "blind leg: 1 of 1 command used no reading at all.",
+  ]
+}
+
+test "a fresh reading doesn't hide a value of unknown age" {
+  description = reflex("newest") + "; reads map newest; handler chart; reads eye queue; writes map"
+  expect said(description, "0 publish map; 5 publish eye;" + run(6, "walk", "leg")) == [
+    "incomplete leg: 1 of 1 command may have used older readings than are shown, "
+      + "by way of a run that began before the trace.",
+  ]
 }
