@@ -1,4 +1,5 @@
 // The story of one motor command.
+import ./ages { age_of }
 import ./history { History }
 import ./inbox { MessageId }
 import ./layout
@@ -58,7 +59,7 @@ fn readings_section(
   var rows: List<List<Text>> = [["reading", "published (s)", "age (ms)"]]
   for id in readings {
     reading = history.messages[id]
-    age = history.age(robot, id, command)
+    age = age_of(robot, history, id, command)
     var row: List<Text> = [
       label(robot, history, id),
       times.seconds(reading.published),

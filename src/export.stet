@@ -1,5 +1,6 @@
 // The details behind the report, as CSV.
 import csv
+import ./ages { age_of, when_taken }
 import ./history { History, Message }
 import ./inbox { Fate }
 import ./robot { Robot }
@@ -18,10 +19,10 @@ pub fn readings<E>(robot: Robot, history: History, write: fn([u8]) fails E) {
     complete = "{behind.is_complete}"
     if behind.readings.is_empty() { write(row(sent + ["", "", "", "", "", complete])) }
     for reading in behind.readings {
-      age = history.age(robot, reading, command)
+      age = age_of(robot, history, reading, command)
       sample = history.messages[reading]
       is_stale = robot.topics[sample.topic].is_stale(age)
-      sampled = message_cells(robot, sample, history.taken(robot, reading))
+      sampled = message_cells(robot, sample, when_taken(robot, history, reading))
       write(row((copy sent) + sampled + [times.exact_millis(age), "{is_stale}", complete]))
     }
   }

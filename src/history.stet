@@ -2,9 +2,9 @@
 part proofs/history
 
 import ./inbox { Delivery, Inbox, MessageId, RunId }
-import ./robot { HandlerId, Input, InputId, Robot, TopicId, lag_of }
+import ./robot { HandlerId, Input, InputId, TopicId }
 import ./rules { followers, has_read, ids_on, is_first_reader, is_true_fate, was_read }
-import ./times { Elapsed, Time }
+import ./times { Time }
 
 // A run that began before the trace did has no record, so nobody knows what it consumed.
 pub type Source = sensor(TopicId) | run(RunId) | before_trace
@@ -298,29 +298,6 @@ pub fn History.causes(self, message: MessageId) -> [Read] {
   }
 
   if @messages[message].source is :run(run) { @runs[run].reads } else { [] }
-}
-
-pub spec fn taken_at(robot: Robot, history: History, sample: Int) -> Int {
-  message = history.messages.get(sample) else return 0
-  message.published - lag_of(robot, message.topic)
-}
-
-// Returns when a sample was taken, which may be before zero.
-pub fn History.taken(self, robot: Robot, sample: MessageId) -> Int {
-  claim result == taken_at(robot, self, sample)
-
-  message = @messages[sample]
-  message.published - robot.topics[message.topic].lag()
-}
-
-// Returns how old a reading was when a later message was published.
-pub fn History.age(self, robot: Robot, reading: MessageId, message: MessageId) -> Elapsed {
-  times.elapsed(@taken(robot, reading), @messages[message].published)
-}
-
-// The time from one message's publishing to another's. For a reading, that's its age less its lag.
-pub spec fn transit(history: History, first: Int, last: Int) -> Int {
-  (history.messages.get(last)?.published else 0) - (history.messages.get(first)?.published else 0)
 }
 
 pub fn History.published_on(self, topic: TopicId) -> List<MessageId> {

@@ -1,6 +1,7 @@
 // Works out what's behind every message of the trace, in one pass from the first to the last. To
 // list all the readings behind one message, see tracer.stet.
-import ./history { History, Read, Source, transit }
+import ./ages { age_of, transit }
+import ./history { History, Read, Source }
 import ./inbox { MessageId }
 import ./robot { Robot, TopicId, lag_of }
 import ./run_memo { RunMemo }
@@ -150,7 +151,7 @@ pub proof fn lag_is_added_once(
   command: MessageId,
 ) {
   require Int(sensor) < robot.topics.size, is_behind(history, :sensor(sensor), reading, command)
-  claim history.age(robot, reading, command)
+  claim age_of(robot, history, reading, command)
     == lag_of(robot, sensor) + transit(history, reading, command)
 }
 

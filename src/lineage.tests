@@ -6,7 +6,7 @@ fn ages(description: Str, lines: Str) -> List<(u64, u64)?> {
   spans = spans_from(past, :sensor(robot.sensors[0]))
   past.published_on(robot.motors[0]).map(id => {
     spans[id].map(
-      span => (past.age(robot, span.oldest, id) / ms, past.age(robot, span.newest, id) / ms)
+      span => (age_of(robot, past, span.oldest, id) / ms, age_of(robot, past, span.newest, id) / ms)
     )
   })
 }

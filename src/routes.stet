@@ -1,7 +1,8 @@
 // Measures how each sensor's readings reach each motor.
 part proofs/routes
 
-import ./history { History, taken_at }
+import ./ages { age_of, taken_at, when_taken }
+import ./history { History }
 import ./inbox { MessageId }
 import ./lineage { Span }
 import ./robot { Robot, TopicId, lag_of }
@@ -200,7 +201,7 @@ fn between(
 
 fn find_stall(robot: Robot, history: History, unanswered: [MessageId], slowest: Elapsed) -> Stall? {
   sample = try unanswered.first()
-  waited = times.elapsed(history.taken(robot, sample), history.now)
+  waited = times.elapsed(when_taken(robot, history, sample), history.now)
   if waited > i128(slowest) * 2 { Stall { sample, waited } } else { none }
 }
 
@@ -230,7 +231,7 @@ pub fn command_ages(
 
   commands.filter_map(command => Aged {
     command,
-    age: history.age(robot, (try spans[command]).oldest, command),
+    age: age_of(robot, history, (try spans[command]).oldest, command),
   })
 }
 
@@ -286,7 +287,7 @@ fn reaction_times(
             == history.messages[command].published - taken_at(robot, history, samples[new])
       }
 
-      reactions.push(history.age(robot, sample, command))
+      reactions.push(age_of(robot, history, sample, command))
     }
   }
 

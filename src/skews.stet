@@ -1,7 +1,8 @@
 // Measures how far apart in time the readings were that a handler's runs combined.
 part proofs/skews
 
-import ./history { History, Run, taken_at }
+import ./ages { taken_at, when_taken }
+import ./history { History, Run }
 import ./inbox { MessageId }
 import ./lineage { Span }
 import ./robot { HandlerId, Robot, TopicId }
@@ -195,12 +196,12 @@ fn widened(robot: Robot, history: History, extent: Extent?, reading: MessageId?)
   ends = extent else return Extent { earliest: id, latest: id }
 
   // Readings that were taken at the same time go by the trace's order.
-  place = (history.taken(robot, id), id)
-  if place > (history.taken(robot, ends.latest), ends.latest) {
+  place = (when_taken(robot, history, id), id)
+  if place > (when_taken(robot, history, ends.latest), ends.latest) {
     return Extent { ..ends, latest: id }
   }
 
-  if place < (history.taken(robot, ends.earliest), ends.earliest) {
+  if place < (when_taken(robot, history, ends.earliest), ends.earliest) {
     return Extent { ..ends, earliest: id }
   }
 
@@ -232,7 +233,10 @@ fn of_handler(
   }
 
   lengths = measured.map(ends => {
-    times.elapsed(history.taken(robot, ends.earliest), history.taken(robot, ends.latest))
+    times.elapsed(
+      when_taken(robot, history, ends.earliest),
+      when_taken(robot, history, ends.latest),
+    )
   })
 
   prove lengths == measured.map(ends => length_of(robot, history, ends))

@@ -2,7 +2,8 @@
 // command.
 part proofs/waits
 
-import ./history { History, Read, transit }
+import ./ages { transit }
+import ./history { History, Read }
 import ./inbox { MessageId }
 import ./lineage { Span }
 import ./robot { InputId }
