@@ -146,7 +146,6 @@ pub fn History.new(inputs: [Input]) -> History {
 }
 
 pub fn History.publish(edit self, message: Message) {
-  require message.published >= @now
   proved require message.published >= @now
   require if message.source is :run(run) { run < @runs.size }
   require if message.source is :sensor(sensor) { message.topic == sensor }
@@ -182,7 +181,6 @@ pub fn History.publish(edit self, message: Message) {
 
 // A run reads all its inputs as it starts.
 pub fn History.start(edit self, handler: HandlerId, started: Time) -> RunId {
-  require started >= @now
   proved require started >= @now
   claim keeps_records(old @inboxes, @inboxes)
   claim @runs.get(result)?.started == started

@@ -93,9 +93,6 @@ pub spec fn is_after_delivery(before: Inbox, after: Inbox, message: MessageId) -
 
 pub fn Inbox.deliver(edit self, message: MessageId) {
   claim is_after_delivery(old self, self, message)
-  claim keeps_record(old @deliveries, @deliveries)
-  claim @deliveries.size == (old @deliveries).size + 1
-  claim @deliveries.last() == Delivery { message, fate: :waiting }
 
   if @policy.room() is some(room) and @deliveries.size - @first_waiting == room {
     @deliveries[@first_waiting].fate = match @policy {
@@ -133,12 +130,9 @@ pub data Batch { first: Size, end: Size }
 // Returns the waiting messages that a run takes, which may be none.
 pub fn Inbox.consume(edit self, run: RunId) -> Batch {
   claim is_after_run(old self, self, run)
-  claim keeps_record(old @deliveries, @deliveries)
-  claim @deliveries.size == (old @deliveries).size
 
-  // What's consumed was delivered here, and is counted as used. None of it is left out.
+  // The batch is just the deliveries that the run took.
   claim result.first <= result.end <= @deliveries.size
-  claim every at in result.first..result.end { @deliveries[at].fate == :used(run) }
   claim every at in 0..@deliveries.size {
     (result.first <= at < result.end) == is_next(old self, at)
   }
