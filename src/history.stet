@@ -69,7 +69,6 @@ pub type History {
 
   // Each input has a record of every message on its topic, and of no others.
   claim @inboxes.size == @inputs.size
-  claim every at, inbox in @inboxes { is_record_of(inbox, @inputs[at].topic, @messages) }
   claim every at, inbox in @inboxes {
     inbox.policy == @inputs[at].policy
       and lists_topic(inbox.deliveries, @inputs[at].topic, @messages)
@@ -103,14 +102,6 @@ pub type History {
 
 spec fn arrived_before(messages: [Message], runs: [Run], message: MessageId, run: RunId) -> Bool {
   message < messages.size and run < runs.size and messages[message].published <= runs[run].started
-}
-
-spec fn is_record_of(inbox: Inbox, topic: TopicId, messages: [Message]) -> Bool {
-  inbox.deliveries.size == messages.count(message => message.topic == topic)
-    and inbox.deliveries.map(delivery => Int(delivery.message)) == ids_on(messages, topic)
-    and every delivery in inbox.deliveries {
-      delivery.message < messages.size and messages[delivery.message].topic == topic
-    }
 }
 
 // Each of the topic's messages is there once, in the order that they were published.
@@ -166,11 +157,9 @@ pub fn History.publish(edit self, message: Message) {
   }
 
   prove every at, inbox in @inboxes {
-    is_record_of(inbox, @inputs[at].topic, @messages + [message])
-      and lists_topic(inbox.deliveries, @inputs[at].topic, @messages + [message])
+    lists_topic(inbox.deliveries, @inputs[at].topic, @messages + [message])
       and has_true_fates(inbox, at, @messages + [message], @runs)
   } by {
-    publishing_keeps_ids(@messages, message, @inputs[at].topic, before[at], inbox)
     publishing_keeps_list(@messages, message, @inputs[at].topic, before[at], inbox)
     publishing_keeps_fates(@messages, @runs, message, at, @inputs[at].topic, before[at], inbox)
   }
@@ -327,6 +316,7 @@ pub fn History.tally(self, input: InputId) -> inbox.Tally {
   claim (result.overwritten, result.dropped)
     == if policy is :newest { (lost, 0) } else { (0, lost) }
 
+  proof lists_ids(@inboxes[at].deliveries, @inputs[at].topic, @messages)
   proof counts_fates(@messages, @runs, at, @inboxes[at], ids)
   @inboxes[Int(input)].tally()
 }

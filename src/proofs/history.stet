@@ -135,19 +135,19 @@ proof fn adds_id(messages: [Message], next: Message, topic: TopicId) {
   )
 }
 
-proof fn publishing_keeps_ids(
-  messages: [Message],
-  next: Message,
-  topic: TopicId,
-  before: Inbox,
-  after: Inbox,
-) {
-  require messages.size < 1 << 56
-  require is_record_of(before, topic, messages)
-  require is_offered(before, after, next.topic == topic, messages.size)
-  claim is_record_of(after, topic, messages + [next])
+// An input's deliveries are its topic's messages, in the form that counting them needs.
+proof fn lists_ids(deliveries: [Delivery], topic: TopicId, messages: [Message]) {
+  require lists_topic(deliveries, topic, messages)
+  claim deliveries.map(delivery => Int(delivery.message)) == ids_on(messages, topic)
+  claim deliveries.size == messages.count(message => message.topic == topic)
+  decreases messages.size
 
-  adds_id(messages, next, topic)
+  if messages.last() is some(last) {
+    spec earlier = messages[..messages.size - 1]
+    spec kept = if last.topic == topic { deliveries[..deliveries.size - 1] } else { deliveries }
+    lists_ids(kept, topic, earlier)
+    adds_id(earlier, last, topic)
+  }
 }
 
 proof fn counts_fates(messages: [Message], runs: [Run], at: Int, inbox: Inbox, ids: [Int]) {
