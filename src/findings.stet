@@ -35,7 +35,7 @@ pub fn all(robot: Robot, history: History, joined: [Route], measured: [Skew]) ->
 
   for input: InputId, _ in robot.inputs { found.append(at_input(robot, history, input)) }
 
-  for handler in history.idle {
+  for handler in history.idle(robot) {
     found.push(Finding { kind: :idle, text: "{handler.name}: it never ran." })
   }
 

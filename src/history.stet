@@ -2,7 +2,7 @@
 part guarantees, proofs/history
 
 import ./inbox { Delivery, Inbox, MessageId, RunId }
-import ./robot { HandlerId, Input, InputId, TopicId }
+import ./robot { HandlerId, Input, InputId, Robot, TopicId }
 import ./rules { followers, has_read, ids_on, is_first_reader, is_true_fate, was_read }
 import ./times { Time }
 
@@ -29,8 +29,8 @@ pub type History {
   pub readonly inboxes: List<Inbox>,  // There's one for each input.
   pub readonly messages: List<Message> = [],
   pub readonly runs: List<Run> = [],
-  pub readonly now: Time = 0,      // The time of the latest event, of any kind.
-  pub idle: List<HandlerId> = [],  // The handlers that have no event, in the description's order.
+  pub readonly now: Time = 0,                   // The time of the latest event, of any kind.
+  pub readonly active: Set<HandlerId> = Set(),  // The handlers that have had an event.
 }
   // A handler never consumes a message that arrived after it started.
   claim every run in @runs {
@@ -274,6 +274,23 @@ pub fn History.advance(edit self, now: Time) {
   proved require now >= @now
 
   @now = now
+}
+
+// Records a handler's first event. If that's a publish or an end, nothing else here would show it.
+pub fn History.add_active(edit self, handler: HandlerId) { @active.add(handler) }
+
+// Returns the handlers that had no event, in the description's order.
+pub fn History.idle(self, robot: Robot) -> List<HandlerId> {
+  claim every handler: HandlerId {
+    result.has(handler) == (Int(handler) < robot.handlers.size and not @active.has(handler))
+  }
+
+  var idle = List<HandlerId>()
+  for handler: HandlerId, _ in robot.handlers {
+    if not @active.has(handler) { idle.push(handler) }
+  }
+
+  idle
 }
 
 // Returns what was consumed by the run that published a message.

@@ -30,9 +30,9 @@ pub fn replay(robot: Robot, take events: List<Event>) -> History {
   claim if succeeds and in_order.last() is some(latest) { result.now == latest.at }
 
   // A handler is idle just if it never starts, publishes or ends.
-  claim if succeeds {
+  claim if succeeds and result.idle(robot) returns idle {
     every handler: HandlerId {
-      result.idle.has(handler)
+      idle.has(handler)
         == (Int(handler) < robot.handlers.size
           and every event in in_order { timeline.handler_of(event.action) != handler })
     }
@@ -53,22 +53,7 @@ pub fn replay(robot: Robot, take events: List<Event>) -> History {
     player.play(robot, event, proof_only(events[..at]))
   }
 
-  player.history.idle = player.unseen(robot)
   player.history
-}
-
-fn Player.unseen(self, robot: Robot) -> List<HandlerId> {
-  claim every handler: HandlerId {
-    result.has(handler)
-      == (Int(handler) < robot.handlers.size and @activities.get(handler) is some(:unseen))
-  }
-
-  var unseen = List<HandlerId>()
-  for handler: HandlerId, _ in robot.handlers {
-    if @activities[handler] is :unseen { unseen.push(handler) }
-  }
-
-  unseen
 }
 
 fn Player.play(edit self, robot: Robot, event: Event, before: ProofOnly<List<Event>>) {
@@ -81,6 +66,10 @@ fn Player.play(edit self, robot: Robot, event: Event, before: ProofOnly<List<Eve
 
   claim @history.inputs == old @history.inputs and @history.now <= event.at
   claim @activities.items.size == old @activities.items.size
+
+  if event.action.handler() is some(handler) and @activities[handler] is :unseen {
+    @history.add_active(handler)
+  }
 
   spec history = @history
   line = event.line

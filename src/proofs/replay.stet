@@ -16,6 +16,7 @@ spec fn has_played(player: Player, events: [Event]) -> Bool {
     and (every handler: HandlerId {
       if player.activities.get(handler) is some(activity) {
         is_activity_of(events, handler, activity)
+          and player.history.active.has(handler) == (activity is not :unseen)
       }
     })
     and every topic: TopicId {
