@@ -22,9 +22,7 @@ pub proof fn never_goes_back(
   require earlier < later < history.runs.size, first.input == second.input
   require history.runs[earlier].reads.has(first), history.runs[later].reads.has(second)
   claim first.message <= second.message
-  claim if history.inputs[Int(first.input)].policy is :queue(_, :off) | :all(_, :off) {
-    first.message < second.message
-  }
+  claim if history.inputs[Int(first.input)].policy.hold is :off { first.message < second.message }
 
   spec at = Int(first.input)
   spec input = history.inputs[at]
@@ -54,7 +52,7 @@ pub proof fn never_goes_back(
 // An `all` input leaves nothing waiting when a run starts, and gives it nothing that arrived later.
 pub proof fn all_is_drained(history: History, run: RunId, at: Size) {
   require run < history.runs.size, at < history.inputs.size
-  require history.inputs[at].policy is :all(_, _)
+  require history.inputs[at].policy.kind is :all
   require history.inputs[at].handler == history.runs[run].handler
 
   spec arrived = history.messages[..history.runs[run].next_message]

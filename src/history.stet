@@ -331,7 +331,7 @@ pub fn History.tally(self, input: InputId) -> inbox.Tally {
   claim result.used == ids.count(id => was_read(@runs, at, id))
   claim result.waiting == ids.count(id => rules.is_waiting(@messages, @runs, at, policy, id))
   claim (result.overwritten, result.dropped)
-    == if policy is :newest { (lost, 0) } else { (0, lost) }
+    == if policy.kind is :newest { (lost, 0) } else { (0, lost) }
 
   proof lists_ids(@inboxes[at].deliveries, @inputs[at].topic, @messages)
   proof counts_fates(@messages, @runs, at, @inboxes[at], ids)

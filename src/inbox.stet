@@ -9,8 +9,15 @@ pub type Depth = Int where it >= 1
 // How long after it was published an input's last message may be given again.
 pub type Hold = off | up_to(age: Nanos) | forever
 
-// With no depth, there's no limit.
-pub type Policy = newest | queue(depth: Depth?, hold: Hold) | all(depth: Depth?, hold: Hold)
+// The description's word for an input.
+pub type Kind = newest | queue | all
+
+// `depth` is how many messages may wait. If it's none, there's no limit.
+pub data Policy { kind: Kind, depth: Depth?, hold: Hold }
+  where kind is not :newest or (depth == 1 and hold is :forever)
+
+// Only the latest message waits, and it's given again for as long as no other comes.
+pub const newest = Policy { kind: :newest, depth: 1, hold: :forever }
 
 // A run's position among all those in the trace, in the order that they started.
 pub type RunId = Size
@@ -35,39 +42,26 @@ pub type Inbox {
   claim @first_waiting <= @deliveries.size
   claim every at, delivery in @deliveries { (delivery.fate is :waiting) == (at >= @first_waiting) }
   // No more wait than there's room for.
-  claim if @policy.room() is some(room) { @deliveries.size - @first_waiting <= room }
+  claim if @policy.depth is some(depth) { @deliveries.size - @first_waiting <= depth }
   // A message is only lost once enough others have come after it, and the policy says how.
   claim every at, delivery in @deliveries {
     if delivery.fate is :overwritten | :dropped {
       is_crowded_out(@policy, @deliveries.size - 1 - at)
-        and (delivery.fate is :overwritten) == (@policy is :newest)
+        and (delivery.fate is :overwritten) == (@policy.kind is :newest)
     }
   }
 
 // Whether a message that no run has read is lost, once this many others have come after it.
 pub spec fn is_crowded_out(policy: Policy, followers: Int) -> Bool {
-  match policy {
-    :newest => followers >= 1
-    :queue(some(depth), _) | :all(some(depth), _) => followers >= depth
-    :queue(none, _) | :all(none, _) => false
-  }
-}
-
-fn Policy.room(self) -> Depth? {
-  match self {
-    :newest => 1
-    :queue(depth, _) | :all(depth, _) => depth
-  }
+  if policy.kind is :newest { return followers >= 1 }
+  policy.depth is some(depth) and followers >= depth
 }
 
 pub fn Policy.gives_again(self, age: Nanos) -> Bool {
-  match self {
-    :newest => true
-    :queue(_, hold) | :all(_, hold) => match hold {
-      :off => false
-      :up_to(limit) => age <= limit
-      :forever => true
-    }
+  match @hold {
+    :off => false
+    :up_to(limit) => age <= limit
+    :forever => true
   }
 }
 
@@ -94,10 +88,10 @@ pub spec fn is_after_delivery(before: Inbox, after: Inbox, message: MessageId) -
 pub fn Inbox.deliver(edit self, message: MessageId) {
   claim is_after_delivery(old self, self, message)
 
-  if @policy.room() is some(room) and @deliveries.size - @first_waiting == room {
-    @deliveries[@first_waiting].fate = match @policy {
+  if @policy.depth is some(depth) and @deliveries.size - @first_waiting == depth {
+    @deliveries[@first_waiting].fate = match @policy.kind {
       :newest => :overwritten
-      :queue(_, _) | :all(_, _) => :dropped
+      :queue | :all => :dropped
     }
 
     @first_waiting += 1
@@ -110,7 +104,7 @@ pub fn Inbox.deliver(edit self, message: MessageId) {
 pub spec fn is_next(inbox: Inbox, at: Int) -> Bool {
   0 <= at < inbox.deliveries.size
     and inbox.deliveries[at].fate is :waiting
-    and (inbox.policy is :all(_, _)
+    and (inbox.policy.kind is :all
       or every earlier in 0..at { inbox.deliveries[earlier].fate is not :waiting })
 }
 
@@ -141,7 +135,7 @@ pub fn Inbox.consume(edit self, run: RunId) -> Batch {
   while @first_waiting < @deliveries.size {
     @deliveries[@first_waiting].fate = :used(run)
     @first_waiting += 1
-    if @policy is not :all(_, _) { break }
+    if @policy.kind is not :all { break }
   }
 
   Batch { first, end: @first_waiting }

@@ -18,7 +18,7 @@ test "an input that has had no message gives nothing" (policy: Policy) {
 }
 
 test "the newest message overwrites an unread one, and is reused until the next comes" {
-  var inbox = after_deliveries(:newest, 2)
+  var inbox = after_deliveries(newest, 2)
   expect inbox.taken_by(10) == [1]
   expect inbox.taken_by(11).is_empty()
   expect inbox.held() == Consumed { message: 1, first_by: 10 }
@@ -30,7 +30,7 @@ test "the newest message overwrites an unread one, and is reused until the next 
 }
 
 test "a full queue drops its oldest, and gives each of the rest once" {
-  var inbox = after_deliveries(:queue(2, :off), 3)
+  var inbox = after_deliveries(Policy { kind: :queue, depth: 2, hold: :off }, 3)
   expect inbox.taken_by(10) == [1]
   expect inbox.taken_by(11) == [2]
   expect inbox.taken_by(12).is_empty() and not inbox.policy.gives_again(0)
@@ -39,11 +39,12 @@ test "a full queue drops its oldest, and gives each of the rest once" {
 }
 
 test "a queue with no depth drops nothing" {
-  expect after_deliveries(:queue(none, :off), 1000).tally().waiting == 1000
+  expect after_deliveries(Policy { kind: :queue, depth: none, hold: :off }, 1000).tally().waiting
+    == 1000
 }
 
 test "`all` drops as a queue does, and gives the rest to one run" {
-  var inbox = after_deliveries(:all(2, :off), 3)
+  var inbox = after_deliveries(Policy { kind: :all, depth: 2, hold: :off }, 3)
   expect inbox.taken_by(10) == [1, 2]
   expect inbox.taken_by(11).is_empty() and not inbox.policy.gives_again(0)
   expect inbox.fates() == [:dropped, :used(10), :used(10)]

@@ -114,15 +114,21 @@ fn parse_handler(line: Int, name: Str, words: [Str]) -> Handler {
 }
 
 fn parse_policy(line: Int, words: [Str]) -> Policy {
-  if words is ["newest"] { return :newest }
-  end = words.find("hold") else words.size
-  match words[..end] {
-    ["queue"] => :queue(none, parse_hold(line, words[end..]))
-    ["queue", digits] => :queue(parse_depth(line, digits), parse_hold(line, words[end..]))
-    ["all"] => :all(none, parse_hold(line, words[end..]))
-    ["all", digits] => :all(parse_depth(line, digits), parse_hold(line, words[end..]))
+  kind: inbox.Kind = match words {
+    ["newest"] => return inbox.newest
+    ["queue", ..] => :queue
+    ["all", ..] => :all
     else => fail malformed(line, "reads")
   }
+
+  end = words.find("hold") else words.size
+  depth: Depth? = match words[1..end] {
+    [] => none
+    [digits] => parse_depth(line, digits)
+    else => fail malformed(line, "reads")
+  }
+
+  Policy { kind, depth, hold: parse_hold(line, words[end..]) }
 }
 
 fn parse_hold(line: Int, words: [Str]) -> Hold {

@@ -23,7 +23,11 @@ test "a description is read, in any order" {
   expect robot.sensors.map(id => robot.topics[id].name) == ["camera", "bumper"]
   expect robot.motors.map(id => robot.topics[id].name) == ["wheels"]
   expect robot.handlers.map(handler => handler.is_timer) == [false, true]
-  expect robot.inputs.map(input => input.policy) == [:queue(2, :off), :newest, :queue(none, :off)]
+  expect robot.inputs.map(input => input.policy) == [
+    Policy { kind: :queue, depth: 2, hold: :off },
+    inbox.newest,
+    Policy { kind: :queue, depth: none, hold: :off },
+  ]
   expect robot.handlers[1].inputs.map(id => robot.input_name(id))
     == ["objects -> drive", "bumper -> drive"]
 }
@@ -77,11 +81,11 @@ test "any other form of a lag is refused" {
 fn policy_of(words: Str) -> Policy { parse(rover.replace("queue 2", words)).inputs[0].policy }
 
 test "a queue or a batch may have a depth, and then a hold" {
-  expect policy_of("all") == :all(none, :off)
-  expect policy_of("all hold") == :all(none, :forever)
-  expect policy_of("all 5 hold 500ms") == :all(5, :up_to(500_000_000))
-  expect policy_of("queue hold 0s") == :queue(none, :up_to(0))
-  expect policy_of("queue 1 hold") == :queue(1, :forever)
+  expect policy_of("all") == Policy { kind: :all, depth: none, hold: :off }
+  expect policy_of("all hold") == Policy { kind: :all, depth: none, hold: :forever }
+  expect policy_of("all 5 hold 500ms") == Policy { kind: :all, depth: 5, hold: :up_to(500_000_000) }
+  expect policy_of("queue hold 0s") == Policy { kind: :queue, depth: none, hold: :up_to(0) }
+  expect policy_of("queue 1 hold") == Policy { kind: :queue, depth: 1, hold: :forever }
 }
 
 test "any other form of them is refused" {

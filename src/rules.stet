@@ -60,9 +60,8 @@ pub spec fn is_true_fate(
 ) -> Bool {
   match fate {
     :used(run) => is_first_reader(runs, input, message, run)
-    :overwritten => policy is :newest and is_lost(messages, runs, input, policy, message)
-    :dropped =>
-      policy is :queue(_, _) | :all(_, _) and is_lost(messages, runs, input, policy, message)
+    :overwritten => policy.kind is :newest and is_lost(messages, runs, input, policy, message)
+    :dropped => policy.kind is not :newest and is_lost(messages, runs, input, policy, message)
     :waiting => is_waiting(messages, runs, input, policy, message)
   }
 }
@@ -93,12 +92,11 @@ pub spec fn is_due(
   is_latest = every later in id + 1..messages.size { messages[later].topic != input.topic }
   waits = is_waiting(messages, runs, at, input.policy, id)
   is_held = is_latest and none_waits(messages, runs, at, input, messages.size)
-  age = now - messages[id].published
-  match input.policy {
+  is_given_again = is_held and is_within(input.policy.hold, now - messages[id].published)
+  match input.policy.kind {
     :newest => is_latest
-    :queue(_, hold) =>
-      (waits and none_waits(messages, runs, at, input, id)) or (is_held and is_within(hold, age))
-    :all(_, hold) => waits or (is_held and is_within(hold, age))
+    :queue => (waits and none_waits(messages, runs, at, input, id)) or is_given_again
+    :all => waits or is_given_again
   }
 }
 

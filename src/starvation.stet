@@ -17,7 +17,7 @@ spec fn was_refused(history: History, at: Int, id: Int) -> Bool {
   opaque
   input = history.inputs.get(at) else return false
   run = history.runs.get(id) else return false
-  :queue(_, :up_to(limit)) | :all(_, :up_to(limit)) = input.policy else return false
+  :up_to(limit) = input.policy.hold else return false
   arrived = history.messages[..run.next_message]
   run.handler == input.handler
     and rules.none_waits(arrived, history.runs[..id], at, input, arrived.size)
@@ -42,9 +42,7 @@ pub fn of(history: History, input: InputId) -> Starvation? {
   claim if result is some(lack) {
     lack.run_count == starts and match lack.cause {
       :no_messages => is_silent and lack.starved_count == starts
-      :too_old(limit) => lack.starved_count == refusals
-        and described.policy is :queue(_, :up_to(age)) | :all(_, :up_to(age))
-        and age == limit
+      :too_old(limit) => lack.starved_count == refusals and described.policy.hold == :up_to(limit)
     }
   }
 
@@ -56,8 +54,7 @@ pub fn of(history: History, input: InputId) -> Starvation? {
     return Starvation { cause: :no_messages, starved_count: run_count, run_count }
   }
 
-  :queue(_, :up_to(limit)) | :all(_, :up_to(limit)) =
-    history.inputs[Int(input)].policy else return none
+  :up_to(limit) = history.inputs[Int(input)].policy.hold else return none
 
   // From its first message on, such an input only gives nothing if what it holds is too old.
   var starved_count = 0

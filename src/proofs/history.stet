@@ -160,8 +160,9 @@ proof fn counts_fates(messages: [Message], runs: [Run], at: Int, inbox: Inbox, i
   claim all.count(each => each.fate is :waiting)
     == ids.count(id => rules.is_waiting(messages, runs, at, inbox.policy, id))
   claim all.count(each => each.fate is :overwritten)
-    == if inbox.policy is :newest { lost } else { 0 }
-  claim all.count(each => each.fate is :dropped) == if inbox.policy is :newest { 0 } else { lost }
+    == if inbox.policy.kind is :newest { lost } else { 0 }
+  claim all.count(each => each.fate is :dropped)
+    == if inbox.policy.kind is :newest { 0 } else { lost }
 
   count_same(all, each => each.fate is :used(_), each => was_read(runs, at, each.message))
   count_same(

@@ -18,7 +18,7 @@ proof fn first_delivery_is_earliest(history: History, at: Size) {
 
 proof fn empty_is_refused(history: History, at: Size, id: Size) {
   require at < history.inputs.size, id < history.runs.size
-  require history.inputs[at].policy is :queue(_, :up_to(_)) | :all(_, :up_to(_))
+  require history.inputs[at].policy.hold is :up_to(_)
 
   spec input = history.inputs[at]
   spec run = history.runs[id]
