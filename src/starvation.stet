@@ -46,31 +46,36 @@ pub fn of(history: History, input: InputId) -> Starvation? {
     }
   }
 
-  handler = history.inputs[Int(input)].handler
+  Input { handler, policy, .. } = history.inputs[Int(input)]
+  first = history.inboxes[Int(input)].deliveries.first()
   proof first_delivery_is_earliest(history, Int(input))
-  first = history.inboxes[Int(input)].deliveries.first() else {
-    run_count = history.runs.count(run => run.handler == handler)
-    if run_count == 0 { return none }
-    return Starvation { cause: :no_messages, starved_count: run_count, run_count }
+  cause: Cause = match policy.hold {
+    _ if first is none => :no_messages
+    :up_to(limit) => :too_old(limit)
+    :off | :forever => return none
   }
 
-  :up_to(limit) = history.inputs[Int(input)].policy.hold else return none
-
-  // From its first message on, such an input only gives nothing if what it holds is too old.
-  var starved_count = 0
+  var run_count = 0, starved_count = 0
   for id, run in history.runs {
-    invariant starved_count
-      == range_list(0, id).count(done => was_refused(history, Int(input), done))
+    invariant run_count == history.runs[..id].count(done => done.handler == handler)
+    invariant starved_count == match cause {
+      :no_messages => run_count
+      :too_old(_) => range_list(0, id).count(done => was_refused(history, Int(input), done))
+    }
 
     proof empty_is_refused(history, Int(input), id)
-    if run.handler == handler
-        and first.message < run.next_message
-        and run.reads.all(got => got.input != input) {
-      starved_count += 1
+    if run.handler != handler { continue }
+    run_count += 1
+
+    // From its first message on, an input with a `hold` only gives nothing if that's too old.
+    is_starved = match first {
+      none => true
+      some(delivery) =>
+        delivery.message < run.next_message and run.reads.all(got => got.input != input)
     }
+
+    if is_starved { starved_count += 1 }
   }
 
-  if starved_count == 0 { return none }
-  run_count = history.runs.count(run => run.handler == handler)
-  Starvation { cause: :too_old(limit), starved_count, run_count }
+  if starved_count == 0 { none } else { Starvation { cause, starved_count, run_count } }
 }

@@ -18,18 +18,18 @@ proof fn first_delivery_is_earliest(history: History, at: Size) {
 
 proof fn empty_is_refused(history: History, at: Size, id: Size) {
   require at < history.inputs.size, id < history.runs.size
-  require history.inputs[at].policy.hold is :up_to(_)
 
   spec input = history.inputs[at]
   spec run = history.runs[id]
   spec arrived = history.messages[..run.next_message]
   claim was_refused(history, at, id)
     == (run.handler == input.handler
+      and input.policy.hold is :up_to(_)
       and (any message in arrived { message.topic == input.topic })
       and every got in run.reads { Int(got.input) != at })
 
   spec before = history.runs[..id]
-  if run.handler == input.handler {
+  if run.handler == input.handler and input.policy.hold is :up_to(_) {
     prove every message in 0..arrived.size {
       rules.has_read(run, at, message)
         == rules.is_due(arrived, before, run.started, at, input, message)
