@@ -1,5 +1,4 @@
 // The summary of a whole trace.
-import graph
 import unicode/wrapping
 import ./findings { Finding }
 import ./history { History }
@@ -9,7 +8,7 @@ import ./routes { Route }
 import ./skews { Skew }
 import ./times { Spread }
 import ./usage
-import ./waits { Stage }
+import ./wait_order
 
 pub fn summary(robot: Robot, history: History) -> Text {
   joined = routes.all(robot, history)
@@ -70,47 +69,8 @@ fn waits_section(robot: Robot, route: Route) -> Text {
   layout.delays(
     "Where that age accumulated: {route.name(robot)} (mean ms)",
     robot.topics[route.sensor],
-    from_sensor(robot, route).map(stage => (robot.input_name(stage.input), stage.mean)),
+    wait_order.from_sensor(robot, route).map(stage => (robot.input_name(stage.input), stage.mean)),
   )
-}
-
-// Puts each stage below all those that feed it, or in a loop, below at least one.
-fn from_sensor(robot: Robot, route: Route) -> List<Stage> {
-  looped = inputs_in_loops(robot, route.stages)
-  var left = copy route.stages, listed = List<Stage>()
-  while left.find_min_by(stage => {
-    is_reached = stage.input.topic == route.sensor or is_fed_by(robot, stage, listed)
-    is_early = is_fed_by(robot, stage, left)
-    (is_early and not looped.has(stage.input), not is_reached, is_early)
-  }) is some(next) {
-    listed.push(left.remove(next))
-  }
-
-  listed
-}
-
-fn is_fed_by(robot: Robot, stage: Stage, others: [Stage]) -> Bool {
-  others.any(other => other.input != stage.input and feeds(robot, other, stage))
-}
-
-fn feeds(robot: Robot, earlier: Stage, later: Stage) -> Bool {
-  later.input.topic.writers.has(earlier.input.handler)
-}
-
-// A stage is in a loop if it feeds itself, directly or by way of others among these.
-fn inputs_in_loops(robot: Robot, stages: [Stage]) -> List<InputId> {
-  links = graph.Graph.of(stages, (edges, stage) => {
-    for at, other in stages {
-      if feeds(robot, stage, other) { edges.add(at) }
-    }
-  })
-
-  var looped = List<InputId>()
-  for at, cycle in links.cycles() {
-    if cycle is not none { looped.push(stages[at].input) }
-  }
-
-  looped
 }
 
 fn skews_section(robot: Robot, measured: [Skew]) -> Text {

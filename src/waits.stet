@@ -261,6 +261,7 @@ fn Sum.mean(self, count: Int) -> Delay {
 
 // Averages the paths of these commands, and lists the inputs by when a path last used them. In a
 // feedback loop a path is as long as the trace, so this goes over the messages once for all paths.
+// The report's order, in wait_order.stet, settles its ties by this one.
 pub fn stages(history: History, spans: [Span?], commands: [MessageId]) -> List<Stage> {
   proved require lineage.is_traceable(history, spans)
   proved require every command in commands { spans.get(command) is some(some(_)) }
