@@ -109,14 +109,11 @@ fn at_input(robot: Robot, history: History, input: InputId) -> List<Finding> {
 }
 
 fn unlucky_phase(robot: Robot, history: History, input: InputId, runs: Usage) -> Finding? {
-  // If most messages wait behind others, the few that don't are no guide to the phase.
-  if not input.handler.is_timer or runs.backlogged > runs.phase_waits.size { return none }
-  period = try timers.period(history, input.handler)
-  shift = try timers.better_phase(robot, history, input, period, runs.phase_waits)
+  timers.Advice { period, shift, costs } = try timers.advise(robot, history, input, runs)
   var text = "{robot.input_name(input)}: messages arrive at a bad point in the timer's "
     + "{millis(period)} ms period. Firing it {millis(shift.earlier_by)} ms earlier would cut "
     + "their mean wait by about {millis(shift.saving)} ms."
-  for cost in timers.costs(robot, history, input, period, shift) {
+  for cost in costs {
     text.add(" It would add about {millis(cost.added)} ms at {robot.input_name(cost.input)}.")
   }
 

@@ -3,6 +3,7 @@ import ./history { History }
 import ./inbox { Inbox }
 import ./robot { HandlerId, InputId, Robot }
 import ./times { Elapsed, Nanos, Time }
+import ./usage { Usage }
 
 // With fewer messages than this, a pattern in their waits is likely to be chance.
 const min_messages = 8
@@ -13,8 +14,21 @@ pub data Shift { earlier_by: Nanos, saving: Nanos }
 // A shift that's advised for one input would raise the mean wait at this one by `added`.
 pub data Cost { input: InputId, added: Nanos }
 
+pub data Advice { period: Nanos, shift: Shift, costs: List<Cost> }
+
+// Returns none unless the input is a timer's, and its phase is unlucky.
+pub fn advise(robot: Robot, history: History, input: InputId, runs: Usage) -> Advice? {
+  if not input.handler.is_timer { return none }
+
+  // If most messages wait behind others, the few that don't are no guide to the phase.
+  if runs.backlogged > runs.phase_waits.size { return none }
+  length = try period(history, input.handler)
+  shift = try better_phase(robot, history, input, length, runs.phase_waits)
+  Advice { period: length, shift, costs: costs(robot, history, input, length, shift) }
+}
+
 // The median time between starts, so that a few late or skipped ticks don't change it.
-pub fn period(history: History, handler: HandlerId) -> Nanos? {
+fn period(history: History, handler: HandlerId) -> Nanos? {
   var gaps = List<Elapsed>(), previous: Time? = none
   for run in history.runs {
     if run.handler != handler { continue }
@@ -31,7 +45,7 @@ fn is_worthwhile(shift: Shift, period: Nanos) -> Bool { shift.saving >= period.c
 // Returns a shift that's worthwhile when the input's traffic is played again with it. The estimate
 // may make a few messages miss their tick, which a queue may never make up for, so this also tries
 // the most that makes none miss.
-pub fn better_phase(
+fn better_phase(
   robot: Robot,
   history: History,
   input: InputId,
@@ -59,7 +73,7 @@ pub fn better_phase(
 
 // Returns the timer's other inputs whose mean wait would rise by a tenth of the period or more, in
 // the description's order. One that has no mean wait, before or after the shift, is left out.
-pub fn costs(
+fn costs(
   robot: Robot,
   history: History,
   advised: InputId,

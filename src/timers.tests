@@ -1,5 +1,4 @@
 import ./helpers { ms, played, reflex, run, timed }
-import ./usage
 
 // Two seconds of a sensor that starts at 10 ms, and a 50 ms timer that starts at `phase`.
 fn ticking(policy: Str, sensor_period: Int, phase: Int) -> (Robot, History) {
