@@ -1,7 +1,8 @@
 // Picks out what a person should look at first, and says it in words.
 import ./history { History }
-import ./lineage
-import ./robot { InputId, Robot }
+import ./inbox { Tally }
+import ./motors { Commands }
+import ./robot { HandlerId, InputId, Robot, TopicId }
 import ./routes { Route }
 import ./skews { Skew }
 import ./starvation
@@ -25,28 +26,30 @@ pub type Kind =
 
 pub data Finding { kind: Kind, text: Text }
 
+// This gives the findings their order. Each kind has a function below, which words it, or returns
+// none if there's nothing to say.
 pub fn all(robot: Robot, history: History, joined: [Route], measured: [Skew]) -> List<Finding> {
-  var found = joined.filter_map(route => stalled(robot, history, route))
-  found.append(joined.filter_map(route => stale(robot, history, route)))
-  found.append(measured.filter_map(skew => skewed(robot, history, skew)))
+  var found = List<Finding?>()
+  for route in joined { found.push(stalled(robot, history, route)) }
+  for route in joined { found.push(stale(robot, history, route)) }
+  for skew in measured { found.push(skewed(robot, history, skew)) }
+  for input: InputId, _ in robot.inputs { found.push(starved(robot, history, input)) }
   for input: InputId, _ in robot.inputs {
-    if starved(robot, history, input) is some(finding) { found.push(finding) }
+    (tally, runs) = (history.tally(input), usage.of(history, input))
+    found.push(dropped(robot, input, tally))
+    found.push(backlog(robot, input, tally, runs))
+    found.push(phase(robot, history, input, runs))
   }
 
-  for input: InputId, _ in robot.inputs { found.append(at_input(robot, history, input)) }
-
-  for handler in history.idle(robot) {
-    found.push(Finding { kind: :idle, text: "{handler.name}: it never ran." })
+  for handler in history.idle(robot) { found.push(idle(robot, handler)) }
+  for sensor in robot.sensors { found.push(unused(robot, sensor, joined)) }
+  for commands in motors.all(robot, history) {
+    found.push(silent(robot, commands))
+    found.push(blind(robot, commands))
+    found.push(incomplete(robot, commands))
   }
 
-  for sensor in robot.sensors {
-    if joined.all(route => route.sensor != sensor) {
-      found.push(Finding { kind: :unused, text: "{sensor.name}: no reading reached a motor." })
-    }
-  }
-
-  found.append(at_motors(robot, history))
-  found
+  found.filter_map(finding => finding)
 }
 
 fn stalled(robot: Robot, history: History, route: Route) -> Finding? {
@@ -89,26 +92,21 @@ fn starved(robot: Robot, history: History, input: InputId) -> Finding? {
   Finding { kind: :starved, text }
 }
 
-fn at_input(robot: Robot, history: History, input: InputId) -> List<Finding> {
-  name = robot.input_name(input)
-  tally = history.tally(input)
-  runs = usage.of(history, input)
-  var found = List<Finding>()
-  if tally.dropped > 0 {
-    text = "{name}: {share(tally.dropped, tally.delivered(), "message")} fell out of a full queue."
-    found.push(Finding { kind: :dropped, text })
-  }
-
-  if runs.backlogged > 0 {
-    text = "{name}: {share(runs.backlogged, tally.used, "used message")} had to wait while a run took an older one."
-    found.push(Finding { kind: :backlog, text })
-  }
-
-  if unlucky_phase(robot, history, input, runs) is some(finding) { found.push(finding) }
-  found
+fn dropped(robot: Robot, input: InputId, tally: Tally) -> Finding? {
+  if tally.dropped == 0 { return none }
+  text = "{robot.input_name(input)}: {share(tally.dropped, tally.delivered(), "message")} "
+    + "fell out of a full queue."
+  Finding { kind: :dropped, text }
 }
 
-fn unlucky_phase(robot: Robot, history: History, input: InputId, runs: Usage) -> Finding? {
+fn backlog(robot: Robot, input: InputId, tally: Tally, runs: Usage) -> Finding? {
+  if runs.backlogged == 0 { return none }
+  text = "{robot.input_name(input)}: {share(runs.backlogged, tally.used, "used message")} "
+    + "had to wait while a run took an older one."
+  Finding { kind: :backlog, text }
+}
+
+fn phase(robot: Robot, history: History, input: InputId, runs: Usage) -> Finding? {
   timers.Advice { period, shift, costs } = try timers.advise(robot, history, input, runs)
   var text = "{robot.input_name(input)}: messages arrive at a bad point in the timer's "
     + "{millis(period)} ms period. Firing it {millis(shift.earlier_by)} ms earlier would cut "
@@ -120,31 +118,32 @@ fn unlucky_phase(robot: Robot, history: History, input: InputId, runs: Usage) ->
   Finding { kind: :phase, text }
 }
 
-fn at_motors(robot: Robot, history: History) -> List<Finding> {
-  has_reading = lineage.descendants(history, source => source is :sensor(_))
-  has_unknown = lineage.descendants(history, source => source is :before_trace)
-  var found = List<Finding>()
-  for motor in robot.motors {
-    commands = history.published_on(motor)
-    if commands.is_empty() {
-      found.push(Finding { kind: :silent, text: "{motor.name}: it got no commands." })
-    }
+fn idle(robot: Robot, handler: HandlerId) -> Finding {
+  Finding { kind: :idle, text: "{handler.name}: it never ran." }
+}
 
-    blind = commands.count(id => not has_reading[id] and not has_unknown[id])
-    if blind > 0 {
-      text = "{motor.name}: {share(blind, commands.size, "command")} used no reading at all."
-      found.push(Finding { kind: :blind, text })
-    }
+fn unused(robot: Robot, sensor: TopicId, joined: [Route]) -> Finding? {
+  if joined.any(route => route.sensor == sensor) { return none }
+  Finding { kind: :unused, text: "{sensor.name}: no reading reached a motor." }
+}
 
-    incomplete = commands.count(id => has_unknown[id])
-    if incomplete > 0 {
-      text = "{motor.name}: {share(incomplete, commands.size, "command")} may have used older "
-        + "readings than are shown, by way of a run that began before the trace."
-      found.push(Finding { kind: :incomplete, text })
-    }
-  }
+fn silent(robot: Robot, commands: Commands) -> Finding? {
+  if commands.count > 0 { return none }
+  Finding { kind: :silent, text: "{commands.motor.name}: it got no commands." }
+}
 
-  found
+fn blind(robot: Robot, commands: Commands) -> Finding? {
+  if commands.blind == 0 { return none }
+  text = "{commands.motor.name}: {share(commands.blind, commands.count, "command")} "
+    + "used no reading at all."
+  Finding { kind: :blind, text }
+}
+
+fn incomplete(robot: Robot, commands: Commands) -> Finding? {
+  if commands.incomplete == 0 { return none }
+  text = "{commands.motor.name}: {share(commands.incomplete, commands.count, "command")} "
+    + "may have used older readings than are shown, by way of a run that began before the trace."
+  Finding { kind: :incomplete, text }
 }
 
 fn share(part: Int, whole: Int, noun: Str) -> Text {
