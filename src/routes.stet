@@ -205,14 +205,14 @@ fn find_stall(robot: Robot, history: History, unanswered: [MessageId], slowest: 
   if waited > i128(slowest) * 2 { Stall { sample, waited } } else { none }
 }
 
-pub data Aged { command: MessageId, age: Elapsed }
+data Aged { command: MessageId, age: Elapsed }
 
 spec fn with_readings(spans: [Span?], commands: [Int]) -> [Int] {
   commands.filter(command => spans.get(command) is some(some(_)))
 }
 
 // Leaves out the commands that have no span.
-pub fn command_ages(
+fn command_ages(
   robot: Robot,
   history: History,
   spans: [Span?],
