@@ -2,14 +2,7 @@
 # Runs the commands on an hour of a fusion filter, in which runs take 100,000 messages and publish
 # as many. Each takes seconds. One that goes over a batch for every message takes minutes.
 set -eu
-
-howold() {
-  timeout 30 "$PROGRAM" "$@" > out || { echo "$*: exit code $?"; exit 1; }
-}
-
-expect_line() {
-  tr -s ' ' < out | grep -qF -- "$1" || { echo "expected '$1' in: $(head -40 out)"; exit 1; }
-}
+. "$(dirname "$0")/helpers.sh"
 
 cat > robot << END
 sensor imu
@@ -43,17 +36,17 @@ awk 'BEGIN {
   }
 }' > trace
 
-howold report robot trace
+howold_within 30 report robot trace
 expect_line 'imu -> arm 131000 - 95.000 499995.000 499995.000 499995.000 #1'
 expect_line 'fuse 31001 12400 0.000 400.000 900.000 900.000'
 expect_line 'imu -> split 720000 720000 0 0 0 0 0'
 expect_line 'gps -> fuse 3600 3105 0 495 0 27900 0'
 
-howold explain robot trace wheels 1
+howold_within 30 explain robot trace wheels 1
 expect_line 'imu #100000 500.000 0.000'
 expect_line 'motion #100000 -> fuse 0.000 0.000 0.000 0.000'
 
-howold deliveries robot trace
+howold_within 30 deliveries robot trace
 expect_line 'imu,1,0.005,split,used,499995.000000'
 
 # One reading is behind a whole batch, so each of its run's commands has only one row.
@@ -64,7 +57,7 @@ awk 'BEGIN {
   for (n = 0; n < 100000; n++) print "2 publish wheels"
 }' > trace
 
-howold readings robot trace
+howold_within 30 readings robot trace
 expect_line 'wheels,100000,2.000,imu,1,0.000,2000.000000,false,true'
 
 # Each message of a batch comes from a run of its own, and they share a feedback loop's long past.
@@ -91,5 +84,5 @@ awk 'BEGIN {
   }
 }' > trace
 
-howold readings robot trace
+howold_within 30 readings robot trace
 expect_line 'wheels,3,1.000,goal,1,0.000,1000.000000,false,true'

@@ -4,15 +4,12 @@
 # to take a time that's in step with the trace, which is under a second, and agree with `explain`,
 # which traces one command from scratch.
 set -eu
+. "$(dirname "$0")/helpers.sh"
 
 for seed in $(seq 24); do
-  awk -v seed="$seed" '
-    function below(n) { seed = (seed * 48271 + 11) % 2147483647; return int(seed / 7) % n }
+  draw_robot "$seed" '
     function one_of(choices, words) { return words[1 + below(split(choices, words, ","))] }
     function reads(topic) { print "reads", topic, one_of(policies) > "robot" }
-    function run(handler, topic) {
-      printf "%d start %s\n%d publish %s\n%d end %s\n", now, handler, now, topic, now, handler
-    }
 
     BEGIN {
       policies = "newest,newest,queue,queue 3,queue hold,all,all hold"
@@ -43,9 +40,9 @@ for seed in $(seq 24); do
         for (h = 0; h < count; h++) run("h" h, "t" h)
         run("walk", "leg")
       }
-    }' > trace
+    }'
 
-  timeout 20 "$PROGRAM" readings robot trace > out || { echo "seed $seed: exit code $?"; exit 1; }
+  howold_within 20 readings robot trace
 
   last=$(grep -c 'publish leg' trace)
   "$PROGRAM" explain robot trace leg "$last" > story

@@ -1,10 +1,7 @@
 #!/bin/sh
 # Runs each command on a trace of 800,000 lines, and on one whose lineage is 200,000 runs deep.
 set -eu
-
-expect_line() {
-  tr -s ' ' < out | grep -qF -- "$1" || { echo "expected '$1' in: $(head -40 out)"; exit 1; }
-}
+. "$(dirname "$0")/helpers.sh"
 
 printf 'sensor eye\nmotor leg\nhandler walk timer\nreads eye newest\nwrites leg\n' > robot
 awk 'BEGIN {
@@ -48,5 +45,5 @@ expect_line 'total 1799999.000 0.000 200000.000 5599999.000'
 
 # With only two samples, the lineage is as deep, but each command has few readings to list.
 awk '$3 != "eye" || NR < 8' trace > sparse
-timeout 60 "$PROGRAM" readings robot sparse > out
+howold_within 60 readings robot sparse
 expect_line 'leg,200000,1799001999.999,eye,2,1799000000.010,1999989.000000,false,true'

@@ -2,12 +2,14 @@
 # Runs `readings` on robots whose commands descend from the whole trace. Each takes a second or two
 # at most. One that goes back over the trace for each of many commands takes minutes.
 set -eu
+. "$(dirname "$0")/helpers.sh"
 
 # Takes the number of rows, and the last of them.
 expect_rows() {
-  timeout 20 "$PROGRAM" readings robot trace > out || { echo "$2: exit code $?"; exit 1; }
+  echo "expecting $*"
+  howold_within 20 readings robot trace
   got="$(($(wc -l < out) - 1)) $(tail -1 out)"
-  [ "$got" = "$*" ] || { echo "expected $*, but got $got"; exit 1; }
+  [ "$got" = "$*" ] || { echo "but got $got"; exit 1; }
 }
 
 # Recording began after the clock's one long run had started.

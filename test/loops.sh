@@ -3,14 +3,11 @@
 # are seldom sampled. No command has much to print, so each takes about a second. One that goes back
 # over the trace for every motor command takes minutes.
 set -eu
+. "$(dirname "$0")/helpers.sh"
 
 for seed in 1 2 3 4 5 6 7 8; do
-  awk -v seed="$seed" '
-    function below(n) { seed = (seed * 48271 + 11) % 2147483647; return int(seed / 7) % n }
+  draw_robot "$seed" '
     function reads(topic) { print "reads", topic, (below(2) ? "newest" : "queue 3") > "robot" }
-    function run(handler, topic) {
-      printf "%d start %s\n%d publish %s\n%d end %s\n", now, handler, now, topic, now, handler
-    }
 
     BEGIN {
       print "sensor goal\nsensor map\nsensor imu\nmotor leg\nmotor arm" > "robot"
@@ -34,12 +31,11 @@ for seed in 1 2 3 4 5 6 7 8; do
         run("walk", "leg")
         if (below(20) == 0) run("grip", "arm")
       }
-    }' > trace
+    }'
 
-  for command in 'report robot trace' 'explain robot trace leg 40000' 'deliveries robot trace' \
-    'readings robot trace'; do
-    timeout 30 "$PROGRAM" $command > out || { echo "seed $seed: $command: exit code $?"; exit 1; }
-  done
-
+  howold_within 30 report robot trace
+  howold_within 30 explain robot trace leg 40000
+  howold_within 30 deliveries robot trace
+  howold_within 30 readings robot trace
   grep -q '^leg,40000,39999.000,imu,40000,' out || { echo "seed $seed: no last reading"; exit 1; }
 done
