@@ -59,30 +59,3 @@ awk 'BEGIN {
 
 howold_within 30 readings robot trace
 expect_line 'wheels,100000,2.000,imu,1,0.000,2000.000000,false,true'
-
-# Each message of a batch comes from a run of its own, and they share a feedback loop's long past.
-cat > robot << END
-sensor goal
-motor wheels
-handler plan
-  reads goal queue
-  reads path newest
-  writes path
-handler steer
-  reads path queue hold
-  writes motion
-handler fuse
-  reads motion all
-  writes wheels
-END
-
-awk 'BEGIN {
-  print "0 publish goal"
-  for (n = 1; n <= 300000; n++) {
-    print "1 start plan\n1 publish path\n1 end plan\n1 start steer\n1 publish motion\n1 end steer"
-    if (n % 100000 == 0) print "1 start fuse\n1 publish wheels\n1 end fuse"
-  }
-}' > trace
-
-howold_within 30 readings robot trace
-expect_line 'wheels,3,1.000,goal,1,0.000,1000.000000,false,true'

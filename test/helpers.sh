@@ -23,3 +23,14 @@ draw_robot() {
     }
   '"$2" > trace
 }
+
+# Writes `robot`, which has one sensor and one timer, and a `trace` of 200,000 of their periods.
+steady_walker() {
+  printf 'sensor eye\nmotor leg\nhandler walk timer\nreads eye newest\nwrites leg\n' > robot
+  awk 'BEGIN {
+    for (n = 0; n < 200000; n++) {
+      at = sprintf("%d.%02d", 1799000000 + int(n / 100), n % 100)
+      printf "%s0 publish eye\n%s8 start walk\n%s9 publish leg\n%s9 end walk\n", at, at, at, at
+    }
+  }' > trace
+}

@@ -1,6 +1,7 @@
 #!/bin/sh
-# Runs `readings` on robots whose commands descend from the whole trace. Each takes a second or two
-# at most. One that goes back over the trace for each of many commands takes minutes.
+# Runs `readings` on handwritten robots with feedback loops, whose commands descend from the whole
+# trace. Each takes a second or two at most. One that goes back over the trace for each of many
+# commands takes minutes.
 set -eu
 . "$(dirname "$0")/helpers.sh"
 
@@ -112,3 +113,29 @@ awk 'BEGIN {
 }' > trace
 
 expect_rows 600000 arm,3,1.000,goal,300000,1.000,0.000000,false,true
+
+# Each message of a batch comes from a run of its own, and they share a feedback loop's long past.
+cat > robot << END
+sensor goal
+motor wheels
+handler plan
+  reads goal queue
+  reads path newest
+  writes path
+handler steer
+  reads path queue hold
+  writes motion
+handler fuse
+  reads motion all
+  writes wheels
+END
+
+awk 'BEGIN {
+  print "0 publish goal"
+  for (n = 1; n <= 300000; n++) {
+    print "1 start plan\n1 publish path\n1 end plan\n1 start steer\n1 publish motion\n1 end steer"
+    if (n % 100000 == 0) print "1 start fuse\n1 publish wheels\n1 end fuse"
+  }
+}' > trace
+
+expect_rows 3 wheels,3,1.000,goal,1,0.000,1000.000000,false,true
