@@ -9,13 +9,6 @@ pub type Action =
   | start(HandlerId)
   | end(HandlerId)
 
-pub fn Action.handler(self) -> HandlerId? {
-  match self {
-    :sample(_) => none
-    :publish(_, handler) | :start(handler) | :end(handler) => handler
-  }
-}
-
 pub data Event { line: Int, at: Time, action: Action }
 
 const usage = "TIME publish TOPIC [HANDLER], TIME start HANDLER or TIME end HANDLER"

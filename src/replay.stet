@@ -67,16 +67,16 @@ fn Player.play(edit self, robot: Robot, event: Event, before: ProofOnly<List<Eve
   claim @history.inputs == old @history.inputs and @history.now <= event.at
   claim @activities.items.size == old @activities.items.size
 
-  if event.action.handler() is some(handler) and @activities[handler] is :unseen {
-    @history.add_active(handler)
-  }
-
   spec history = @history
   line = event.line
   match event.action {
     :sample(sensor) => @publish(sensor, event.at, :sensor(sensor))
     :publish(topic, writer) => {
-      if @activities[writer] is :unseen { @activities[writer] = :running(:before_trace) }
+      if @activities[writer] is :unseen {
+        @history.add_active(writer)
+        @activities[writer] = :running(:before_trace)
+      }
+
       :running(source) = @activities[writer] else fail Mistake {
         line,
         message: "{writer.name} publishes {topic.name}, but isn't running",
@@ -85,15 +85,22 @@ fn Player.play(edit self, robot: Robot, event: Event, before: ProofOnly<List<Eve
       @publish(topic, event.at, source)
     }
     :start(handler) => {
-      if @activities[handler] is :running(_) {
-        fail Mistake { line, message: "{handler.name} starts, but its last run hasn't ended" }
+      match @activities[handler] {
+        :unseen => @history.add_active(handler)
+        :idle => {}
+        :running(_) => fail Mistake {
+          line,
+          message: "{handler.name} starts, but its last run hasn't ended",
+        }
       }
 
       @activities[handler] = :running(:run(@history.start(handler, event.at)))
     }
     :end(handler) => {
-      if @activities[handler] is :idle {
-        fail Mistake { line, message: "{handler.name} ends, but isn't running" }
+      match @activities[handler] {
+        :unseen => @history.add_active(handler)
+        :idle => fail Mistake { line, message: "{handler.name} ends, but isn't running" }
+        :running(_) => {}
       }
 
       @activities[handler] = :idle

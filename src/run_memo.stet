@@ -13,7 +13,7 @@ pub fn RunMemo.new() -> RunMemo<T> { RunMemo { answers: Map() } }
 
 // Returns what `work_out` makes of a message's causes. If they're many, it's only called for the
 // first of their run's messages, so it has to have the same answer for the others.
-pub fn RunMemo.once<T: Copy + Owned>(
+pub inline fn RunMemo.once<T: Copy + Owned>(
   edit self,
   history: History,
   message: MessageId,
