@@ -1,14 +1,20 @@
 # How Old Was That Reading
 
-`howold` finds out why a robot reacts late when each of its parts is quick. From a description of the
-robot and a trace of one session, it infers which messages each handler consumed, and follows every
-motor command back to the sensor readings behind it.
+`howold` finds out why a robot reacts late when each of its parts is quick. You give it a description
+of the robot and a trace of one session. It works out which messages each handler consumed, and follows
+every motor command back to the sensor readings behind it. Then it tells you how old those readings
+were, and where they waited.
+
+## A first report
+
+The folder examples/ has a rover, with [its description](examples/rover.robot) and
+[a trace](examples/rover.trace). Its camera's frames go through three handlers, `detect`, `plan` and
+`drive`, on their way to the wheels. Run these two commands from the project's top folder:
 
     stet build -o tmp/howold
     tmp/howold report examples/rover.robot examples/rover.trace
 
-This is part of [that report](examples/rover.report). The camera's readings are 89 ms old on average
-when they reach the wheels, and only 12 ms of that is work.
+The second prints this:
 
 ```
 Findings
@@ -26,40 +32,44 @@ Reaction time, from a sample to the first command that reflects it (ms)
   camera -> wheels        11           1  63.000  63.000  163.000  163.000
   imu -> wheels           30           0   3.000  13.000   23.000   23.000
 
+Age of the oldest reading behind each command (ms)
+  route             commands  stale     min  median      p95      max  worst
+  camera -> wheels        22      3  63.000  88.000  163.000  188.000    #18
+  imu -> wheels           24      0   3.000   8.000   18.000   18.000     #3
+
 Where that age accumulated: camera -> wheels (mean ms)
   input             unread  reused  running   total
   camera -> detect   3.455   0.000    7.000  10.455
   objects -> plan   45.545  13.636    4.000  63.182
   path -> drive      2.000  12.500    1.000  15.500
   total             51.000  26.136   12.000  89.136
+
+Where that age accumulated: imu -> wheels (mean ms)
+  input         unread  reused  running   total
+  imu -> drive   9.500   0.000    1.000  10.500
+
+What became of each message (reused and empty count runs)
+  input             delivered  used  overwritten  dropped  waiting  reused  empty
+  camera -> detect         12    11            0        1        0       0      0
+  objects -> plan          11     9            1        0        1       2      1
+  path -> drive            12    12            0        0        0      12      0
+  imu -> drive             30    24            6        0        0       0      0
 ```
 
-- A sample is **taken** when it's published, or earlier by its sensor's `lag`.
-- A reading's **age** runs from when it was taken to a command that it led to.
-- A sample's **reaction time** runs from then to the first command that it, or a later sample from the
-  same sensor, led to. So a lost sample shows up as a slow reaction.
-- A route is **stalled** if its first unanswered sample had waited, from when it was taken to the
-  trace's latest event, more than twice the route's greatest reaction time. That needs no `stale` limit.
-- At each input, a message is **unread** until a run first gets it, **reused** from then until the
-  start of the run that carried it on, and **running** until that run publishes.
-- A **phase** finding ends with its cost at each of the timer's other inputs whose mean wait would
-  rise by a tenth of the period or more: "It would add about 60.000 ms at lidar -> plan."
-- A run's **skew** is the time from the first taken to the last taken of each sensor's newest known
-  reading behind it. It's measured if the run had two sensors or more, and its handler has a `skew`
-  limit.
-- An input is **starved** if a run found nothing waiting there, and was refused the held message for
-  being older than its `hold` allows, even if messages came again later. The finding counts those runs
-  out of the handler's recorded starts: "gps -> fuse: 585 of 600 runs got nothing, as the held message
-  was over 500.000 ms old." An input of any kind is starved too if its handler started, and its topic
-  has no message anywhere in the trace. No other empty run is starved, such as one that came before
-  the input's first message.
-- A handler is **idle** if it never starts, publishes or ends in the trace.
+The findings at the top say what to look at first. The table "Where that age accumulated" shows why
+this rover is late. The camera's readings are 89 ms old on average when they reach the wheels, and only
+12 ms of that is work. Most of the rest is spent waiting for `plan`, whose timer fires just before its
+input arrives.
 
-To see one command's readings, and the path of each sensor's oldest:
+## The other commands
+
+`explain` shows the readings behind one command, and the path that each sensor's oldest took. This asks
+about the rover's worst, which was the 18th command to the wheels:
 
     tmp/howold explain examples/rover.robot examples/rover.trace wheels 18
 
-For CSV, with the age of every reading behind every command, or the fate of every delivery:
+Two commands write CSV. `readings` gives the age of every reading behind every command, and
+`deliveries` gives the fate of every message at every input:
 
     tmp/howold readings examples/rover.robot examples/rover.trace
     tmp/howold deliveries examples/rover.robot examples/rover.trace
@@ -68,7 +78,58 @@ The trace may be `-`, for standard input. The exit code is 1 for a mistake in ei
 a wrong command line or a failure to read or write. Findings don't change it. If the output is
 piped to a program that stops reading, such as `head`, it ends quietly with 141.
 
+## Reading a report
+
+A **route**, such as `camera -> wheels`, joins a sensor to a motor that its readings reached. An
+**input**, such as `camera -> detect`, is one topic that one handler reads. A **run** of a handler lasts
+from a start to its end.
+
+### The tables
+
+- A sample is **taken** when it's published, or earlier by its sensor's `lag`.
+- A reading's **age** runs from when it was taken to a command that it led to.
+- A sample's **reaction time** runs from when it was taken to the first command that it, or a later
+  sample from the same sensor, led to. So a lost sample shows up as a slow reaction. If there's no such
+  command, the sample is **unanswered**.
+- At each input, a message is **unread** until a run first gets it, **reused** from then until the
+  start of the run that carried it on, and **running** until that run publishes.
+- A run's **skew** is the time from the first taken to the last taken of each sensor's newest known
+  reading behind it. It's measured if the run had two sensors or more, and its handler has a `skew`
+  limit.
+- A message is **used** at an input once a run has read it there. Until then it's **waiting**, unless
+  it's **overwritten** by the next one at a `newest` input, or **dropped** from a full queue. A run is
+  **empty** at an input that gave it nothing.
+
+### The findings
+
+- A route is **`stalled`** if its first unanswered sample had waited, from when it was taken to the
+  trace's latest event, more than twice the route's greatest reaction time. That needs no `stale` limit.
+- A route is **`stale`** if one of its commands used a reading that was older than its sensor's `stale`
+  limit.
+- A handler gets a **`skew`** finding if the skew of one of its runs was over its `skew` limit.
+- An input is **`starved`** if a run found nothing waiting there, and was refused the held message for
+  being older than its `hold` allows, even if messages came again later. An input of any kind is starved
+  too if its handler started, and its topic has no message anywhere in the trace. No other empty run is
+  starved, such as one that came before the input's first message. The finding counts the starved runs
+  out of the handler's recorded starts.
+- An input gets a **`dropped`** finding if messages fell out of its full queue before a run read them.
+- An input has a **`backlog`** if a message that it gave to a run had first had to wait while a run took
+  an older one.
+- A timer's input gets a **`phase`** finding if its messages arrive at a bad point in the timer's
+  period. The finding says how much earlier to fire the timer, and how much waiting that would save. It
+  ends with the cost at each of the timer's other inputs whose mean wait would rise by a tenth of the
+  period or more, as in "It would add about 60.000 ms at lidar -> plan."
+- A handler is **`idle`** if it never starts, publishes or ends in the trace.
+- A sensor is **`unused`** if none of its readings reached a motor.
+- A motor is **`silent`** if it got no commands.
+- A command is **`blind`** if no reading led to it, and nor did a run that began before the trace.
+- A command is **`incomplete`** if a run that began before the trace led to it, so that it may have used
+  older readings than are shown.
+
 ## The description
+
+The description names the robot's sensors and motors, and says which topics each handler reads and
+writes. A `#` begins a comment.
 
 ```
 sensor camera stale 120ms  # A topic of samples. With `stale`, older readings are flagged.
@@ -83,7 +144,7 @@ handler drive timer        # With `timer`, its phase is checked. The trace gives
   writes wheels
 ```
 
-A fusion filter might be:
+A filter that fuses several sensors might be described like this:
 
 ```
 handler fuse timer skew 30ms  # With `skew`, runs whose readings are further apart are flagged.
@@ -119,6 +180,8 @@ command's readings all go by when it was published.
 
 ## The trace
 
+The trace has a line for each message that was published, and for each start and end of a run.
+
 ```
 0.000 publish camera
 0.001 start detect
@@ -143,12 +206,25 @@ return is refused, even within a comment.
 - **Inputs are taken to be empty when the trace begins.** So an early command may have reused a
   reading that isn't shown, and a queue that already had a backlog is shown with shorter waits than it
   had. Recording from before the robot starts avoids that.
+- **A run that's lost from the trace, or a tie in the wrong order, can make up a lasting backlog.** The
+  message that the run really took seems to stay in its `queue`, so each later run is credited with an
+  older one than it had. The same happens if a start has the same time as the message that set it off,
+  and comes first in the trace.
+- **A handler that was slow to come up can hide a later stall.** Its late start becomes the route's
+  greatest reaction time. If that was 10 s, a route that has been dead for 19 s isn't called stalled.
 - **A feedback loop keeps its first reading alive, and `readings` lists every reading behind it.**
   Behind a filter that reads its own output, the oldest reading is the first that it ever saw, and
   3,000 commands can give 4.5 million rows.
 - **Timer advice leaves no margin for jitter, and doesn't weigh later stages.** It fires the timer
   just as a message arrives. On a robot with more jitter than the trace shows, that can land in the
   worst phase.
+- **Timer advice can make a short queue drop messages.** A message that comes a little late misses the
+  earlier tick, and the next one can push it out. The finding doesn't warn of that.
+- **Timer advice can chase a reply whose handler also reads a faster topic.** That topic is taken to
+  have set the handler off. The reply really moves with the timer, so taking the advice saves nothing,
+  and the next report gives it again.
+- **`report` takes time for every route and command.** Half a minute of 60 sensors and 60 motors at
+  1 kHz takes over a minute.
 - **The whole trace is held in memory.** A report on 9.6 million lines, from 20 sensors, 100 handlers
   and 12 motors, took about 30 seconds and 760 MB.
 
@@ -156,9 +232,12 @@ return is refused, even within a comment.
 
 ## What's proved, and what's tested
 
-The rules below are proved, taking the assumptions in [NOTES.md](NOTES.md) as given. Apart from the
-first rule, reading the two files is only tested. So is turning the figures into findings, tables and
-CSV.
+In short, it's proved which messages each run consumed, which readings are behind each command, and that
+the ages, reaction times, waits and skews are right. Reading the two files is only tested, apart from the
+first rule below. So are turning the figures into findings, tables and CSV, most of the advice on timers,
+and speed. `stet prove --thorough` checks the proofs, and `stet test --thorough --scripts` runs the tests.
+
+The rules below are proved, taking the limits above and the assumptions in [NOTES.md](NOTES.md) as given.
 
 **A line of either file**
 
