@@ -153,8 +153,11 @@ handler fuse timer skew 30ms  # With `skew`, runs whose readings are further apa
   writes pose
 ```
 
-`hold` may end a `queue` or an `all` line. Its age counts from when the message was published, and
-without one there's no limit.
+A full `all` input drops its oldest message, as a `queue` does, but it never has a backlog.
+
+`hold` may end a `queue` or an `all` line. A run that finds nothing waiting then gets the last message
+again, though never its whole batch, and counts as reused. The age counts from when the message was
+published, and without one there's no limit.
 
 A sensor that publishes each sample some time after taking it has a `lag`, from zero to 3600s:
 
