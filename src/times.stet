@@ -80,6 +80,8 @@ fn percentile(sorted: [Elapsed], percent: Int) -> Elapsed {
   proved require sorted.is_sorted()
   claim is_percentile(sorted, percent, result)
 
+  // Fewer than `rank` lengths are below the one at that rank, and at least that many don't exceed
+  // it.
   spec rank = (sorted.size * percent).ceil_div(100)
   prove if 1 <= rank <= sorted.size {
     sorted.count(each => each < sorted[rank - 1])

@@ -8,7 +8,7 @@ import ./run_memo { RunMemo }
 import ./shortcuts { Chooser }
 
 pub data Behind {
-  readings: List<MessageId>,  // The oldest is first.
+  readings: List<MessageId>,  // The first to be published is first.
   is_complete: Bool,          // False if a run from before the trace may have added others.
 }
 
@@ -125,7 +125,7 @@ fn find_readings(
   var found: List<MessageId> = [message], done = 0, steps = 0, followed = RunMemo<()>.new()
   seen[message] = true
   while done < found.size {
-    invariant seen.size == history.messages.size
+    // The marks are just what's been found, which is why nothing is found twice.
     invariant every other, is_seen in seen { is_seen == found.has(other) }
     invariant every other in found { found.count_of(other) == 1 }
     invariant every other in found { leads_to(history, other, message) }
@@ -134,6 +134,7 @@ fn find_readings(
 
     effect = found[done]
     if history.messages[effect].source is :run(run) {
+      // What a run consumed only has to be added once, however many of its messages are found.
       followed.once(history, effect, _ => {
         causes = step_back(history, shortcuts, run)
         steps += causes.size
@@ -161,7 +162,6 @@ fn find_readings(
   }
 
   for at, cleared in found {
-    invariant seen.size == history.messages.size
     invariant every other, is_seen in seen {
       if is_seen { found[at..].has(other) }
     }
