@@ -85,24 +85,19 @@ fn Player.play(edit self, robot: Robot, event: Event, before: ProofOnly<List<Eve
       @publish(topic, event.at, source)
     }
     :start(handler) => {
-      match @activities[handler] {
-        :unseen => @history.add_active(handler)
-        :idle => {}
-        :running(_) => fail Mistake {
-          line,
-          message: "{handler.name} starts, but its last run hasn't ended",
-        }
+      if @activities[handler] is :running(_) {
+        fail Mistake { line, message: "{handler.name} starts, but its last run hasn't ended" }
       }
 
+      if @activities[handler] is :unseen { @history.add_active(handler) }
       @activities[handler] = :running(:run(@history.start(handler, event.at)))
     }
     :end(handler) => {
-      match @activities[handler] {
-        :unseen => @history.add_active(handler)
-        :idle => fail Mistake { line, message: "{handler.name} ends, but isn't running" }
-        :running(_) => {}
+      if @activities[handler] is :idle {
+        fail Mistake { line, message: "{handler.name} ends, but isn't running" }
       }
 
+      if @activities[handler] is :unseen { @history.add_active(handler) }
       @activities[handler] = :idle
       @history.advance(event.at)
     }
