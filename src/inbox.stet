@@ -1,5 +1,4 @@
 // One input of one handler: what was delivered to it, and what became of each message.
-import hint
 import ./times { Nanos }
 
 // A message's position among all those in the trace, in the order that they were published.
@@ -89,13 +88,8 @@ pub spec fn is_after_delivery(before: Inbox, after: Inbox, message: MessageId) -
 pub fn Inbox.deliver(edit self, message: MessageId) {
   claim is_after_delivery(old self, self, message)
 
-  hint.no_inline()  // Inlined, this slows the loop in which History.publish tries every input.
   if @policy.depth is some(depth) and @deliveries.size - @first_waiting == depth {
-    @deliveries[@first_waiting].fate = match @policy.kind {
-      :newest => :overwritten
-      :queue | :all => :dropped
-    }
-
+    @deliveries[@first_waiting].fate = if @policy.kind is :newest { :overwritten } else { :dropped }
     @first_waiting += 1
   }
 
